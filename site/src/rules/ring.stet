@@ -1,0 +1,70 @@
+// One closed loop of track, with the runs that are hidden in it.
+import ./carrier { count_balls, is_under_half, left_behind, load_after }
+import ./energy { energy_of_lengths, is_longest_first }
+import ./runs { Run, are_runs_of, energy_of_runs, find_runs, lengths_of }
+
+// A box keeps its `place` on the map, whichever ring it's spliced into.
+pub data Cell { place: Int, has_ball: Bool }
+
+pub fn boxes_in(cells: [Cell]) -> List<Bool> {
+  claim count_balls(result) == balls_in(cells)
+
+  cells.map(cell => cell.has_ball)
+}
+
+pub fn balls_in(cells: [Cell]) -> Int { cells.count(cell => cell.has_ball) }
+
+pub fn can_be_ring(cells: [Cell]) -> Bool {
+  claim result == (2 * cells.count(cell => cell.has_ball) < cells.size)
+
+  balls_in(cells) < cells.size - balls_in(cells)
+}
+
+// The cells are in the order that the carrier visits them, and the lengths are longest first.
+pub type Ring {
+  pub readonly cells: List<Cell>,
+  pub readonly runs: List<Run>,
+  pub readonly lengths: List<Int>,
+}
+  // No ring is ever half full.
+  claim 2 * balls_in(@cells) < @cells.size
+  // The runs are never out of date, and the lengths are theirs.
+  claim are_runs_of(boxes_in(@cells), @runs)
+  claim is_permutation(@lengths, @runs.map(run => Int(run.size))) and is_longest_first(@lengths)
+
+pub fn Ring.new(take cells: List<Cell>) -> Ring {
+  proved require can_be_ring(cells)
+  claim result.cells == cells
+
+  runs = find_runs(boxes_in(cells))
+  Ring { cells, lengths: lengths_of(runs), runs }
+}
+
+// The ring after one lap of the carrier. Its runs are found afresh, from its boxes alone.
+pub fn Ring.after_lap(self) -> Ring {
+  claim result.lengths == @lengths
+  claim balls_in(result.cells) == balls_in(@cells)
+  claim result.cells.size == @cells.size
+  claim every at, cell in result.cells { cell.place == @cells[at].place }
+  claim boxes_in(result.cells) == left_behind(load_after(0, boxes_in(@cells)), boxes_in(@cells))
+
+  boxes = carrier.lap(boxes_in(@cells))
+  cells = List.filled_by(boxes.size, at => Cell { place: @cells[at].place, has_ball: boxes[at] })
+  prove boxes_in(cells) == boxes
+  next = Ring(cells)
+  prove every seats in 0..=boxes.size {
+    energy_of_lengths(seats, next.lengths) == energy_of_lengths(seats, @lengths)
+  } by {
+    energy.lap_keeps_energy(seats, boxes_in(@cells), boxes)
+    lengths_have_energy(seats, @runs, @lengths)
+    lengths_have_energy(seats, next.runs, next.lengths)
+  }
+
+  proof energy.energies_fix_lengths(next.lengths, @lengths, boxes.size)
+  next
+}
+
+proof fn lengths_have_energy(seats: Int, runs: [Run], lengths: [Int]) {
+  require is_permutation(lengths, runs.map(run => Int(run.size)))
+  claim energy_of_lengths(seats, lengths) == energy_of_runs(seats, runs)
+}
