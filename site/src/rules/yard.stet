@@ -1,0 +1,146 @@
+// All of the rings, and the tray that holds the balls which aren't on any of them.
+import ./ring { Cell, Ring, balls_in, can_be_ring }
+
+pub const supply = 200
+
+pub type Yard { pub readonly rings: List<Ring> = [], pub readonly tray: Int = supply }
+  // Balls are never created or lost.
+  claim @tray >= 0 and @tray + @rings.sum(ring => balls_in(ring.cells)) == supply
+
+// A box, by its ring's number and its position in that ring. A splice changes both.
+pub data Spot { ring: Size, at: Size }
+
+// `too_full` has the cells of the ring that the edit would have made.
+pub type Refusal = too_full(List<Cell>) | tray_is_empty
+
+// Empty rings of these sizes, whose places are numbered from 0 in order.
+pub fn Yard.new(sizes: [Int]) -> Yard {
+  var yard = Yard {}, first_place = 0
+  for size in sizes {
+    cells = List.filled_by(size, at => Cell { place: first_place + at, has_ball: false })
+    if not can_be_ring(cells) { panic("a ring needs at least one box") }
+    yard.rings.push(Ring(cells))
+    first_place += size
+  }
+
+  yard
+}
+
+pub fn Yard.has(self, spot: Spot) -> Bool {
+  spot.ring < @rings.size and spot.at < @rings[spot.ring].cells.size
+}
+
+pub fn Yard.spot_of(self, place: Int) -> Spot {
+  claim @has(result) and @rings[result.ring].cells[result.at].place == place
+
+  for number, ring in @rings {
+    if ring.cells.find_where(cell => cell.place == place) is some(at) {
+      return Spot { ring: number, at }
+    }
+  }
+
+  panic("there's no box at place {place}")
+}
+
+// Sends a carrier once round every ring.
+pub fn Yard.step(edit self) {
+  claim @rings.size == old @rings.size and @tray == old @tray
+  claim every number, ring in @rings { ring.lengths == (old @rings)[number].lengths }
+
+  for edit ring in @rings { ring = ring.after_lap() }
+}
+
+// Moves a ball from the tray to a box, or back. A box that's already as asked is left alone.
+pub fn Yard.paint(edit self, spot: Spot, has_ball: Bool) {
+  require @has(spot)
+  spec before = old @rings[spot.ring].cells
+  spec adds_ball = has_ball and not before[spot.at].has_ball
+  claim fails == (adds_ball and (old @tray == 0 or 2 * (balls_in(before) + 1) >= before.size))
+  claim if fails { identical(self, old self) }
+  claim @rings.size == old @rings.size
+  claim every number, ring in @rings { number == spot.ring or ring == (old @rings)[number] }
+  claim if succeeds {
+    @rings[spot.ring].cells == before.with_item_at(spot.at, Cell { ..before[spot.at], has_ball })
+  }
+
+  var cells = @rings[spot.ring].cells
+  taken = Int(has_ball) - Int(cells[spot.at].has_ball)
+  cells[spot.at].has_ball = has_ball
+  if not can_be_ring(cells) { fail Refusal.too_full(cells) }
+  if taken > @tray { fail Refusal.tray_is_empty }
+  @rings[spot.ring] = Ring(cells)
+  @tray -= taken
+}
+
+// Exchanges the tracks that lead into two boxes. That joins their rings if they're in different
+// ones, and splits their ring in two if they share one.
+pub fn Yard.splice(edit self, a: Spot, b: Spot) {
+  require @has(a), @has(b), a != b
+  spec cells = old @rings[a.ring].cells
+  spec leaves_half_full = a.ring == b.ring
+    and (is_half_full(stretch(cells, a.at, b.at)) or is_half_full(stretch(cells, b.at, a.at)))
+  claim fails == leaves_half_full
+  claim if fails { identical(self, old self) }
+  claim if succeeds {
+    @rings.size == old @rings.size + if a.ring == b.ring { 1 } else { -1 }
+  }
+
+  claim has_same_cells(@rings, old @rings)
+
+  if a.ring == b.ring { @split(a.ring, a.at, b.at) } else { @join(a, b) }
+}
+
+fn Yard.split(edit self, number: Size, a: Size, b: Size) {
+  proved require number < @rings.size and a != b
+  proved require a < @rings[number].cells.size and b < @rings[number].cells.size
+  spec cells = old @rings[number].cells
+  claim fails == (is_half_full(stretch(cells, a, b)) or is_half_full(stretch(cells, b, a)))
+  claim if fails { identical(self, old self) } else { @rings.size == old @rings.size + 1 }
+  claim has_same_cells(@rings, old @rings)
+
+  (first, second) = (stretch(@rings[number].cells, a, b), stretch(@rings[number].cells, b, a))
+  if not can_be_ring(first) { fail Refusal.too_full(first) }
+  if not can_be_ring(second) { fail Refusal.too_full(second) }
+  prove every cell: Cell {
+    copies_in(cell, first) + copies_in(cell, second) == copies_in(cell, cells)
+  }
+
+  @rings[number] = Ring(first)
+  @rings.push(Ring(second))
+}
+
+// Two rings that are each under half full make one that is too, so a join is never refused.
+fn Yard.join(edit self, a: Spot, b: Spot) {
+  proved require @has(a) and @has(b) and a.ring != b.ring
+  claim @rings.size == old @rings.size - 1
+  claim has_same_cells(@rings, old @rings)
+
+  first = stretch(@rings[a.ring].cells, a.at, a.at)
+  second = stretch(@rings[b.ring].cells, b.at, b.at)
+  prove every cell: Cell {
+    copies_in(cell, first + second)
+      == copies_in(cell, @rings[a.ring].cells) + copies_in(cell, @rings[b.ring].cells)
+  }
+
+  @rings[a.ring] = Ring(first + second)
+  @rings.remove(b.ring)
+}
+
+// The cells from one position up to another, going round the ring. It's all the way round if the
+// two are the same.
+fn stretch(cells: [Cell], from: Size, to: Size) -> List<Cell> {
+  proved require from < cells.size and to < cells.size
+
+  if from < to { cells[from..to].list() } else { cells[from..] + cells[..to] }
+}
+
+spec fn is_half_full(cells: [Cell]) -> Bool { 2 * balls_in(cells) >= cells.size }
+
+// No box is added or removed, and each ball is in the box where it was.
+spec fn has_same_cells(now: [Ring], before: [Ring]) -> Bool {
+  every cell: Cell {
+    now.sum(ring => copies_in(cell, ring.cells)) == before.sum(ring => copies_in(cell, ring.cells))
+  }
+}
+
+spec fn copies_in(cell: Cell, cells: [Cell]) -> Int { cells.count(other => other == cell) }
