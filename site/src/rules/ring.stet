@@ -40,6 +40,13 @@ pub fn Ring.new(take cells: List<Cell>) -> Ring {
   Ring { cells, lengths: lengths_of(runs), runs }
 }
 
+// How many balls the carrier has on board as it comes to a box.
+pub fn Ring.load_at(self, at: Size) -> Int {
+  require at < @cells.size
+
+  carrier.load_at_start(boxes_in(@cells[at..] + @cells[..at]))
+}
+
 // The ring after one lap of the carrier. Its runs are found afresh, from its boxes alone.
 pub fn Ring.after_lap(self) -> Ring {
   claim result.lengths == @lengths

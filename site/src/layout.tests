@@ -1,0 +1,37 @@
+import shading { vec2 }
+import ./scenes { Scene }
+
+pub fn is_near(a: Vec2, b: Vec2) -> Bool { (a - b).length() < 0.01 }
+
+expect Scene.all.map(scene => Int(scene.layout().switches.size)) == [8, 0, 1, 17, 18]
+
+test "a wheel's boxes begin in the east, and its neighbor turns the other way" {
+  layout = Scene.eight.layout()
+  (west, east) = (layout.wheels[0], layout.wheels[1])
+  expect is_near(layout.point(0, 0, [0]), vec2(west.radius(), 0))
+  expect is_near(layout.point(18, 0, [0]), vec2(0, west.radius()))
+  expect is_near(layout.point(72 + 14, 0, [0]), east.center - vec2(0, east.radius()))
+  expect (east.along(layout.point(72 + 14, 0.5, [0])) - 14.5).abs() < 0.01
+}
+
+test "at each switch the tracks run the same way, and meet between boxes when it's thrown" {
+  layout = Scene.all[each(0..5)].layout()
+  thrown = layout.switches.map(_ => F32(1))
+  for switch in layout.switches {
+    expect is_near(
+      switch.heading(),
+      (switch.b.point(0.5) - switch.b.point(-0.5)).normalize_or_zero(),
+    )
+    expect ((switch.a.point(0) - switch.b.point(0)).length() - gap).abs() < 0.01
+    expect is_near(layout.point(switch.a.place(), 0, thrown), switch.center())
+    expect is_near(layout.point(switch.b.place(), 0, thrown), switch.center())
+  }
+}
+
+test "no knob covers a track or another knob" {
+  layout = Scene.all[each(0..5)].layout()
+  for number, switch in layout.switches {
+    expect layout.wheels.all(wheel => wheel.distance(switch.knob()) > knob_radius + 0.65)
+    expect layout.switches[..number].all(other => (other.knob() - switch.knob()).length() > 3)
+  }
+}

@@ -1,0 +1,24 @@
+// What a switch on the map means for the rings in a yard.
+import ./layout { Side, Switch }
+import ./rules/yard { Yard }
+
+pub fn throw(edit yard: Yard, switch: Switch) {
+  yard.splice(yard.spot_of(switch.a.place()), yard.spot_of(switch.b.place()))
+}
+
+// The rings alone say which way a switch lies, so the picture can't disagree with them.
+pub fn is_thrown(yard: Yard, switch: Switch) -> Bool {
+  spot = yard.spot_of(switch.a.place())
+  cells = yard.rings[spot.ring].cells
+  not switch.a.wheel.has(cells[(spot.at - 1).floor_mod(cells.size)].place)
+}
+
+// Whether the carrier passes it empty on both tracks. Throwing it then breaks up no run.
+pub fn is_clear(yard: Yard, switch: Switch) -> Bool {
+  load_at(yard, switch.a) == 0 and load_at(yard, switch.b) == 0
+}
+
+fn load_at(yard: Yard, side: Side) -> Int {
+  spot = yard.spot_of(side.place())
+  yard.rings[spot.ring].load_at(spot.at)
+}
