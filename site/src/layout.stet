@@ -4,13 +4,13 @@
 //
 // All distances are in boxes, and y runs down.
 import math { tau }
-import shading { Vec2, direction, smoothstep }
+import shading { Vec2, direction }
 
 // How far apart two wheels' tracks are at a switch.
 const gap: F32 = 1.9
 
 // How far a thrown switch bends the tracks, before it and after it.
-const bend_reach: F32 = 2.3
+const bend_reach: F32 = 3
 
 // How far past its switch a knob stands, in the wedge between the two wheels.
 const knob_distance: F32 = 4.3
@@ -119,7 +119,7 @@ fn bend(side: Side, toward: Side, along: F32) -> Vec2 {
   half = F32(side.wheel.size) / 2
   past = shading.modulo(along - F32(side.box) + half, 2 * half) - half
   if past.abs() >= bend_reach { return Vec2.zero() }
-  (toward.point(past) - side.point(past)) * smoothstep(bend_reach, -bend_reach, past.abs())
+  (toward.point(past) - side.point(past)) * (0.5 * (1 - past.abs() / bend_reach).powi(2))
 }
 
 // The top left and bottom right corners of the smallest rectangle round the wheels.

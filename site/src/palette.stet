@@ -1,0 +1,18 @@
+// A run's color tells its length, on the track, on the paper and in the ledger.
+import shading { Rgb, srgb }
+
+// From one ball to twelve. Longer runs use the same colors again.
+const run_colors: [u32; _] = [
+  0xff5470, 0xff9538, 0xffdf4f, 0x6fe06a, 0x22d8cf, 0x3f9bff,
+  0x9a78ff, 0xf56bff, 0xffc2d8, 0xfff1c9, 0xc6ffe0, 0xc4dcff,
+]
+
+// As CSS writes it, 0xrrggbb.
+pub fn run_hex(length: Int) -> u32 { run_colors[(length - 1).floor_mod(run_colors.size)] }
+
+pub fn run_color(length: Int) -> Rgb { srgb(run_hex(length)) }
+
+pub const night: Rgb = srgb(0x090b1a)
+pub const track_bed: Rgb = srgb(0x0c0e1c)
+pub const rail: Rgb = srgb(0x8b86a3)
+pub const empty_box: Rgb = srgb(0x3a3c58)
