@@ -4,9 +4,10 @@ import graphics { Frame }
 import shading { Camera2d }
 import ../palette
 import ../world { World }
-import ./beads { Bead }
+import ./beads
 import ./strokes
 import ./track
+import ./trains
 
 pub fn draw(canvas: HTMLCanvasElement, world: World, view: Camera2d) {
   frame = Frame.new(canvas)
@@ -14,13 +15,7 @@ pub fn draw(canvas: HTMLCanvasElement, world: World, view: Camera2d) {
   frame.render_to_screen(palette.night, (edit pass) => {
     pass.camera = view
     strokes.draw(edit pass, track.strokes_of(world), :alpha, pixel_size)
-    beads.draw(edit pass, beads_of(world), pixel_size)
+    strokes.draw(edit pass, trains.couplings_of(world), :alpha, pixel_size)
+    beads.draw(edit pass, trains.beads_of(world), pixel_size)
   })
-}
-
-fn beads_of(world: World) -> List<Bead> {
-  world.yard.rings.flat_map(ring => ring.runs.flat_map(run => run.map(at => Bead {
-    at: world.point(ring, F32(at) + 0.5),
-    color: palette.run_color(run.size),
-  })))
 }

@@ -10,6 +10,12 @@ pub fn dot(at: Vec2, radius: F32, color: Rgba, blur: F32 = 0) -> Stroke {
   Stroke { from: at, to: at, radius, color, blur }
 }
 
+pub fn add_line(edit line: List<Stroke>, path: [Vec2], radius: F32, color: Rgba) {
+  for k in 1..path.size {
+    line.push(Stroke { from: path[k - 1], to: path[k], radius, color })
+  }
+}
+
 // `pixel_size` is in boxes, like everything else.
 pub fn draw(edit pass: RenderPass, strokes: [Stroke], blend: Blend, pixel_size: F32) {
   pass.draw_quads(

@@ -1,0 +1,35 @@
+import ./rules/pictures { every_ring, picture_of }
+import ./rules/ring { ring_of }
+
+fn trips_in(picture: Str) -> List<Trip> { Course.of(ring_of(picture)).trips }
+
+test "a run on its own moves by its length, even past the last box" {
+  expect trips_in(".....ooo.") == [Trip { from: [5, 6, 7], to: [8, 9, 10] }]
+}
+
+test "a short run is pushed back while a long one passes through it" {
+  expect trips_in("oo.oo.....")
+    == [Trip { from: [0, 1, 4], to: [5, 6, 7] }, Trip { from: [3], to: [2] }]
+}
+
+test "each run lands on a run of its own length, on every small ring" {
+  size = each(1..=12)
+  for boxes in every_ring(size) {
+    ring = ring_of(picture_of(boxes))
+    trips = Course.of(ring).trips
+    expect trips.all(
+      trip => trip.from.size == trip.to.size and trip.from.is_sorted() and trip.to.is_sorted()
+    )
+    expect trips.map(trip => trip.to.map(at => at % size)).sorted()
+      == ring.after_lap().runs.sorted()
+
+    // A run moves into boxes that are next to it, or that only shorter runs lie between.
+    for trip in trips {
+      own = trip.from + trip.to
+      shorter = trips
+        .filter(other => other.length() < trip.length())
+        .flat_map(other => other.from + other.to)
+      for at in (own.min() else 0)..(own.max() else 0) { expect own.has(at) or shorter.has(at) }
+    }
+  }
+}
