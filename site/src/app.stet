@@ -5,6 +5,7 @@ import graphics
 import page
 import shading { vec2 }
 import ./camera { Camera }
+import ./draw/bands { Paper }
 import ./draw/picture
 import ./world { World }
 
@@ -30,6 +31,7 @@ task find_gpu {
 task play {
   run while @has_gpu == true and @screen is some(canvas)
 
+  var paper = Paper(@world.layout)
   var last_frame = await Window.next_frame()
   loop {
     now = await Window.next_frame()
@@ -48,6 +50,7 @@ task play {
     )
     picture.draw(
       canvas,
+      edit paper,
       @world,
       camera.view(vec2(F32(canvas.client_width), F32(canvas.client_height))),
     )

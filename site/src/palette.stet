@@ -13,6 +13,7 @@ pub fn run_hex(length: Int) -> u32 { run_colors[(length - 1).floor_mod(run_color
 pub fn run_color(length: Int) -> Rgb { srgb(run_hex(length)) }
 
 pub const night: Rgb = srgb(0x090b1a)
+pub const dusk: Rgb = srgb(0x181a3c)
 pub const track_bed: Rgb = srgb(0x0c0e1c)
 pub const rail: Rgb = srgb(0x8b86a3)
 pub const empty_box: Rgb = srgb(0x3a3c58)

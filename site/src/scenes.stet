@@ -51,13 +51,13 @@ fn rosette() -> Layout {
 fn Scene.runs(self) -> List<List<Int>> {
   match self {
     :junction => [
-      [8, 5, 3, 2, 1],
-      [4, 2, 1],
-      [5, 3],
-      [3, 2, 1],
-      [6, 1],
-      [7, 4, 3, 1, 1],
-      [6, 5, 2, 2],
+      [8, 5, 4, 3, 2, 1],
+      [4, 3, 2, 1],
+      [5, 3, 2],
+      [5, 2, 1, 1],
+      [6, 3, 1],
+      [7, 6, 4, 3, 2, 1],
+      [8, 6, 5, 2, 2, 1],
     ]
     :overtaking => [[7, 4, 2, 1]]
     :eight => [[8, 5, 3, 1], [6, 4, 2]]

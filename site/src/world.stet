@@ -1,5 +1,6 @@
 // A yard on a layout, with the clock that sends the carriers round.
 import shading { Vec2, mix }
+import ./history { History }
 import ./layout { Layout }
 import ./motion { Course }
 import ./rules/ring { Ring }
@@ -12,27 +13,37 @@ import ./switches
 pub type World {
   pub readonly layout: Layout,
   pub readonly yard: Yard,
-  pub readonly laps: Int = 0,
+  pub readonly history: History,
+  pub readonly laps: Int,
   pub readonly phase: F32 = 0,
   pub readonly throws: List<F32>,
-  pub readonly courses: List<Course>,
 }
 
-pub fn World.new(scene: Scene) -> World {
+// A scene has already been running for a while when it opens, so that it has a past to show.
+pub fn World.new(scene: Scene, take past: History = History.new()) -> World {
   (layout, yard) = (scene.layout(), scene.yard())
   throws = layout.switches.map(switch => F32(Int(switches.is_thrown(yard, switch))))
-  World { layout, yard, throws, courses: yard.rings.map(Course.of) }
+  var world = World { layout, yard, history: past, laps: -history.depth, throws }
+  while world.laps < 0 { world.finish_lap() }
+  world
 }
 
 pub fn World.advance(edit self, laps: F32) {
   @phase += laps
   while @phase >= 1 {
-    @yard.step()
-    @courses = @yard.rings.map(Course.of)
-    @laps += 1
+    @finish_lap()
     @phase -= 1
   }
 }
+
+fn World.finish_lap(edit self) {
+  @yard.step()
+  @laps += 1
+  @history.plan(@laps, @yard)
+}
+
+// There's one for each of the yard's rings.
+pub fn World.courses(self) -> [Course] { @history.current().courses }
 
 // The point that's `along` boxes round a ring, where the middle of its first box is at 0.5.
 pub fn World.point(self, ring: Ring, along: F32) -> Vec2 {

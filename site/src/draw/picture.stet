@@ -4,16 +4,19 @@ import graphics { Frame }
 import shading { Camera2d }
 import ../palette
 import ../world { World }
+import ./bands { Paper }
 import ./beads
 import ./strokes
 import ./track
 import ./trains
 
-pub fn draw(canvas: HTMLCanvasElement, world: World, view: Camera2d) {
+pub fn draw(canvas: HTMLCanvasElement, edit paper: Paper, world: World, view: Camera2d) {
+  paper.catch_up(world.layout, world.history)
   frame = Frame.new(canvas)
   pixel_size = view.size.y / F32(frame.height)
   frame.render_to_screen(palette.night, (edit pass) => {
     pass.camera = view
+    paper.draw(edit pass, world, pixel_size)
     strokes.draw(edit pass, track.strokes_of(world), :alpha, pixel_size)
     strokes.draw(edit pass, trains.couplings_of(world), :alpha, pixel_size)
     beads.draw(edit pass, trains.beads_of(world), pixel_size)

@@ -7,7 +7,7 @@ import ./strokes { Stroke }
 
 pub fn beads_of(world: World) -> List<Bead> {
   var found = List<Bead>()
-  for course in world.courses {
+  for course in world.courses() {
     for trip in course.trips {
       color = run_color(trip.length())
       for bead in 0..trip.length() {
@@ -22,7 +22,7 @@ pub fn beads_of(world: World) -> List<Bead> {
 // A thread runs through each train, and holds it together across the gaps of a collision.
 pub fn couplings_of(world: World) -> List<Stroke> {
   var threads = List<Stroke>()
-  for course in world.courses {
+  for course in world.courses() {
     for trip in course.trips {
       (back, front) = (trip.along(0, world.phase), trip.along(trip.length() - 1, world.phase))
       color = run_color(trip.length()) * 0.7
