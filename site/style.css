@@ -2,9 +2,31 @@
 
 @palette { color: #f0c674; gray: cool }
 
+:root { --font-size: 14px; --font-heading: "Iowan Old Style", Palatino, Georgia, serif; }
 html, body { margin: 0; height: 100%; overflow: hidden; background: #090b1a; }
 
 /* The canvas fills the window, and the track is fitted to the stage, which the panels leave free. */
-main { position: fixed; inset: 0; display: grid; }
+main {
+  position: fixed;
+  inset: 0;
+  display: grid;
+  grid-template: "title" auto "stage" minmax(0, 1fr) "toolbar" auto / minmax(0, 1fr);
+  padding: 14px 18px;
+  user-select: none;
+}
+
 canvas { position: fixed; inset: 0; width: 100%; height: 100%; touch-action: none; }
-.stage { position: relative; display: grid; place-items: center; pointer-events: none; }
+
+main > header { grid-area: title; position: relative; pointer-events: none; text-shadow: 0 0 12px #090b1a, 0 0 4px #090b1a; }
+h1 { margin: 0; font-size: 1.65rem; font-weight: 500; color: #fff4dc; }
+main > header p { margin: 0; color: #c3c1dd; }
+
+.stage { grid-area: stage; position: relative; display: grid; place-items: center; pointer-events: none; }
+
+.panel { background: #0c0e20dd; border: 1px solid #ffffff1c; border-radius: 12px; pointer-events: auto; }
+
+.toolbar { grid-area: toolbar; position: relative; display: flex; flex-wrap: wrap; justify-content: center; gap: 8px; pointer-events: none; }
+.toolbar .group { display: flex; align-items: center; gap: 4px; padding: 5px; }
+.toolbar select { width: auto; }
+.toolbar input[type=range] { width: 6.5rem; margin-inline: 4px; }
+.laps { min-width: 4.6rem; white-space: nowrap; }

@@ -4,16 +4,15 @@ import gpu
 import graphics
 import page
 import shading { vec2 }
+import widgets/tooltips { Tooltips }
 import ./camera { Camera }
 import ./draw/bands { Paper }
 import ./draw/picture
-import ./world { World }
-
-const laps_per_second: F32 = 2
+import ./session
+import ./toolbar { Toolbar }
 
 var screen: HTMLCanvasElement? = none
 var has_gpu: Bool? = none
-var world = World(:junction)
 
 // A browser may take its GPU away, as after a long sleep, and then have none for a while.
 task find_gpu {
@@ -31,7 +30,7 @@ task find_gpu {
 task play {
   run while @has_gpu == true and @screen is some(canvas)
 
-  var paper = Paper(@world.layout)
+  var paper = Paper(session.world.layout)
   var last_frame = await Window.next_frame()
   loop {
     now = await Window.next_frame()
@@ -39,19 +38,19 @@ task play {
     // A hidden tab gets no frames, so the gap is limited.
     seconds = F32(min(now - last_frame, 100.0) / 1000.0)
     last_frame = now
-    @world.advance(seconds * laps_per_second)
+    session.tick(seconds)
 
     graphics.resize_to_display(canvas)
     stage = page.rect(".stage") else continue
     camera = Camera.fitting(
-      @world.layout,
+      session.world.layout,
       vec2(F32(stage.x), F32(stage.y)),
       vec2(F32(stage.width), F32(stage.height)),
     )
     picture.draw(
       canvas,
       edit paper,
-      @world,
+      session.world,
       camera.view(vec2(F32(canvas.client_width), F32(canvas.client_height))),
     )
   }
@@ -64,10 +63,16 @@ view Page() {
       aria-label="Runs of colored beads racing round looping tracks"
       on.mount={@screen = element}
     ></canvas>
+    <header>
+      <h1>"Trains That Pass Through"</h1>
+      <p>"Long runs overtake short ones, and both come out whole."</p>
+    </header>
     <div class="stage">
       if @has_gpu == false {
         <p class="alert">"This page needs a browser that has WebGPU."</p>
       }
     </div>
+    <Toolbar/>
+    <Tooltips/>
   </main>
 }

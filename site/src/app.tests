@@ -1,6 +1,9 @@
-import test_tabs { open_tab, wait }
+import shading { Vec2 }
+import test_tabs { css, open_tab, wait }
 import ./draw/bands { lap_width }
-import ./looking { brightness, color_at, draw_frame, length_shown, open_page }
+import ./looking { brightness, color_at, draw_frame, length_shown, open_page, open_scene }
+import ./motion { Trip }
+import ./world { World }
 
 with test_tabs
 
@@ -10,41 +13,74 @@ test "a browser with no GPU is told so" {
   expect tab.is_visible("This page needs a browser that has WebGPU.")
 }
 
-test "each run glides toward its next boxes, in the color of its length" {
+test "it can be paused, stepped and sped up" {
   set_time_limit(180s)
   tab = open_page()
-  wait(200ms)
-  draw_frame(tab)
-  var expected = World(:junction)
-  expected.advance(0.5)
-  course = expected.courses()[0]
-  trip = course.trips[0]
-  middle = expected.point(course.ring, trip.along(trip.length() / 2, 0.5))
-  expect length_shown(color_at(tab, expected.layout, middle)) == trip.length()
-  left_behind = expected.point(course.ring, trip.along(0, 0))
-  expect brightness(color_at(tab, expected.layout, left_behind)) < 110
+  tab.set_frame_rate(15)
+  wait(700ms)
+  tab.click("Pause")
+  wait(1s)
+  expect tab.texts(css(".laps")) == ["Lap 2"]
+
+  tab.click("One lap")
+  tab.click("One lap")
+  wait(1s)
+  expect tab.texts(css(".laps")) == ["Lap 4"]
+
+  tab.type("Speed", "8")
+  tab.click("Play")
+  wait(1100ms)
+  expect tab.texts(css(".laps")) == ["Lap 8"]
 }
 
-test "a run's past lies in a band of its color" {
+test "each ball has the color of its run's length, and glides to its next box" {
   set_time_limit(180s)
-  tab = open_page()
+  tab = open_scene(:overtaking)
   draw_frame(tab)
-  start = World(:junction)
-  wheel = start.layout.wheels[0]
-  var bands_seen = 0
-  for lap in start.history.laps.last_items(14).first_items(10) {
-    course = lap.courses[0]
-    for trip in course.trips.filter(
-      trip => trip.to[0] - trip.from[0] == trip.length()
-        and trip.from[trip.length() - 1] - trip.from[0] < trip.length()
+  start = World(:overtaking)
+  ring = start.yard.rings[0]
+  for at in 0..ring.cells.size {
+    seen = color_at(tab, start.layout, start.point(ring, F32(at) + 0.5))
+    if ring.runs.first_where(run => run.has(at)) is some(run) {
+      expect length_shown(seen) == run.size
+    } else if not ring.runs.any(
+      run => (at - run[0]).floor_mod(60) < (run[run.size - 1] - run[0]).floor_mod(60)
     ) {
-      on_track =
-        start.point(course.ring, (trip.along(0, 0.5) + trip.along(trip.length() - 1, 0.5)) / 2)
-      spread = ((0.15 - F32(lap.number) - 0.5) * lap_width / wheel.radius()).exp()
-      expect length_shown(color_at(tab, start.layout, on_track / spread)) == trip.length()
-      bands_seen += 1
+      expect brightness(seen) < 110
     }
   }
 
-  expect bands_seen > 10
+  tab.click("One lap")
+  wait(130ms)
+  draw_frame(tab)
+  longest = start.courses()[0].trips[0]
+  expect length_shown(color_at(tab, start.layout, start.point(ring, longest.along(5, 0.5)))) == 7
+  expect brightness(color_at(tab, start.layout, start.point(ring, longest.along(0, 0)))) < 110
+}
+
+fn is_alone(trip: Trip) -> Bool { trip.to == trip.from.map(at => at + trip.length()) }
+
+test "a run's past lies in a band of its color, inside its wheel and outside" {
+  set_time_limit(180s)
+  tab = open_scene(:overtaking)
+  draw_frame(tab)
+  start = World(:overtaking)
+  var lengths_seen = Set<Int>()
+  for lap in start.history.laps.filter(lap => -12 <= lap.number <= -4) {
+    course = lap.courses[0]
+    spread = (-(F32(lap.number) + 0.5) * lap_width / start.layout.wheels[0].radius()).exp()
+    for trip in course.trips.filter(is_alone) {
+      middle = (trip.along(0, 0.5) + trip.along(trip.length() - 1, 0.5)) / 2
+      point = start.point(course.ring, middle)
+      expect length_shown(color_at(tab, start.layout, point / spread)) == trip.length()
+      if (point * spread).y.abs() < 13 {
+        expect brightness(color_at(tab, start.layout, point * spread)) > 90
+      }
+
+      lengths_seen.add(trip.length())
+    }
+  }
+
+  expect lengths_seen.size == 4
+  expect brightness(color_at(tab, start.layout, Vec2.zero())) < 40
 }

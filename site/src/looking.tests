@@ -4,6 +4,7 @@ import test_tabs { BrowserTab, TestColor, css, open_blank_tab, wait }
 import ./camera { Camera }
 import ./layout { Layout }
 import ./palette
+import ./scenes { Scene }
 
 // Drawing is slow without a real GPU, so it's only on while a test looks.
 pub fn open_page() -> BrowserTab {
@@ -12,6 +13,15 @@ pub fn open_page() -> BrowserTab {
   tab.resize(1000, 640)
   tab.set_gpu_drawing(false)
   tab.visit("/")
+  wait(50ms)
+  tab
+}
+
+// The page, at rest at the start of a scene.
+pub fn open_scene(scene: Scene) -> BrowserTab {
+  tab = open_page()
+  tab.click("Pause")
+  tab.type("Layout", scene.title)
   wait(50ms)
   tab
 }

@@ -28,13 +28,21 @@ pub fn World.new(scene: Scene, take past: History = History.new()) -> World {
   world
 }
 
-pub fn World.advance(edit self, laps: F32) {
+// Lets this many laps pass, but stops once the count of laps reaches `limit`.
+pub fn World.run(edit self, laps: F32, limit: Int? = none) {
   @phase += laps
-  while @phase >= 1 {
+  while @phase >= 1 and not @has_reached(limit) {
     @finish_lap()
     @phase -= 1
   }
+
+  if @has_reached(limit) { @phase = 0 }
 }
+
+fn World.has_reached(self, limit: Int?) -> Bool { limit is some(last) and @laps >= last }
+
+// The count of laps when every ball is next in a box.
+pub fn World.next_rest(self) -> Int { @laps + Int(@phase > 0) }
 
 fn World.finish_lap(edit self) {
   @yard.step()

@@ -1,0 +1,15 @@
+test "a world opens at lap 0, with a full history" {
+  world = World(:overtaking)
+  expect world.laps == 0 and world.history.laps.size == history.depth
+  expect world.courses().map(course => course.ring) == world.yard.rings
+}
+
+test "a world stops exactly at its limit, with every ball in a box" {
+  var world = World(:overtaking)
+  world.run(1.5)
+  expect (world.laps, world.phase, world.next_rest()) == (1, 0.5, 2)
+  world.run(3.25, limit: 3)
+  expect (world.laps, world.phase, world.next_rest()) == (3, 0, 3)
+  world.run(0.5, limit: 3)
+  expect (world.laps, world.phase) == (3, 0)
+}
