@@ -10,7 +10,7 @@ main {
   position: fixed;
   inset: 0;
   display: grid;
-  grid-template: "title" auto "stage" minmax(0, 1fr) "toolbar" auto / minmax(0, 1fr);
+  grid-template: "title ledger" auto "stage ledger" minmax(0, 1fr) "toolbar toolbar" auto / minmax(0, 1fr) 15.5rem;
   padding: 14px 18px;
   user-select: none;
 }
@@ -30,3 +30,16 @@ main > header p { margin: 0; color: #c3c1dd; }
 .toolbar select { width: auto; }
 .toolbar input[type=range] { width: 6.5rem; margin-inline: 4px; }
 .laps { min-width: 4.6rem; white-space: nowrap; }
+
+.ledger { grid-area: ledger; position: relative; align-self: start; display: flex; flex-direction: column; max-height: calc(100% - 10px); padding: 10px 5px; }
+.ledger h2 { margin: 0 8px 4px; font-size: 1.1rem; font-weight: 500; }
+.ledger ul { margin: 0; padding: 0; list-style: none; overflow: auto; }
+.ledger li { display: flex; align-items: center; gap: 9px; margin: 0; padding: 6px 8px; border-radius: 8px; }
+.ledger li.lit { background: #ffffff14; }
+.ledger svg { flex: none; width: 48px; height: 34px; fill: none; }
+.ledger svg * { vector-effect: non-scaling-stroke; }
+.ledger circle { stroke: #ffffff24; }
+.ledger polygon { stroke: #ffe2a0; stroke-width: 1.3; }
+.lengths { display: flex; flex-wrap: wrap; gap: 2px; }
+.run { min-width: 19px; padding-inline: 3px; border-radius: 10px; color: #0c0e1c; font-size: 12px; font-weight: 700; line-height: 19px; text-align: center; }
+.tally { margin: 6px 8px 0; font-size: 0.86rem; }

@@ -8,6 +8,7 @@ import widgets/tooltips { Tooltips }
 import ./camera { Camera }
 import ./draw/bands { Paper }
 import ./draw/picture
+import ./ledger { Ledger }
 import ./session
 import ./toolbar { Toolbar }
 
@@ -51,6 +52,7 @@ task play {
       canvas,
       edit paper,
       session.world,
+      session.pointed_out,
       camera.view(vec2(F32(canvas.client_width), F32(canvas.client_height))),
     )
   }
@@ -72,6 +74,7 @@ view Page() {
         <p class="alert">"This page needs a browser that has WebGPU."</p>
       }
     </div>
+    <Ledger/>
     <Toolbar/>
     <Tooltips/>
   </main>

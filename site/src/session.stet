@@ -15,14 +15,24 @@ var playback = Playback.playing
 // Each four notches double the speed.
 pub var tempo = 3
 
-pub live is_playing = @playback == :playing
+// A place on the ring that the pointer is over, on the track or in the ledger.
+pub var pointed_out: Int? = none
+
+// The world changes at every frame, so views read these, which seldom do.
+pub live layout = @world.layout
+pub live rings = @world.yard.rings
+pub live tray = @world.yard.tray
 pub live laps = @world.laps
+
+pub live is_playing = @playback == :playing
 pub live laps_per_second = F32(2).pow(F32(@tempo) / 4)
 
 pub fn set_tempo(notch: Int) { @tempo = notch }
 
+pub fn point_out(place: Int?) { @pointed_out = place }
+
 pub fn open(chosen: Scene) {
-  @scene = chosen
+  (@scene, @pointed_out) = (chosen, none)
   @world = World(chosen, past: @world.history)
   if not @is_playing { @playback = :stopping(0) }
 }
