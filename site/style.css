@@ -17,6 +17,10 @@ main {
 
 canvas { position: fixed; inset: 0; width: 100%; height: 100%; touch-action: none; }
 
+.switches { position: fixed; inset: 0; overflow: clip; pointer-events: none; }
+.switches button { position: absolute; min-height: 0; aspect-ratio: 1; padding: 0; border-radius: 50%; translate: -50% -50%; cursor: pointer; pointer-events: auto; }
+.switches button:hover { background: #ffe2a030; }
+
 main > header { grid-area: title; position: relative; pointer-events: none; text-shadow: 0 0 12px #090b1a, 0 0 4px #090b1a; }
 h1 { margin: 0; font-size: 1.65rem; font-weight: 500; color: #fff4dc; }
 main > header p { margin: 0; color: #c3c1dd; }
@@ -43,3 +47,5 @@ main > header p { margin: 0; color: #c3c1dd; }
 .lengths { display: flex; flex-wrap: wrap; gap: 2px; }
 .run { min-width: 19px; padding-inline: 3px; border-radius: 10px; color: #0c0e1c; font-size: 12px; font-weight: 700; line-height: 19px; text-align: center; }
 .tally { margin: 6px 8px 0; font-size: 0.86rem; }
+
+.toasts { --toasts-inset: auto 18px 76px auto; }

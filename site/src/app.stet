@@ -2,15 +2,16 @@
 import browser
 import gpu
 import graphics
-import page
 import shading { vec2 }
+import widgets/toasts { ToastList }
 import widgets/tooltips { Tooltips }
-import ./camera { Camera }
 import ./draw/bands { Paper }
 import ./draw/picture
 import ./ledger { Ledger }
 import ./session
+import ./switch_buttons { SwitchButtons }
 import ./toolbar { Toolbar }
+import ./viewport
 
 var screen: HTMLCanvasElement? = none
 var has_gpu: Bool? = none
@@ -42,19 +43,9 @@ task play {
     session.tick(seconds)
 
     graphics.resize_to_display(canvas)
-    stage = page.rect(".stage") else continue
-    camera = Camera.fitting(
-      session.world.layout,
-      vec2(F32(stage.x), F32(stage.y)),
-      vec2(F32(stage.width), F32(stage.height)),
-    )
-    picture.draw(
-      canvas,
-      edit paper,
-      session.world,
-      session.pointed_out,
-      camera.view(vec2(F32(canvas.client_width), F32(canvas.client_height))),
-    )
+    viewport.fit(session.world.layout)
+    view = viewport.camera.view(vec2(F32(canvas.client_width), F32(canvas.client_height)))
+    picture.draw(canvas, edit paper, session.world, session.pointed_out, view)
   }
 }
 
@@ -65,6 +56,7 @@ view Page() {
       aria-label="Runs of colored beads racing round looping tracks"
       on.mount={@screen = element}
     ></canvas>
+    if @has_gpu == true { <SwitchButtons/> }
     <header>
       <h1>"Trains That Pass Through"</h1>
       <p>"Long runs overtake short ones, and both come out whole."</p>
@@ -77,5 +69,6 @@ view Page() {
     <Ledger/>
     <Toolbar/>
     <Tooltips/>
+    <ToastList/>
   </main>
 }

@@ -14,7 +14,7 @@ fn entry_of(ring: Ring) -> Entry {
 }
 
 pub view Ledger() {
-  live entries = session.rings.map(entry_of).sorted_by(entry => entry.first_place)
+  live entries = session.yard.rings.map(entry_of).sorted_by(entry => entry.first_place)
 
   <aside class="ledger panel" aria-label="Runs found on each ring">
     <h2>"Runs found"</h2>
@@ -22,16 +22,16 @@ pub view Ledger() {
       for entry in @entries { <Row entry={entry}/> }
     </ul>
     <p class="tally muted">
-      "{@entries.sum(entry => entry.balls)} on the track, {session.tray} in the tray"
+      "{@entries.sum(entry => entry.balls)} on the track, {session.yard.tray} in the tray"
     </p>
   </aside>
 }
 
 view Row(entry: Entry) {
   <li
-    on.pointerenter={session.point_out(entry.first_place)}
-    on.pointerleave={session.point_out(none)}
-    class.lit={session.pointed_out is some(place) and entry.places.has(place)}
+    on.pointerenter={session.point_out([entry.first_place])}
+    on.pointerleave={session.point_out([])}
+    class.lit={session.pointed_out.any(place => entry.places.has(place))}
   >
     <Outline layout={session.layout} places={entry.places}/>
     <div>

@@ -18,3 +18,4 @@ pub const track_bed: Rgb = srgb(0x0c0e1c)
 pub const rail: Rgb = srgb(0x8b86a3)
 pub const empty_box: Rgb = srgb(0x3a3c58)
 pub const brass: Rgb = srgb(0xffe2a0)
+pub const alarm: Rgb = srgb(0xff2a1e)

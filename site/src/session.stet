@@ -1,4 +1,6 @@
 // The world that's on the page, and how the person has asked for it to run.
+import widgets/toasts
+import ./edits { Edit }
 import ./scenes { Scene }
 import ./world { World }
 
@@ -8,6 +10,9 @@ type Playback = playing | stopping(Int)
 // A lap that's under way when the world is stopped is finished at no less than this speed.
 const stopping_speed: F32 = 3
 
+// And one that keeps an edit waiting is finished at this speed.
+const hurrying_speed: F32 = 16
+
 pub var scene = Scene.junction
 pub var world = World(:junction)
 var playback = Playback.playing
@@ -15,13 +20,15 @@ var playback = Playback.playing
 // Each four notches double the speed.
 pub var tempo = 3
 
-// A place on the ring that the pointer is over, on the track or in the ledger.
-pub var pointed_out: Int? = none
+// Edits wait here until the lap that's under way has ended.
+var requests: List<Edit> = []
+
+// A place on each ring that the pointer is over, on the track or in the ledger.
+pub var pointed_out: List<Int> = []
 
 // The world changes at every frame, so views read these, which seldom do.
 pub live layout = @world.layout
-pub live rings = @world.yard.rings
-pub live tray = @world.yard.tray
+pub live yard = @world.yard
 pub live laps = @world.laps
 
 pub live is_playing = @playback == :playing
@@ -29,10 +36,12 @@ pub live laps_per_second = F32(2).pow(F32(@tempo) / 4)
 
 pub fn set_tempo(notch: Int) { @tempo = notch }
 
-pub fn point_out(place: Int?) { @pointed_out = place }
+pub fn point_out(places: [Int]) { @pointed_out = places.list() }
+
+pub fn request(change: Edit) { @requests.push(change) }
 
 pub fn open(chosen: Scene) {
-  (@scene, @pointed_out) = (chosen, none)
+  (@scene, @requests, @pointed_out) = (chosen, [], [])
   @world = World(chosen, past: @world.history)
   if not @is_playing { @playback = :stopping(0) }
 }
@@ -49,8 +58,29 @@ pub fn step() {
 }
 
 pub fn tick(seconds: F32) {
+  @world.animate(seconds)
+  if not @requests.is_empty() {
+    @world.run(seconds * hurrying_speed, limit: @world.next_rest())
+    if @world.phase == 0 { make_edits() }
+    return
+  }
+
   match @playback {
     :playing => @world.run(seconds * @laps_per_second)
     :stopping(last) => @world.run(seconds * max(@laps_per_second, stopping_speed), limit: last)
   }
+}
+
+fn make_edits() {
+  for change in @requests.take() {
+    _ = @world.make(change) catch refusal { report(edits.explain(refusal)) }
+  }
+}
+
+// One notice is enough, however many edits are refused while it shows.
+action report(text: Text) {
+  skip if running
+
+  toasts.show(text, kind: :warning, duration: 5s)
+  await sleep(5s)
 }

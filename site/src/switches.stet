@@ -13,6 +13,10 @@ pub fn is_thrown(yard: Yard, switch: Switch) -> Bool {
   not switch.a.wheel.has(cells[(spot.at - 1).floor_mod(cells.size)].place)
 }
 
+pub fn would_split(yard: Yard, switch: Switch) -> Bool {
+  yard.spot_of(switch.a.place()).ring == yard.spot_of(switch.b.place()).ring
+}
+
 // Whether the carrier passes it empty on both tracks. Throwing it then breaks up no run.
 pub fn is_clear(yard: Yard, switch: Switch) -> Bool {
   load_at(yard, switch.a) == 0 and load_at(yard, switch.b) == 0

@@ -1,10 +1,11 @@
 // A yard on a layout, with the clock that sends the carriers round.
-import shading { Vec2, mix }
+import shading { Vec2, mix, saturate }
+import ./edits { Edit }
 import ./history { History }
 import ./layout { Layout }
 import ./motion { Course }
 import ./rules/ring { Ring }
-import ./rules/yard { Yard }
+import ./rules/yard { Refusal, Yard }
 import ./scenes { Scene }
 import ./switches
 
@@ -17,7 +18,14 @@ pub type World {
   pub readonly laps: Int,
   pub readonly phase: F32 = 0,
   pub readonly throws: List<F32>,
+  pub readonly alarm: Alarm = Alarm {},
 }
+
+// The places of a ring that was refused. Its strength fades from 1 to 0.
+pub data Alarm { places: List<Int> = [], strength: F32 = 0 }
+
+const throw_seconds: F32 = 0.25
+const alarm_seconds: F32 = 2.5
 
 // A scene has already been running for a while when it opens, so that it has a past to show.
 pub fn World.new(scene: Scene, take past: History = History.new()) -> World {
@@ -48,6 +56,30 @@ fn World.finish_lap(edit self) {
   @yard.step()
   @laps += 1
   @history.plan(@laps, @yard)
+}
+
+// Edits are made between laps, while every ball is in a box.
+pub fn World.make(edit self, change: Edit) {
+  require @phase == 0
+
+  _ = edits.apply(edit @yard, @layout, change) catch refusal {
+    if refusal is :too_full(cells) {
+      @alarm = Alarm { places: cells.map(cell => cell.place), strength: 1 }
+    }
+
+    fail refusal
+  }
+
+  @history.plan(@laps, @yard)
+}
+
+// Moves the things that go by the clock, and not by the count of laps.
+pub fn World.animate(edit self, seconds: F32) {
+  @alarm.strength = max(@alarm.strength - seconds / alarm_seconds, 0)
+  for number, switch in @layout.switches {
+    change = if switches.is_thrown(@yard, switch) { seconds } else { -seconds }
+    @throws[number] = saturate(@throws[number] + change / throw_seconds)
+  }
 }
 
 // There's one for each of the yard's rings.

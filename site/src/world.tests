@@ -13,3 +13,13 @@ test "a world stops exactly at its limit, with every ball in a box" {
   world.run(0.5, limit: 3)
   expect (world.laps, world.phase) == (3, 0)
 }
+
+test "a thrown switch joins two rings at once, and swings over in a moment" {
+  var world = World(:rosette)
+  world.make(:throw(4))
+  expect world.yard.rings.size == 12 and world.courses().size == 12
+  world.animate(throw_seconds / 2)
+  expect world.throws[4] == 0.5 and world.throws[5] == 0
+  world.animate(throw_seconds)
+  expect world.throws[4] == 1
+}

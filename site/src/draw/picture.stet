@@ -6,19 +6,21 @@ import ../palette
 import ../world { World }
 import ./bands { Paper }
 import ./beads
+import ./knobs
 import ./strokes
 import ./track
 import ./trains
 
-pub fn draw(canvas: HTMLCanvasElement, edit paper: Paper, world: World, pointed_out: Int?, view: Camera2d) {
+pub fn draw(canvas: HTMLCanvasElement, edit paper: Paper, world: World, pointed_out: [Int], view: Camera2d) {
   paper.catch_up(world.layout, world.history)
   frame = Frame.new(canvas)
   pixel_size = view.size.y / F32(frame.height)
+  flat = knobs.rods_of(world) + knobs.strokes_of(world) + track.strokes_of(world, pointed_out) + trains.couplings_of(world)
   frame.render_to_screen(palette.night, (edit pass) => {
     pass.camera = view
     paper.draw(edit pass, world, pixel_size)
-    strokes.draw(edit pass, track.strokes_of(world, pointed_out), :alpha, pixel_size)
-    strokes.draw(edit pass, trains.couplings_of(world), :alpha, pixel_size)
+    strokes.draw(edit pass, flat, :alpha, pixel_size)
+    strokes.draw(edit pass, track.alarm_of(world), :add, pixel_size)
     beads.draw(edit pass, trains.beads_of(world), pixel_size)
   })
 }

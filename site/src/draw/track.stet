@@ -8,11 +8,11 @@ const rail_width: F32 = 0.075
 
 // The rails are what shows of a wider stroke under the bed, so tracks merge cleanly where they
 // cross.
-pub fn strokes_of(world: World, pointed_out: Int?) -> List<Stroke> {
+pub fn strokes_of(world: World, pointed_out: [Int]) -> List<Stroke> {
   var rails = List<Stroke>(), bed = List<Stroke>(), boxes = List<Stroke>()
   for ring in world.yard.rings {
     path = world.path(ring, 0, F32(ring.cells.size))
-    if ring.cells.any(cell => cell.place == pointed_out) {
+    if ring.cells.any(cell => pointed_out.has(cell.place)) {
       strokes.add_line(edit rails, path, half_width + rail_width, palette.brass.opaque())
     } else {
       strokes.add_line(edit rails, path, half_width, palette.rail.opaque())
@@ -25,4 +25,11 @@ pub fn strokes_of(world: World, pointed_out: Int?) -> List<Stroke> {
   }
 
   rails + bed + boxes
+}
+
+// The ring that an edit would have overfilled glows red for a moment.
+pub fn alarm_of(world: World) -> List<Stroke> {
+  if world.alarm.strength == 0 { return [] }
+  glow = palette.alarm.with_alpha(0.5 * world.alarm.strength * world.alarm.strength)
+  world.alarm.places.map(place => dot(world.layout.point(place, 0.5, world.throws), 1.7, glow, blur: 1.7))
 }

@@ -1,0 +1,34 @@
+import test_tabs { css, wait }
+import ./looking { brightness, color_at, draw_frame, open_scene, pixel_of }
+import ./scenes { Scene }
+
+with test_tabs
+
+test "a click on a knob splits a ring, and another joins it again" {
+  set_time_limit(180s)
+  tab = open_scene(:eight)
+  layout = Scene.eight.layout()
+  switch = layout.switches[0]
+  face = switch.knob() + switch.heading().perpendicular() * 0.58
+  straight_track = switch.a.point(0) + (switch.a.point(0) - switch.center()) * (0.585 / 0.95)
+  draw_frame(tab)
+  expect tab.texts(css(".ledger small")) == ["29 balls in 128 boxes"]
+  expect tab.attribute("Switch 1", "aria-pressed") == "true"
+  expect brightness(color_at(tab, layout, face)) > 200
+  rail_when_thrown = color_at(tab, layout, straight_track)
+
+  (x, y) = pixel_of(tab, layout, switch.knob())
+  tab.point_at(css("main"), x, y)
+  tab.pointer_down()
+  tab.pointer_up()
+  wait(300ms)
+  draw_frame(tab)
+  expect tab.count(css(".ledger li")) == 2
+  expect tab.attribute("Switch 1", "aria-pressed") == "false"
+  expect brightness(color_at(tab, layout, face)) < 90
+  expect color_at(tab, layout, straight_track).r > rail_when_thrown.r + 60
+
+  tab.click("Switch 1")
+  wait(50ms)
+  expect tab.texts(css(".run")) == ["8", "6", "5", "4", "3", "2", "1"]
+}
