@@ -16,6 +16,7 @@ main {
 }
 
 canvas { position: fixed; inset: 0; width: 100%; height: 100%; touch-action: none; }
+canvas.on-track { cursor: crosshair; }
 
 .switches { position: fixed; inset: 0; overflow: clip; pointer-events: none; }
 .switches button { position: absolute; min-height: 0; aspect-ratio: 1; padding: 0; border-radius: 50%; translate: -50% -50%; cursor: pointer; pointer-events: auto; }
@@ -24,6 +25,7 @@ canvas { position: fixed; inset: 0; width: 100%; height: 100%; touch-action: non
 main > header { grid-area: title; position: relative; pointer-events: none; text-shadow: 0 0 12px #090b1a, 0 0 4px #090b1a; }
 h1 { margin: 0; font-size: 1.65rem; font-weight: 500; color: #fff4dc; }
 main > header p { margin: 0; color: #c3c1dd; }
+main > header .hint { color: #ffe2a0; }
 
 .stage { grid-area: stage; position: relative; display: grid; place-items: center; pointer-events: none; }
 

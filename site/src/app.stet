@@ -8,6 +8,7 @@ import widgets/tooltips { Tooltips }
 import ./draw/bands { Paper }
 import ./draw/picture
 import ./ledger { Ledger }
+import ./pointer
 import ./session
 import ./switch_buttons { SwitchButtons }
 import ./toolbar { Toolbar }
@@ -45,7 +46,7 @@ task play {
     graphics.resize_to_display(canvas)
     viewport.fit(session.world.layout)
     view = viewport.camera.view(vec2(F32(canvas.client_width), F32(canvas.client_height)))
-    picture.draw(canvas, edit paper, session.world, session.pointed_out, view)
+    picture.draw(canvas, edit paper, session.world, session.focus, view)
   }
 }
 
@@ -54,12 +55,20 @@ view Page() {
     <canvas
       role="img"
       aria-label="Runs of colored beads racing round looping tracks"
+      class.on-track={session.focus.box is not none}
       on.mount={@screen = element}
+      on.pointerdown={pointer.press(event)}
+      on.pointermove={pointer.move(event)}
+      on.pointerup={pointer.lift(event)}
+      on.pointercancel={pointer.lift(event)}
+      on.pointerleave={pointer.hover(none)}
+      on.contextmenu={event.prevent_default()}
     ></canvas>
     if @has_gpu == true { <SwitchButtons/> }
     <header>
       <h1>"Trains That Pass Through"</h1>
       <p>"Long runs overtake short ones, and both come out whole."</p>
+      <p class="hint">"Drag along a track to paint a run. Press a knob to join or split rings."</p>
     </header>
     <div class="stage">
       if @has_gpu == false {

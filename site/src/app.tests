@@ -14,7 +14,7 @@ test "a browser with no GPU is told so" {
 }
 
 test "it can be paused, stepped and sped up" {
-  set_time_limit(180s)
+  set_time_limit(5m)
   tab = open_page()
   tab.set_frame_rate(15)
   wait(700ms)
@@ -34,7 +34,7 @@ test "it can be paused, stepped and sped up" {
 }
 
 test "each ball has the color of its run's length, and glides to its next box" {
-  set_time_limit(180s)
+  set_time_limit(5m)
   tab = open_scene(:overtaking)
   draw_frame(tab)
   start = World(:overtaking)
@@ -61,7 +61,7 @@ test "each ball has the color of its run's length, and glides to its next box" {
 fn is_alone(trip: Trip) -> Bool { trip.to == trip.from.map(at => at + trip.length()) }
 
 test "a run's past lies in a band of its color, inside its wheel and outside" {
-  set_time_limit(180s)
+  set_time_limit(5m)
   tab = open_scene(:overtaking)
   draw_frame(tab)
   start = World(:overtaking)

@@ -1,4 +1,5 @@
 // The list of rings, with the run lengths that were found on each after the latest lap.
+import ./focus { Focus }
 import ./layout { Layout }
 import ./palette
 import ./rules/ring { Ring, balls_in }
@@ -29,9 +30,9 @@ pub view Ledger() {
 
 view Row(entry: Entry) {
   <li
-    on.pointerenter={session.point_out([entry.first_place])}
-    on.pointerleave={session.point_out([])}
-    class.lit={session.pointed_out.any(place => entry.places.has(place))}
+    on.pointerenter={session.point_out(Focus { rings: [entry.first_place] })}
+    on.pointerleave={session.point_out(Focus {})}
+    class.lit={session.focus.rings.any(place => entry.places.has(place))}
   >
     <Outline layout={session.layout} places={entry.places}/>
     <div>

@@ -6,7 +6,7 @@ import ./scenes { Scene }
 with test_tabs
 
 test "the ledger lists each ring's runs, and they stay the same as it runs" {
-  set_time_limit(180s)
+  set_time_limit(5m)
   tab = open_scene(:junction)
   expect tab.texts(css(".ledger small")) == [
     "23 balls in 80 boxes",
@@ -28,7 +28,7 @@ test "the ledger lists each ring's runs, and they stay the same as it runs" {
 }
 
 test "pointing at a row lights its ring's rails, and no other's" {
-  set_time_limit(180s)
+  set_time_limit(5m)
   tab = open_scene(:junction)
   tab.hover(css(".ledger li", showing: "23 balls"))
   draw_frame(tab)

@@ -5,6 +5,7 @@ import ./camera { Camera }
 import ./layout { Layout }
 import ./palette
 import ./scenes { Scene }
+import ./world { World }
 
 // Drawing is slow without a real GPU, so it's only on while a test looks.
 pub fn open_page() -> BrowserTab {
@@ -57,4 +58,15 @@ pub fn length_shown(color: TestColor) -> Int? {
 fn likeness(seen: shading.Vec3, length: Int) -> F32 {
   color = palette.run_color(length).to_srgb()
   seen.dot(shading.vec3(color.r, color.g, color.b).normalize_or_zero())
+}
+
+// Drags the pointer from the middle of one box to the middle of another.
+pub fn drag_over(tab: BrowserTab, world: World, from: Int, to: Int) {
+  (x, y) = pixel_of(tab, world.layout, world.middle_of(from))
+  tab.point_at(css("canvas"), x, y)
+  tab.pointer_down()
+  (to_x, to_y) = pixel_of(tab, world.layout, world.middle_of(to))
+  tab.point_at(css("canvas"), to_x, to_y)
+  tab.pointer_up()
+  wait(50ms)
 }

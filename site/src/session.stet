@@ -1,6 +1,7 @@
 // The world that's on the page, and how the person has asked for it to run.
 import widgets/toasts
 import ./edits { Edit }
+import ./focus { Focus }
 import ./scenes { Scene }
 import ./world { World }
 
@@ -23,8 +24,10 @@ pub var tempo = 3
 // Edits wait here until the lap that's under way has ended.
 var requests: List<Edit> = []
 
-// A place on each ring that the pointer is over, on the track or in the ledger.
-pub var pointed_out: List<Int> = []
+// The world stands still under a brush.
+var is_held = false
+
+pub var focus = Focus {}
 
 // The world changes at every frame, so views read these, which seldom do.
 pub live layout = @world.layout
@@ -36,12 +39,14 @@ pub live laps_per_second = F32(2).pow(F32(@tempo) / 4)
 
 pub fn set_tempo(notch: Int) { @tempo = notch }
 
-pub fn point_out(places: [Int]) { @pointed_out = places.list() }
+pub fn point_out(focus: Focus) { @focus = focus }
+
+pub fn hold(is_held: Bool) { @is_held = is_held }
 
 pub fn request(change: Edit) { @requests.push(change) }
 
 pub fn open(chosen: Scene) {
-  (@scene, @requests, @pointed_out) = (chosen, [], [])
+  (@scene, @requests, @focus) = (chosen, [], Focus {})
   @world = World(chosen, past: @world.history)
   if not @is_playing { @playback = :stopping(0) }
 }
@@ -59,7 +64,7 @@ pub fn step() {
 
 pub fn tick(seconds: F32) {
   @world.animate(seconds)
-  if not @requests.is_empty() {
+  if @is_held or not @requests.is_empty() {
     @world.run(seconds * hurrying_speed, limit: @world.next_rest())
     if @world.phase == 0 { make_edits() }
     return

@@ -1,5 +1,6 @@
 // An invisible button lies over each switch's knob, for the pointer, the keyboard and screen
 // readers.
+import ./focus { Focus }
 import ./layout { Switch, knob_radius }
 import ./session
 import ./switches
@@ -32,7 +33,7 @@ view SwitchButton(number: Int, switch: Switch) {
     style.top="{@at.y}px"
     style.width="{@width}px"
     on.click={session.request(:throw(number))}
-    on.pointerenter={session.point_out([switch.a.place(), switch.b.place()])}
-    on.pointerleave={session.point_out([])}
+    on.pointerenter={session.point_out(Focus { rings: [switch.a.place(), switch.b.place()] })}
+    on.pointerleave={session.point_out(Focus {})}
   ></button>
 }

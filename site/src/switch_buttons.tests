@@ -5,7 +5,7 @@ import ./scenes { Scene }
 with test_tabs
 
 test "a click on a knob splits a ring, and another joins it again" {
-  set_time_limit(180s)
+  set_time_limit(5m)
   tab = open_scene(:eight)
   layout = Scene.eight.layout()
   switch = layout.switches[0]

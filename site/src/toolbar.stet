@@ -1,5 +1,6 @@
 // The controls along the bottom of the window.
 import icons { Icon }
+import ./pointer
 import ./scenes { Scene }
 import ./session
 
@@ -11,6 +12,7 @@ pub view Toolbar() {
       </select>
     </div>
     <Transport/>
+    <Tools/>
   </footer>
 }
 
@@ -26,9 +28,7 @@ view Transport() {
     >
       <Icon name={if session.is_playing { icons.pause } else { icons.play }}/>
     </button>
-    <button class="ghost icon" aria-label="One lap" data-tip="One lap" on.click={session.step()}>
-      <Icon name={icons.step_forward}/>
-    </button>
+    <Button label="One lap" icon={icons.step_forward} on.click={session.step()}/>
     <input
       type="range"
       aria-label="Speed"
@@ -40,4 +40,31 @@ view Transport() {
     />
     <span class="laps number muted">"Lap {session.laps.with_commas()}"</span>
   </div>
+}
+
+view Tools() {
+  <div class="panel group">
+    <Button
+      label="Paint"
+      icon={icons.brush}
+      aria-pressed={pointer.tool == :paint}
+      on.click={pointer.choose(:paint)}
+    />
+    <Button
+      label="Erase"
+      icon={icons.eraser}
+      aria-pressed={pointer.tool == :erase}
+      on.click={pointer.choose(:erase)}
+    />
+    <Button
+      label="Scatter new runs"
+      icon={icons.dices}
+      on.click={session.request(:scatter(Random.below(1_000_000)))}
+    />
+    <Button label="Clear the track" icon={icons.trash_2} on.click={session.request(:clear)}/>
+  </div>
+}
+
+view Button(label: Str, icon: icons.Drawing, ...button) {
+  <button class="ghost icon" aria-label={label} data-tip={label} ...><Icon name={icon}/></button>
 }

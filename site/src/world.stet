@@ -85,6 +85,8 @@ pub fn World.animate(edit self, seconds: F32) {
 // There's one for each of the yard's rings.
 pub fn World.courses(self) -> [Course] { @history.current().courses }
 
+pub fn World.middle_of(self, place: Int) -> Vec2 { @layout.point(place, 0.5, @throws) }
+
 // The point that's `along` boxes round a ring, where the middle of its first box is at 0.5.
 pub fn World.point(self, ring: Ring, along: F32) -> Vec2 {
   at = along.floor().to_int_clamped().floor_mod(ring.cells.size)

@@ -24,13 +24,24 @@ pub fn strokes_of(world: World) -> List<Stroke> {
 fn knob(switch: Switch, thrown: F32) -> List<Stroke> {
   (at, ahead) = (switch.knob(), switch.heading() * 0.42)
   aside = switch.heading().perpendicular() * mix(0.22, 0.34, thrown)
-  (face, mark) = (palette.track_bed.mix(palette.brass, thrown), palette.brass.mix(palette.track_bed, thrown))
+  (face, mark) =
+    (palette.track_bed.mix(palette.brass, thrown), palette.brass.mix(palette.track_bed, thrown))
   far_aside = aside * (1 - 2 * thrown)
   [
     dot(at, knob_radius + 0.7, palette.night.with_alpha(0.9), blur: 0.7),
     dot(at, knob_radius, palette.brass.opaque()),
     dot(at, knob_radius - 0.1, face.opaque()),
-    Stroke { from: at - ahead + aside, to: at + ahead + far_aside, radius: 0.075, color: mark.opaque() },
-    Stroke { from: at - ahead - aside, to: at + ahead - far_aside, radius: 0.075, color: mark.opaque() },
+    Stroke {
+      from: at - ahead + aside,
+      to: at + ahead + far_aside,
+      radius: 0.075,
+      color: mark.opaque(),
+    },
+    Stroke {
+      from: at - ahead - aside,
+      to: at + ahead - far_aside,
+      radius: 0.075,
+      color: mark.opaque(),
+    },
   ]
 }

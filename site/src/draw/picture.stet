@@ -2,6 +2,7 @@
 import browser
 import graphics { Frame }
 import shading { Camera2d }
+import ../focus { Focus }
 import ../palette
 import ../world { World }
 import ./bands { Paper }
@@ -11,11 +12,20 @@ import ./strokes
 import ./track
 import ./trains
 
-pub fn draw(canvas: HTMLCanvasElement, edit paper: Paper, world: World, pointed_out: [Int], view: Camera2d) {
+pub fn draw(
+  canvas: HTMLCanvasElement,
+  edit paper: Paper,
+  world: World,
+  focus: Focus,
+  view: Camera2d,
+) {
   paper.catch_up(world.layout, world.history)
   frame = Frame.new(canvas)
   pixel_size = view.size.y / F32(frame.height)
-  flat = knobs.rods_of(world) + knobs.strokes_of(world) + track.strokes_of(world, pointed_out) + trains.couplings_of(world)
+  flat = knobs.rods_of(world)
+    + knobs.strokes_of(world)
+    + track.strokes_of(world, focus)
+    + trains.couplings_of(world)
   frame.render_to_screen(palette.night, (edit pass) => {
     pass.camera = view
     paper.draw(edit pass, world, pixel_size)

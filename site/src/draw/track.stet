@@ -1,4 +1,5 @@
 // The track: a dark bed between two rails, with a dot for each box.
+import ../focus { Focus }
 import ../palette
 import ../world { World }
 import ./strokes { Stroke, dot }
@@ -8,11 +9,11 @@ const rail_width: F32 = 0.075
 
 // The rails are what shows of a wider stroke under the bed, so tracks merge cleanly where they
 // cross.
-pub fn strokes_of(world: World, pointed_out: [Int]) -> List<Stroke> {
+pub fn strokes_of(world: World, focus: Focus) -> List<Stroke> {
   var rails = List<Stroke>(), bed = List<Stroke>(), boxes = List<Stroke>()
   for ring in world.yard.rings {
     path = world.path(ring, 0, F32(ring.cells.size))
-    if ring.cells.any(cell => pointed_out.has(cell.place)) {
+    if ring.cells.any(cell => focus.rings.has(cell.place)) {
       strokes.add_line(edit rails, path, half_width + rail_width, palette.brass.opaque())
     } else {
       strokes.add_line(edit rails, path, half_width, palette.rail.opaque())
@@ -24,6 +25,11 @@ pub fn strokes_of(world: World, pointed_out: [Int]) -> List<Stroke> {
     }
   }
 
+  if focus.box is some(place) {
+    boxes.push(dot(world.middle_of(place), half_width + 0.1, palette.brass.opaque()))
+    boxes.push(dot(world.middle_of(place), half_width - 0.05, palette.empty_box.opaque()))
+  }
+
   rails + bed + boxes
 }
 
@@ -31,5 +37,5 @@ pub fn strokes_of(world: World, pointed_out: [Int]) -> List<Stroke> {
 pub fn alarm_of(world: World) -> List<Stroke> {
   if world.alarm.strength == 0 { return [] }
   glow = palette.alarm.with_alpha(0.5 * world.alarm.strength * world.alarm.strength)
-  world.alarm.places.map(place => dot(world.layout.point(place, 0.5, world.throws), 1.7, glow, blur: 1.7))
+  world.alarm.places.map(place => dot(world.middle_of(place), 1.7, glow, blur: 1.7))
 }

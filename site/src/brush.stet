@@ -1,0 +1,35 @@
+// Works out which boxes the pointer is on.
+import shading { Vec2 }
+import ./world { World }
+
+// A drag lets go of its track when the pointer strays this many boxes from it.
+const leash: F32 = 2.5
+
+// The nearest box that's no farther away than `reach`.
+pub fn box_near(world: World, point: Vec2, reach: F32) -> Int? {
+  places = List.filled_by(world.layout.box_count(), place => place)
+  nearest = try places.min_by(place => distance(world, place, point))
+  if distance(world, nearest, point) <= reach { nearest } else { none }
+}
+
+// The boxes that a drag passes on its way from a box to a point. It follows the ring, so a quick or
+// shaky hand still paints one unbroken run.
+pub fn boxes_toward(world: World, from: Int, point: Vec2, reach: F32) -> List<Int> {
+  spot = world.yard.spot_of(from)
+  cells = world.yard.rings[spot.ring].cells
+  var passed = List<Int>(), at: Int = spot.at
+  loop {
+    choices = [at, (at + 1) % cells.size, (at - 1).floor_mod(cells.size)]
+    next = choices.min_by(choice => distance(world, cells[choice].place, point)) else at
+    if next == at { break }
+    at = next
+    passed.push(cells[at].place)
+  }
+
+  if distance(world, cells[at].place, point) <= max(leash, reach) { return passed }
+  if box_near(world, point, reach) is some(elsewhere) { [elsewhere] } else { [] }
+}
+
+fn distance(world: World, place: Int, point: Vec2) -> F32 {
+  (world.middle_of(place) - point).length()
+}

@@ -1,0 +1,72 @@
+// What the pointer does on the canvas.
+import shading { Vec2, vec2 }
+import ./brush
+import ./focus { Focus }
+import ./session
+import ./viewport
+
+pub type Tool = paint | erase
+
+// A drag that's painting or erasing, and the latest box that it reached.
+data Drag { pointer_id: Int, has_ball: Bool, place: Int }
+
+pub var tool = Tool.paint
+var drag: Drag? = none
+
+// A place means nothing in another layout, so choosing one ends the drag.
+task end_drag {
+  restart on session.scene
+
+  @drag = none
+  session.hold(false)
+}
+
+pub fn choose(chosen: Tool) { @tool = chosen }
+
+// Shift or the right button borrows the other tool.
+pub fn press(event: PointerEvent) {
+  if @drag is not none { return }
+  place = brush.box_near(session.world, point_of(event), reach_of(event)) else return
+  has_ball = (@tool == :paint) != (event.shift or event.button == 2)
+  @drag = Drag { pointer_id: event.id, has_ball, place }
+  session.hold(true)
+  session.request(:paint(place, has_ball))
+}
+
+pub fn move(event: PointerEvent) {
+  if @drag is some(drag) {
+    if drag.pointer_id == event.id { extend(drag, event) }
+  } else {
+    hover(brush.box_near(session.world, point_of(event), reach_of(event)))
+  }
+}
+
+fn extend(drag: Drag, event: PointerEvent) {
+  places = brush.boxes_toward(session.world, drag.place, point_of(event), reach_of(event))
+  for place in places { session.request(:paint(place, drag.has_ball)) }
+  last = places.last() else return
+  @drag = Drag { ..drag, place: last }
+  hover(last)
+}
+
+pub fn lift(event: PointerEvent) {
+  if @drag?.pointer_id != event.id { return }
+  @drag = none
+  session.hold(false)
+}
+
+pub fn hover(place: Int?) {
+  session.point_out(
+    if place is some(found) { Focus { rings: [found], box: found } } else { Focus {} }
+  )
+}
+
+fn point_of(event: PointerEvent) -> Vec2 {
+  viewport.camera.to_map(vec2(F32(event.x), F32(event.y)))
+}
+
+// How far from a box the pointer may be, in boxes. A finger gets more room than a mouse.
+fn reach_of(event: PointerEvent) -> F32 {
+  pixels: F32 = if event.touch { 16 } else { 8 }
+  max(1.1, pixels / viewport.camera.scale)
+}

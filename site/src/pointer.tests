@@ -1,0 +1,63 @@
+import test_tabs { css, wait }
+import ./looking { color_at, drag_over, draw_frame, length_shown, open_page, open_scene, pixel_of }
+import ./world { World }
+
+with test_tabs
+
+test "a drag paints a run from the tray, and the eraser puts balls back" {
+  set_time_limit(5m)
+  (tab, world) = (open_scene(:overtaking), World(:overtaking))
+  tab.click("Clear the track")
+  drag_over(tab, world, 10, 14)
+  draw_frame(tab)
+  expect tab.texts(css(".run")) == ["5"]
+  expect tab.texts(css(".tally")) == ["5 on the track, 195 in the tray"]
+  expect length_shown(color_at(tab, world.layout, world.middle_of(12))) == 5
+
+  // The two pairs that are left are a run of three, in the middle of passing a run of one.
+  tab.click("Erase")
+  drag_over(tab, world, 12, 12)
+  draw_frame(tab)
+  expect tab.texts(css(".run")) == ["3", "1"]
+  expect [10, 11, 13, 14].map(
+    place => length_shown(color_at(tab, world.layout, world.middle_of(place)))
+  ) == [3, 3, 1, 3]
+}
+
+test "a split that would leave a ring half full is refused, and that ring glows red" {
+  set_time_limit(5m)
+  (tab, world) = (open_scene(:eight), World(:eight))
+  tab.click("Clear the track")
+  drag_over(tab, world, 105, 119)
+  drag_over(tab, world, 120, 76)
+  expect tab.texts(css(".run")) == ["28"]
+
+  tab.click("Switch 1")
+  wait(50ms)
+  draw_frame(tab)
+  expect tab.has_text(css(".toast"), "Refused: that would leave 28 balls in a ring of 56 boxes.")
+  expect tab.texts(css(".ledger small")) == ["28 balls in 128 boxes"]
+  refused = color_at(tab, world.layout, world.middle_of(88))
+  spared = color_at(tab, world.layout, world.middle_of(30))
+  expect refused.r > 150 and refused.r > 2 * refused.b and spared.r < 100
+
+  tab.click("Erase")
+  drag_over(tab, world, 76, 76)
+  tab.click("Switch 1")
+  wait(50ms)
+  expect tab.texts(css(".ledger small")) == ["0 balls in 72 boxes", "27 balls in 56 boxes"]
+}
+
+test "the world stands still while the brush is down" {
+  set_time_limit(5m)
+  (tab, world) = (open_page(), World(:junction))
+  tab.set_frame_rate(15)
+  (x, y) = pixel_of(tab, world.layout, world.middle_of(20))
+  tab.point_at(css("canvas"), x, y)
+  tab.pointer_down()
+  wait(2s)
+  expect tab.texts(css(".laps")) == ["Lap 1"]
+  tab.pointer_up()
+  wait(1400ms)
+  expect tab.texts(css(".laps")) == ["Lap 3"]
+}
