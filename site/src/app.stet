@@ -6,7 +6,7 @@ import shading { vec2 }
 import widgets/toasts { ToastList }
 import widgets/tooltips { Tooltips }
 import ./draw/bands { Paper }
-import ./draw/picture
+import ./draw/picture { Look }
 import ./ledger { Ledger }
 import ./pointer
 import ./session
@@ -46,7 +46,8 @@ task play {
     graphics.resize_to_display(canvas)
     viewport.fit(session.world.layout)
     view = viewport.camera.view(vec2(F32(canvas.client_width), F32(canvas.client_height)))
-    picture.draw(canvas, edit paper, session.world, session.focus, view)
+    look = Look { view, focus: session.focus, shows_carriers: session.shows_carriers }
+    picture.draw(canvas, edit paper, session.world, look)
   }
 }
 

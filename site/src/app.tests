@@ -1,7 +1,9 @@
 import shading { Vec2 }
 import test_tabs { css, open_tab, wait }
 import ./draw/bands { lap_width }
-import ./looking { brightness, color_at, draw_frame, length_shown, open_page, open_scene }
+import ./looking {
+  brightness, color_at, drag_over, draw_frame, length_shown, open_page, open_scene,
+}
 import ./motion { Trip }
 import ./world { World }
 
@@ -83,4 +85,28 @@ test "a run's past lies in a band of its color, inside its wheel and outside" {
 
   expect lengths_seen.size == 4
   expect brightness(color_at(tab, start.layout, Vec2.zero())) < 40
+}
+
+test "the carrier is shown lifting a run off the track" {
+  set_time_limit(5m)
+  (tab, world) = (open_scene(:overtaking), World(:overtaking))
+  tab.click("Clear the track")
+  drag_over(tab, world, 1, 6)
+  tab.click("Carriers")
+  tab.type("Speed", "-8")
+
+  // At 1.75 boxes a second, this brings it to the end of the run.
+  tab.set_frame_rate(10)
+  tab.click("Play")
+  wait(4s)
+  tab.click("Pause")
+  tab.set_frame_rate(60)
+  wait(200ms)
+  draw_frame(tab)
+  on_track = world.layout.point(7, 0, [])
+  inward = -on_track.normalize_or_zero()
+  expect length_shown(color_at(tab, world.layout, on_track + inward * 4.5)) == 6
+  expect brightness(color_at(tab, world.layout, world.middle_of(3))) < 110
+  cart = color_at(tab, world.layout, on_track - inward * 0.45)
+  expect min(cart.r, min(cart.g, cart.b)) > 240
 }

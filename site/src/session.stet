@@ -5,8 +5,9 @@ import ./focus { Focus }
 import ./scenes { Scene }
 import ./world { World }
 
-// `stopping` holds the count of laps at which the world comes to rest.
-type Playback = playing | stopping(Int)
+// `stopping` holds the count of laps at which the world comes to rest. Carriers can be `frozen` in
+// the middle of a lap, but trains always finish theirs, so that every ball is in a box.
+type Playback = playing | stopping(Int) | frozen
 
 // A lap that's under way when the world is stopped is finished at no less than this speed.
 const stopping_speed: F32 = 3
@@ -14,9 +15,13 @@ const stopping_speed: F32 = 3
 // And one that keeps an edit waiting is finished at this speed.
 const hurrying_speed: F32 = 16
 
+// When the carriers are shown, the fastest passes this many boxes in the usual time of a lap.
+const carrier_pace: F32 = 7
+
 pub var scene = Scene.junction
 pub var world = World(:junction)
 var playback = Playback.playing
+pub var shows_carriers = false
 
 // Each four notches double the speed.
 pub var tempo = 3
@@ -35,7 +40,6 @@ pub live yard = @world.yard
 pub live laps = @world.laps
 
 pub live is_playing = @playback == :playing
-pub live laps_per_second = F32(2).pow(F32(@tempo) / 4)
 
 pub fn set_tempo(notch: Int) { @tempo = notch }
 
@@ -52,12 +56,23 @@ pub fn open(chosen: Scene) {
 }
 
 pub fn play_or_pause() {
-  @playback = if @is_playing { :stopping(@world.next_rest()) } else { :playing }
+  @playback = if not @is_playing {
+    :playing
+  } else if @shows_carriers {
+    :frozen
+  } else {
+    :stopping(@world.next_rest())
+  }
+}
+
+pub fn toggle_carriers() {
+  @shows_carriers = not @shows_carriers
+  if @playback == :frozen { @playback = :stopping(@world.next_rest()) }
 }
 
 pub fn step() {
   @playback = match @playback {
-    :playing => :stopping(@world.laps + 1)
+    :playing | :frozen => :stopping(@world.laps + 1)
     :stopping(last) => :stopping(max(last, @world.laps) + 1)
   }
 }
@@ -71,9 +86,20 @@ pub fn tick(seconds: F32) {
   }
 
   match @playback {
-    :playing => @world.run(seconds * @laps_per_second)
-    :stopping(last) => @world.run(seconds * max(@laps_per_second, stopping_speed), limit: last)
+    :playing => @world.run(seconds * laps_per_second())
+    :stopping(last) => @world.run(seconds * laps_per_second(), limit: last)
+    :frozen => {}
   }
+}
+
+fn laps_per_second() -> F32 {
+  usual = F32(2).pow(F32(@tempo) / 4)
+  if @shows_carriers {
+    longest = @world.yard.rings.map(ring => ring.cells.size).max() else panic("a yard has rings")
+    return usual * carrier_pace / F32(longest)
+  }
+
+  if @is_playing { usual } else { max(usual, stopping_speed) }
 }
 
 fn make_edits() {

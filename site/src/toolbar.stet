@@ -13,6 +13,7 @@ pub view Toolbar() {
     </div>
     <Transport/>
     <Tools/>
+    <Extras/>
   </footer>
 }
 
@@ -62,6 +63,19 @@ view Tools() {
       on.click={session.request(:scatter(Random.below(1_000_000)))}
     />
     <Button label="Clear the track" icon={icons.trash_2} on.click={session.request(:clear)}/>
+  </div>
+}
+
+view Extras() {
+  <div class="panel group">
+    <button
+      class="ghost"
+      data-tip="Slow down, and watch the rule at work"
+      aria-pressed={session.shows_carriers}
+      on.click={session.toggle_carriers()}
+    >
+      "Carriers"
+    </button>
   </div>
 }
 

@@ -5,16 +5,6 @@ import ../palette
 import ../world { World }
 import ./strokes { Stroke, dot }
 
-// These go under the track.
-pub fn rods_of(world: World) -> List<Stroke> {
-  world.layout.switches.map(switch => Stroke {
-    from: switch.center(),
-    to: switch.knob(),
-    radius: 0.06,
-    color: palette.brass.with_alpha(0.45),
-  })
-}
-
 pub fn strokes_of(world: World) -> List<Stroke> {
   var all = List<Stroke>()
   for number, switch in world.layout.switches { all.append(knob(switch, world.throws[number])) }
@@ -29,6 +19,7 @@ fn knob(switch: Switch, thrown: F32) -> List<Stroke> {
   far_aside = aside * (1 - 2 * thrown)
   [
     dot(at, knob_radius + 0.7, palette.night.with_alpha(0.9), blur: 0.7),
+    Stroke { from: switch.center(), to: at, radius: 0.06, color: palette.brass.with_alpha(0.45) },
     dot(at, knob_radius, palette.brass.opaque()),
     dot(at, knob_radius - 0.1, face.opaque()),
     Stroke {
