@@ -3,6 +3,7 @@ import widgets/toasts
 import ./edits { Edit }
 import ./focus { Focus }
 import ./scenes { Scene }
+import ./signaller { Signaller }
 import ./world { World }
 
 // `stopping` holds the count of laps at which the world comes to rest. Carriers can be `frozen` in
@@ -38,6 +39,7 @@ pub var focus = Focus {}
 pub live layout = @world.layout
 pub live yard = @world.yard
 pub live laps = @world.laps
+pub live has_signaller = @world.signaller is not none
 
 pub live is_playing = @playback == :playing
 
@@ -51,7 +53,7 @@ pub fn request(change: Edit) { @requests.push(change) }
 
 pub fn open(chosen: Scene) {
   (@scene, @requests, @focus) = (chosen, [], Focus {})
-  @world = World(chosen, past: @world.history)
+  @world.open(chosen)
   if not @is_playing { @playback = :stopping(0) }
 }
 
@@ -68,6 +70,10 @@ pub fn play_or_pause() {
 pub fn toggle_carriers() {
   @shows_carriers = not @shows_carriers
   if @playback == :frozen { @playback = :stopping(@world.next_rest()) }
+}
+
+pub fn toggle_signaller() {
+  @world.signaller = if @has_signaller { none } else { Signaller(Random.below(1_000_000)) }
 }
 
 pub fn step() {

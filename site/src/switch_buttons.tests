@@ -21,7 +21,7 @@ test "a click on a knob splits a ring, and another joins it again" {
   tab.point_at(css("main"), x, y)
   tab.pointer_down()
   tab.pointer_up()
-  wait(300ms)
+  wait(400ms)
   draw_frame(tab)
   expect tab.count(css(".ledger li")) == 2
   expect tab.attribute("Switch 1", "aria-pressed") == "false"
@@ -31,4 +31,16 @@ test "a click on a knob splits a ring, and another joins it again" {
   tab.click("Switch 1")
   wait(50ms)
   expect tab.texts(css(".run")) == ["8", "6", "5", "4", "3", "2", "1"]
+}
+
+test "the signaller throws the switch by itself" {
+  set_time_limit(5m)
+  tab = open_scene(:eight)
+  tab.click("Clear the track")
+  tab.click("Signaller")
+  wait(50ms)
+  expect tab.count(css(".ledger li")) == 1
+  tab.click("One lap")
+  wait(500ms)
+  expect tab.count(css(".ledger li")) == 2
 }

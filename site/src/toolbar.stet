@@ -76,6 +76,7 @@ view Extras() {
     >
       "Carriers"
     </button>
+    <button class="ghost" data-tip="Throw switches by themselves, without breaking a run" aria-pressed={session.has_signaller} on.click={session.toggle_signaller()}>"Signaller"</button>
   </div>
 }
 

@@ -7,6 +7,7 @@ import ./motion { Course }
 import ./rules/ring { Ring }
 import ./rules/yard { Refusal, Yard }
 import ./scenes { Scene }
+import ./signaller { Signaller }
 import ./switches
 
 // `phase` is how much of the next lap has been shown, from 0 to 1. `throws` says how far over each
@@ -19,16 +20,24 @@ pub type World {
   pub readonly phase: F32 = 0,
   pub readonly throws: List<F32>,
   pub readonly alarm: Alarm = Alarm {},
+  pub signaller: Signaller? = none,
 }
 
 // The places of a ring that was refused. Its strength fades from 1 to 0.
 pub data Alarm { places: List<Int> = [], strength: F32 = 0 }
 
-const throw_seconds: F32 = 0.25
+const throw_seconds: F32 = 0.3
 const alarm_seconds: F32 = 2.5
 
+pub fn World.new(scene: Scene) -> World { opening(scene, History()) }
+
+// Changes to another scene. The history is handed on, so that its serials don't repeat.
+pub fn World.open(edit self, scene: Scene) {
+  self = World { ..opening(scene, @history), signaller: @signaller }
+}
+
 // A scene has already been running for a while when it opens, so that it has a past to show.
-pub fn World.new(scene: Scene, take past: History = History.new()) -> World {
+fn opening(scene: Scene, take past: History) -> World {
   (layout, yard) = (scene.layout(), scene.yard())
   throws = layout.switches.map(switch => F32(Int(switches.is_thrown(yard, switch))))
   var world = World { layout, yard, history: past, laps: -history.depth, throws }
@@ -54,6 +63,7 @@ pub fn World.next_rest(self) -> Int { @laps + Int(@phase > 0) }
 
 fn World.finish_lap(edit self) {
   @yard.step()
+  if edit @signaller is some(signaller) { signaller.work(edit @yard, @layout) }
   @laps += 1
   @history.plan(@laps, @yard)
 }

@@ -19,6 +19,7 @@ fn knob(switch: Switch, thrown: F32) -> List<Stroke> {
   far_aside = aside * (1 - 2 * thrown)
   [
     dot(at, knob_radius + 0.7, palette.night.with_alpha(0.9), blur: 0.7),
+    dot(at, 3, palette.brass.with_alpha(2.4 * thrown * (1 - thrown)), blur: 3),
     Stroke { from: switch.center(), to: at, radius: 0.06, color: palette.brass.with_alpha(0.45) },
     dot(at, knob_radius, palette.brass.opaque()),
     dot(at, knob_radius - 0.1, face.opaque()),

@@ -1,0 +1,24 @@
+// Throws a switch every so often, for someone who'd rather watch. It waits for one that's clear, so
+// it moves runs from ring to ring and never breaks one up.
+import random { Rng }
+import ./layout { Layout }
+import ./rules/yard { Yard }
+import ./switches
+
+const laps_between_throws = 8
+
+pub type Signaller { dice: Rng, laps_to_wait: Int = 0 }
+
+pub fn Signaller.new(seed: Int) -> Signaller { Signaller { dice: random.new(seed) } }
+
+// Called between laps.
+pub fn Signaller.work(edit self, edit yard: Yard, layout: Layout) {
+  @laps_to_wait -= 1
+  if @laps_to_wait > 0 { return }
+  switch =
+    @dice.choice(layout.switches.filter(switch => switches.is_clear(yard, switch))) else return
+
+  // A refusal changes nothing, so it just tries again after the next lap.
+  switches.throw(edit yard, switch) catch _ { return }
+  @laps_to_wait = laps_between_throws
+}
