@@ -5,6 +5,7 @@ import graphics
 import shading { vec2 }
 import widgets/toasts { ToastList }
 import widgets/tooltips { Tooltips }
+import ./chimes
 import ./draw/bands { Paper }
 import ./draw/picture { Look }
 import ./ledger { Ledger }
@@ -41,7 +42,9 @@ task play {
     // A hidden tab gets no frames, so the gap is limited.
     seconds = F32(min(now - last_frame, 100.0) / 1000.0)
     last_frame = now
+    before = session.world.time()
     session.tick(seconds)
+    chimes.ring_for(session.world, before)
 
     graphics.resize_to_display(canvas)
     viewport.fit(session.world.layout)

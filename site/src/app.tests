@@ -110,3 +110,22 @@ test "the carrier is shown lifting a run off the track" {
   cart = color_at(tab, world.layout, on_track - inward * 0.45)
   expect min(cart.r, min(cart.g, cart.b)) > 240
 }
+
+test "an overtaking makes a flash, which has gone two laps later" {
+  set_time_limit(5m)
+  (tab, world) = (open_scene(:overtaking), World(:overtaking))
+  tab.click("Clear the track")
+  drag_over(tab, world, 0, 2)
+  drag_over(tab, world, 6, 6)
+  beside_track = world.middle_of(6) * 1.09
+  var seen = List<Int>()
+  for _ in 0..2 {
+    tab.click("One lap")
+    tab.click("One lap")
+    wait(700ms)
+    draw_frame(tab)
+    seen.push(color_at(tab, world.layout, beside_track).g)
+  }
+
+  expect seen[0] > seen[1] + 30
+}

@@ -1,5 +1,6 @@
 // The controls along the bottom of the window.
 import icons { Icon }
+import ./chimes
 import ./pointer
 import ./scenes { Scene }
 import ./session
@@ -77,6 +78,7 @@ view Extras() {
       "Carriers"
     </button>
     <button class="ghost" data-tip="Throw switches by themselves, without breaking a run" aria-pressed={session.has_signaller} on.click={session.toggle_signaller()}>"Signaller"</button>
+    <Button label="Chimes" icon={if chimes.is_on { icons.volume_2 } else { icons.volume_x }} aria-pressed={chimes.is_on} on.click={chimes.toggle()}/>
   </div>
 }
 

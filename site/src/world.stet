@@ -58,6 +58,8 @@ pub fn World.run(edit self, laps: F32, limit: Int? = none) {
 
 fn World.has_reached(self, limit: Int?) -> Bool { limit is some(last) and @laps >= last }
 
+pub fn World.time(self) -> F64 { F64(@laps) + F64(@phase) }
+
 // The count of laps when every ball is next in a box.
 pub fn World.next_rest(self) -> Int { @laps + Int(@phase > 0) }
 

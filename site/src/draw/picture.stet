@@ -9,7 +9,7 @@ import ./bands { Paper }
 import ./beads
 import ./carriers
 import ./knobs
-import ./strokes
+import ./strokes { Stroke }
 import ./track
 import ./trains
 
@@ -19,10 +19,10 @@ pub data Look { view: Camera2d, focus: Focus, shows_carriers: Bool }
 pub fn draw(canvas: HTMLCanvasElement, edit paper: Paper, world: World, look: Look) {
   paper.catch_up(world.layout, world.history)
   scenery = knobs.strokes_of(world) + track.strokes_of(world, look.focus)
-  (vehicles, balls) = if look.shows_carriers {
-    (carriers.strokes_of(world), carriers.beads_of(world))
+  (vehicles, balls, flashes) = if look.shows_carriers {
+    (carriers.strokes_of(world), carriers.beads_of(world), List<Stroke>())
   } else {
-    (trains.couplings_of(world), trains.beads_of(world))
+    (trains.couplings_of(world), trains.beads_of(world), trains.flashes_of(world))
   }
 
   frame = Frame.new(canvas)
@@ -32,6 +32,6 @@ pub fn draw(canvas: HTMLCanvasElement, edit paper: Paper, world: World, look: Lo
     paper.draw(edit pass, world, pixel_size)
     strokes.draw(edit pass, scenery + vehicles, :alpha, pixel_size)
     beads.draw(edit pass, balls, pixel_size)
-    strokes.draw(edit pass, track.alarm_of(world), :add, pixel_size)
+    strokes.draw(edit pass, flashes + track.alarm_of(world), :add, pixel_size)
   })
 }

@@ -1,9 +1,13 @@
 // Each run glides along as a train of beads. Short ones are drawn last, so that they stay in sight
 // while a long one passes through them.
+import shading { white }
 import ../palette { run_color }
+import ../passings
 import ../world { World }
 import ./beads { Bead }
 import ./strokes { Stroke }
+
+const flash_laps = 1.0
 
 pub fn beads_of(world: World) -> List<Bead> {
   var found = List<Bead>()
@@ -31,4 +35,14 @@ pub fn couplings_of(world: World) -> List<Stroke> {
   }
 
   threads
+}
+
+// Each overtaking makes a flash of light, which swells and fades.
+pub fn flashes_of(world: World) -> List<Stroke> {
+  passings.between(world.history, world.time() - flash_laps, world.time()).map(passing => {
+    age = F32((world.time() - passing.time) / flash_laps)
+    color = run_color(passing.long).mix(white, 0.5).with_alpha(0.55 * (1 - age).powi(3))
+    radius = 1.4 + 2 * age.sqrt()
+    strokes.dot(world.middle_of(passing.place), radius, color, blur: radius)
+  })
 }
