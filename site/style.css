@@ -28,6 +28,7 @@ main > header p { margin: 0; color: #c3c1dd; }
 main > header .hint { color: #ffe2a0; }
 
 .stage { grid-area: stage; position: relative; display: grid; place-items: center; pointer-events: none; }
+.show-all { position: absolute; bottom: 8px; }
 
 .panel { background: #0c0e20dd; border: 1px solid #ffffff1c; border-radius: 12px; pointer-events: auto; }
 
@@ -51,3 +52,26 @@ main > header .hint { color: #ffe2a0; }
 .tally { margin: 6px 8px 0; font-size: 0.86rem; }
 
 .toasts { --toasts-inset: auto 18px 76px auto; }
+
+/* On a narrow screen the ledger is a strip that scrolls sideways, above the toolbar. */
+@media (max-width: 820px) and (orientation: portrait) {
+  main { grid-template: "title" auto "stage" minmax(0, 1fr) "ledger" auto "toolbar" auto / minmax(0, 1fr); gap: 6px; padding: 8px; }
+  .ledger { max-height: none; padding: 3px; }
+  .ledger h2, .tally { display: none; }
+  .ledger ul { display: flex; }
+  .ledger li { flex: none; padding-block: 2px; }
+  .lengths { flex-wrap: nowrap; min-height: 19px; }
+}
+
+@media (max-width: 820px), (max-height: 520px) {
+  h1 { font-size: 1.3rem; }
+  main > header p { font-size: 0.86rem; }
+  main > header p:not(.hint) { display: none; }
+  .toolbar { gap: 5px; }
+  .toolbar .group { gap: 0; padding: 2px; }
+  .toolbar button { min-width: 34px; min-height: 34px; padding-inline: 7px; }
+  .toolbar button.icon { width: 34px; padding: 0; }
+  .toolbar select { max-width: 7.4rem; min-height: 34px; }
+  .toolbar input[type=range] { width: 5rem; }
+  .laps { min-width: 4rem; }
+}

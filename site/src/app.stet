@@ -47,6 +47,7 @@ task play {
     chimes.ring_for(session.world, before)
 
     graphics.resize_to_display(canvas)
+    session.fit_to(viewport.stage().1)
     viewport.fit(session.world.layout)
     view = viewport.camera.view(vec2(F32(canvas.client_width), F32(canvas.client_height)))
     look = Look { view, focus: session.focus, shows_carriers: session.shows_carriers }
@@ -66,9 +67,10 @@ view Page() {
       on.pointerup={pointer.lift(event)}
       on.pointercancel={pointer.lift(event)}
       on.pointerleave={pointer.hover(none)}
+      on.wheel={pointer.turn_wheel(event)}
       on.contextmenu={event.prevent_default()}
     ></canvas>
-    if @has_gpu == true { <SwitchButtons/> }
+    if @has_gpu == true { <SwitchButtons on.wheel={pointer.turn_wheel(event)}/> }
     <header>
       <h1>"Trains That Pass Through"</h1>
       <p>"Long runs overtake short ones, and both come out whole."</p>
@@ -78,6 +80,7 @@ view Page() {
       if @has_gpu == false {
         <p class="alert">"This page needs a browser that has WebGPU."</p>
       }
+      if viewport.is_moved { <button class="show-all panel" on.click={viewport.reset()}>"Show all"</button> }
     </div>
     <Ledger/>
     <Toolbar/>

@@ -4,7 +4,7 @@
 //
 // All distances are in boxes, and y runs down.
 import math { tau }
-import shading { Vec2, direction }
+import shading { Vec2, direction, vec2 }
 
 // How far apart two wheels' tracks are at a switch.
 const gap: F32 = 1.9
@@ -16,9 +16,9 @@ const bend_reach: F32 = 3
 const knob_distance: F32 = 4.3
 pub const knob_radius: F32 = 0.85
 
-// A wheel's places are numbered from `first_place`, which is due east of its center. `turn` is 1 if
-// its traffic runs clockwise, and -1 if not.
-pub data Wheel { center: Vec2, size: Int, first_place: Int, turn: F32 }
+// A wheel's places are numbered from `first_place`, whose box begins at `start_angle`. `turn` is 1
+// if its traffic runs clockwise, and -1 if not.
+pub data Wheel { center: Vec2, size: Int, first_place: Int, turn: F32, start_angle: F32 = 0 }
 
 pub fn Wheel.radius(self) -> F32 { F32(@size) / F32(tau) }
 
@@ -26,13 +26,13 @@ pub fn Wheel.has(self, place: Int) -> Bool { @first_place <= place < @first_plac
 
 // The point that's `along` boxes round from the start of the wheel's first box.
 pub fn Wheel.point(self, along: F32) -> Vec2 {
-  @center + direction(@turn * along / @radius()) * @radius()
+  @center + direction(@start_angle + @turn * along / @radius()) * @radius()
 }
 
 // How far round the wheel a point is, from 0 to the wheel's size.
 pub fn Wheel.along(self, point: Vec2) -> F32 {
   offset = point - @center
-  shading.modulo(@turn * offset.y.atan2(offset.x) * @radius(), F32(@size))
+  shading.modulo(@turn * (offset.y.atan2(offset.x) - @start_angle) * @radius(), F32(@size))
 }
 
 // How far a point is outside the wheel. It's negative inside.
@@ -93,6 +93,28 @@ pub fn Layout.new(first_size: Int, neighbors: [Neighbor]) -> Layout {
 fn side_facing(wheel: Wheel, other: Wheel) -> Side {
   Side { wheel, box: wheel.along(other.center).round().to_int_clamped() % wheel.size }
 }
+
+// The same layout with x and y exchanged. Every box and switch keeps its number.
+pub fn Layout.transposed(self) -> Layout {
+  Layout {
+    wheels: @wheels.map(wheel => wheel.transposed()),
+    switches: @switches.map(switch => Switch {
+      a: switch.a.transposed(),
+      b: switch.b.transposed(),
+    }),
+  }
+}
+
+fn Wheel.transposed(self) -> Wheel {
+  Wheel {
+    ..self,
+    center: vec2(@center.y, @center.x),
+    turn: -@turn,
+    start_angle: F32(tau) / 4 - @start_angle,
+  }
+}
+
+fn Side.transposed(self) -> Side { Side { ..self, wheel: @wheel.transposed() } }
 
 pub fn Layout.box_count(self) -> Int { @wheels.sum(wheel => wheel.size) }
 

@@ -1,4 +1,3 @@
-import shading { vec2 }
 import ./scenes { Scene }
 
 pub fn is_near(a: Vec2, b: Vec2) -> Bool { (a - b).length() < 0.01 }
@@ -34,4 +33,17 @@ test "no knob covers a track or another knob" {
     expect layout.wheels.all(wheel => wheel.distance(switch.knob()) > knob_radius + 0.65)
     expect layout.switches[..number].all(other => (other.knob() - switch.knob()).length() > 3)
   }
+}
+
+test "a transposed layout has each box at the mirror image of where it was" {
+  (layout, thrown) = (Scene.junction.layout(), List.filled(8, F32(1)))
+  upright = layout.transposed()
+  for place in 0..layout.box_count() {
+    (point, wheel) = (layout.point(place, 0.5, thrown), upright.wheel_of(place))
+    along = F32(place - wheel.first_place) + 0.5
+    expect is_near(upright.point(place, 0.5, thrown), vec2(point.y, point.x))
+    expect (wheel.along(wheel.point(along)) - along).abs() < 0.01
+  }
+
+  expect upright.transposed() == layout
 }

@@ -22,6 +22,9 @@ pub fn open_page() -> BrowserTab {
 pub fn open_scene(scene: Scene) -> BrowserTab {
   tab = open_page()
   tab.click("Pause")
+
+  // Choosing the scene that's already open wouldn't take it back to its start.
+  if scene == :junction { tab.type("Layout", Scene.overtaking.title) }
   tab.type("Layout", scene.title)
   wait(50ms)
   tab

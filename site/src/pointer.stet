@@ -1,4 +1,5 @@
-// What the pointer does on the canvas.
+// What the pointer does on the canvas. On a track it's a brush, and anywhere else it moves the view.
+import extra/gestures { Pointers }
 import shading { Vec2, vec2 }
 import ./brush
 import ./focus { Focus }
@@ -12,6 +13,7 @@ data Drag { pointer_id: Int, has_ball: Bool, place: Int }
 
 pub var tool = Tool.paint
 var drag: Drag? = none
+var panning = Pointers.new()
 
 // A place means nothing in another layout, so choosing one ends the drag.
 task end_drag {
@@ -26,7 +28,12 @@ pub fn choose(chosen: Tool) { @tool = chosen }
 // Shift or the right button borrows the other tool.
 pub fn press(event: PointerEvent) {
   if @drag is not none { return }
-  place = brush.box_near(session.world, point_of(event), reach_of(event)) else return
+  under = if @panning.count() == 0 { brush.box_near(session.world, point_of(event), reach_of(event)) } else { none }
+  place = under else {
+    @panning.press(event)
+    return
+  }
+
   has_ball = (@tool == :paint) != (event.shift or event.button == 2)
   @drag = Drag { pointer_id: event.id, has_ball, place }
   session.hold(true)
@@ -36,6 +43,8 @@ pub fn press(event: PointerEvent) {
 pub fn move(event: PointerEvent) {
   if @drag is some(drag) {
     if drag.pointer_id == event.id { extend(drag, event) }
+  } else if @panning.move(event) is some(motion) {
+    viewport.follow(motion)
   } else {
     hover(brush.box_near(session.world, point_of(event), reach_of(event)))
   }
@@ -50,9 +59,15 @@ fn extend(drag: Drag, event: PointerEvent) {
 }
 
 pub fn lift(event: PointerEvent) {
+  @panning.cancel(event)
   if @drag?.pointer_id != event.id { return }
   @drag = none
   session.hold(false)
+}
+
+pub fn turn_wheel(event: PointerEvent) {
+  event.prevent_default()
+  viewport.follow(gestures.wheel(event, always_zooms: true))
 }
 
 pub fn hover(place: Int?) {

@@ -1,4 +1,5 @@
 // The world that's on the page, and how the person has asked for it to run.
+import shading { Vec2 }
 import widgets/toasts
 import ./edits { Edit }
 import ./focus { Focus }
@@ -56,6 +57,8 @@ pub fn open(chosen: Scene) {
   @world.open(chosen)
   if not @is_playing { @playback = :stopping(0) }
 }
+
+pub fn fit_to(stage_size: Vec2) { @world.fit_to(stage_size) }
 
 pub fn play_or_pause() {
   @playback = if not @is_playing {

@@ -6,8 +6,8 @@ import ./session
 import ./switches
 import ./viewport
 
-pub view SwitchButtons() {
-  <div class="switches">
+pub view SwitchButtons(...div) {
+  <div class="switches" ...>
     for number, switch in session.layout.switches key number {
       <SwitchButton number={number} switch={switch}/>
     }

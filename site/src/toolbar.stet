@@ -4,11 +4,12 @@ import ./chimes
 import ./pointer
 import ./scenes { Scene }
 import ./session
+import ./viewport
 
 pub view Toolbar() {
   <footer class="toolbar">
     <div class="panel group">
-      <select aria-label="Layout" value={session.scene} on.change={session.open(value)}>
+      <select aria-label="Layout" value={session.scene} on.change={session.open(value); viewport.reset()}>
         for scene in Scene.all { <option value={scene.name}>{scene.title}</option> }
       </select>
     </div>

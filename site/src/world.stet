@@ -45,6 +45,14 @@ fn opening(scene: Scene, take past: History) -> World {
   world
 }
 
+// Stands a wide layout on end for a tall stage, and lays it down again for a wide one.
+pub fn World.fit_to(edit self, stage_size: Vec2) {
+  (low, high) = @layout.bounds()
+  size = high - low
+  is_oblong = (size.x - size.y).abs() > 1
+  if is_oblong and (size.x > size.y) != (stage_size.x > stage_size.y) { @layout = @layout.transposed() }
+}
+
 // Lets this many laps pass, but stops once the count of laps reaches `limit`.
 pub fn World.run(edit self, laps: F32, limit: Int? = none) {
   @phase += laps

@@ -31,7 +31,7 @@ pub fn draw(canvas: HTMLCanvasElement, edit paper: Paper, world: World, look: Lo
     pass.camera = look.view
     paper.draw(edit pass, world, pixel_size)
     strokes.draw(edit pass, scenery + vehicles, :alpha, pixel_size)
-    beads.draw(edit pass, balls, pixel_size)
     strokes.draw(edit pass, flashes + track.alarm_of(world), :add, pixel_size)
+    beads.draw(edit pass, balls, pixel_size)
   })
 }

@@ -1,0 +1,51 @@
+import test_tabs { BrowserTab, css, wait }
+import ./looking { color_at, draw_frame, length_shown, open_scene }
+import ./world { World }
+
+with test_tabs
+
+fn knobs_apart(tab: BrowserTab) -> (F64, F64) {
+  (first, last) = (tab.bounding_box("Switch 1"), tab.bounding_box("Switch 8"))
+  (last.x - first.x, last.y - first.y)
+}
+
+test "dragging the background moves the view and paints nothing, and the wheel zooms" {
+  set_time_limit(5m)
+  tab = open_scene(:junction)
+  (knob, apart) = (tab.bounding_box("Switch 1"), knobs_apart(tab))
+  tab.point_at(css("canvas"), 380.0, 110.0)
+  tab.pointer_down()
+  tab.point_at(css("canvas"), 420.0, 130.0)
+  tab.pointer_up()
+  wait(50ms)
+  expect (tab.bounding_box("Switch 1").x - knob.x - 40.0).abs() < 1.0
+  expect tab.texts(css(".tally")) == ["109 on the track, 91 in the tray"]
+
+  tab.scroll_by(css("canvas"), 0.0, -200.0)
+  wait(50ms)
+  expect knobs_apart(tab).0 > apart.0 * 1.1
+
+  tab.click("Show all")
+  wait(50ms)
+  expect tab.bounding_box("Switch 1") == knob
+}
+
+test "on a phone the layout stands on end, and the controls fit" {
+  set_time_limit(5m)
+  tab = open_scene(:junction)
+  tab.resize(390, 800)
+  wait(50ms)
+  draw_frame(tab)
+  var world = World(:junction)
+  world.fit_to(vec2(390, 800))
+  ring = world.yard.rings[0]
+  expect knobs_apart(tab).1 > 200.0
+  for run in ring.runs {
+    expect length_shown(color_at(tab, world.layout, world.middle_of(ring.cells[run[0]].place)))
+      == run.size
+  }
+
+  for box in tab.bounding_boxes(css(".toolbar .group")) {
+    expect box.x >= 0.0 and box.x + box.width <= 390.0 and box.y + box.height <= 800.0
+  }
+}
