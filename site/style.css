@@ -22,7 +22,7 @@ canvas.on-track { cursor: crosshair; }
 .switches button { position: absolute; min-height: 0; aspect-ratio: 1; padding: 0; border-radius: 50%; translate: -50% -50%; cursor: pointer; pointer-events: auto; }
 .switches button:hover { background: #ffe2a030; }
 
-main > header { grid-area: title; position: relative; pointer-events: none; text-shadow: 0 0 12px #090b1a, 0 0 4px #090b1a; }
+main > header { grid-area: title; justify-self: start; position: relative; pointer-events: none; background: #090b1ab0; box-shadow: 0 0 28px 26px #090b1ab0; }
 h1 { margin: 0; font-size: 1.65rem; font-weight: 500; color: #fff4dc; }
 main > header p { margin: 0; color: #c3c1dd; }
 main > header .hint { color: #ffe2a0; }
@@ -34,7 +34,9 @@ main > header .hint { color: #ffe2a0; }
 
 .toolbar { grid-area: toolbar; position: relative; display: flex; flex-wrap: wrap; justify-content: center; gap: 8px; pointer-events: none; }
 .toolbar .group { display: flex; align-items: center; gap: 4px; padding: 5px; }
-.toolbar select { width: auto; }
+.toolbar select { width: auto; border-color: transparent; background-color: transparent; }
+.toolbar option { background: #12142b; }
+.toolbar [aria-pressed=true] { background: #ffe2a024; color: #ffe2a0; }
 .toolbar input[type=range] { width: 6.5rem; margin-inline: 4px; }
 .laps { min-width: 4.6rem; white-space: nowrap; }
 
@@ -50,6 +52,11 @@ main > header .hint { color: #ffe2a0; }
 .lengths { display: flex; flex-wrap: wrap; gap: 2px; }
 .run { min-width: 19px; padding-inline: 3px; border-radius: 10px; color: #0c0e1c; font-size: 12px; font-weight: 700; line-height: 19px; text-align: center; }
 .tally { margin: 6px 8px 0; font-size: 0.86rem; }
+
+.help { width: min(40rem, 100vw - 2rem); max-width: none; background: #12142b; user-select: text; }
+.help h2 { font-family: var(--font-heading); font-size: 1.5rem; font-weight: 500; color: #fff4dc; outline: none; }
+.help p { color: inherit; }
+.help .shortcuts { grid-template-columns: 1fr 1fr; column-gap: 2rem; }
 
 .toasts { --toasts-inset: auto 18px 76px auto; }
 
@@ -69,8 +76,8 @@ main > header .hint { color: #ffe2a0; }
   main > header p:not(.hint) { display: none; }
   .toolbar { gap: 5px; }
   .toolbar .group { gap: 0; padding: 2px; }
-  .toolbar button { min-width: 34px; min-height: 34px; padding-inline: 7px; }
-  .toolbar button.icon { width: 34px; padding: 0; }
+  .toolbar button { min-width: 0; min-height: 34px; padding-inline: 6px; font-size: 14px; }
+  .toolbar button.icon { width: 33px; padding: 0; }
   .toolbar select { max-width: 7.4rem; min-height: 34px; }
   .toolbar input[type=range] { width: 5rem; }
   .laps { min-width: 4rem; }

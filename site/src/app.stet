@@ -6,8 +6,10 @@ import shading { vec2 }
 import widgets/toasts { ToastList }
 import widgets/tooltips { Tooltips }
 import ./chimes
+import ./commands
 import ./draw/bands { Paper }
 import ./draw/picture { Look }
+import ./help { Help }
 import ./ledger { Ledger }
 import ./pointer
 import ./session
@@ -56,7 +58,7 @@ task play {
 }
 
 view Page() {
-  <main class="dark">
+  <main class="dark" on.keydown={commands.press(event)}>
     <canvas
       role="img"
       aria-label="Runs of colored beads racing round looping tracks"
@@ -80,10 +82,13 @@ view Page() {
       if @has_gpu == false {
         <p class="alert">"This page needs a browser that has WebGPU."</p>
       }
-      if viewport.is_moved { <button class="show-all panel" on.click={viewport.reset()}>"Show all"</button> }
+      if viewport.is_moved {
+        <button class="show-all panel" on.click={viewport.reset()}>"Show all"</button>
+      }
     </div>
     <Ledger/>
     <Toolbar/>
+    if commands.shows_help { <Help/> }
     <Tooltips/>
     <ToastList/>
   </main>

@@ -1,6 +1,7 @@
-// What the pointer does on the canvas. On a track it's a brush, and anywhere else it moves the view.
-import extra/gestures { Pointers }
+// What the pointer does on the canvas. On a track it's a brush, and anywhere else it moves the
+// view.
 import shading { Vec2, vec2 }
+import extra/gestures { Pointers }
 import ./brush
 import ./focus { Focus }
 import ./session
@@ -28,7 +29,12 @@ pub fn choose(chosen: Tool) { @tool = chosen }
 // Shift or the right button borrows the other tool.
 pub fn press(event: PointerEvent) {
   if @drag is not none { return }
-  under = if @panning.count() == 0 { brush.box_near(session.world, point_of(event), reach_of(event)) } else { none }
+  under = if @panning.count() == 0 {
+    brush.box_near(session.world, point_of(event), reach_of(event))
+  } else {
+    none
+  }
+
   place = under else {
     @panning.press(event)
     return

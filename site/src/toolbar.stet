@@ -1,6 +1,7 @@
 // The controls along the bottom of the window.
-import icons { Icon }
+import icons { Drawing, Icon }
 import ./chimes
+import ./commands { Command }
 import ./pointer
 import ./scenes { Scene }
 import ./session
@@ -8,81 +9,96 @@ import ./viewport
 
 pub view Toolbar() {
   <footer class="toolbar">
-    <div class="panel group">
-      <select aria-label="Layout" value={session.scene} on.change={session.open(value); viewport.reset()}>
-        for scene in Scene.all { <option value={scene.name}>{scene.title}</option> }
-      </select>
-    </div>
-    <Transport/>
-    <Tools/>
-    <Extras/>
+    <div class="panel group"><ScenePicker/></div>
+    <div class="panel group"><Transport/></div>
+    <div class="panel group"><Tools/></div>
+    <div class="panel group"><Extras/></div>
   </footer>
+}
+
+view ScenePicker() {
+  fn open(scene: Scene) {
+    session.open(scene)
+    viewport.reset()
+  }
+
+  <select aria-label="Layout" value={session.scene} on.change={open(value)}>
+    for scene in Scene.all { <option value={scene.name}>{scene.title}</option> }
+  </select>
 }
 
 view Transport() {
   live label = if session.is_playing { "Pause" } else { "Play" }
 
-  <div class="panel group">
-    <button
-      class="primary icon"
-      aria-label={@label}
-      data-tip={@label}
-      on.click={session.play_or_pause()}
-    >
-      <Icon name={if session.is_playing { icons.pause } else { icons.play }}/>
-    </button>
-    <Button label="One lap" icon={icons.step_forward} on.click={session.step()}/>
-    <input
-      type="range"
-      aria-label="Speed"
-      data-tip="Speed"
-      min="-8"
-      max="16"
-      value={session.tempo}
-      on.input={session.set_tempo(value)}
-    />
-    <span class="laps number muted">"Lap {session.laps.with_commas()}"</span>
-  </div>
+  <button
+    class="primary icon"
+    aria-label={@label}
+    data-tip={@label}
+    data-tip-keys={Command.play.keys}
+    on.click={commands.run(:play)}
+  >
+    <Icon name={if session.is_playing { icons.pause } else { icons.play }}/>
+  </button>
+  <Button command={:step} icon={icons.step_forward}/>
+  <input
+    type="range"
+    aria-label="Speed"
+    data-tip="Speed"
+    min="-8"
+    max="16"
+    value={session.tempo}
+    on.input={session.set_tempo(value)}
+  />
+  <span class="laps number muted">"Lap {session.laps.with_commas()}"</span>
 }
 
 view Tools() {
-  <div class="panel group">
-    <Button
-      label="Paint"
-      icon={icons.brush}
-      aria-pressed={pointer.tool == :paint}
-      on.click={pointer.choose(:paint)}
-    />
-    <Button
-      label="Erase"
-      icon={icons.eraser}
-      aria-pressed={pointer.tool == :erase}
-      on.click={pointer.choose(:erase)}
-    />
-    <Button
-      label="Scatter new runs"
-      icon={icons.dices}
-      on.click={session.request(:scatter(Random.below(1_000_000)))}
-    />
-    <Button label="Clear the track" icon={icons.trash_2} on.click={session.request(:clear)}/>
-  </div>
+  <Button command={:paint} icon={icons.brush} aria-pressed={pointer.tool == :paint}/>
+  <Button command={:erase} icon={icons.eraser} aria-pressed={pointer.tool == :erase}/>
+  <Button command={:scatter} icon={icons.dices}/>
+  <Button command={:clear} icon={icons.trash_2}/>
 }
 
 view Extras() {
-  <div class="panel group">
-    <button
-      class="ghost"
-      data-tip="Slow down, and watch the rule at work"
-      aria-pressed={session.shows_carriers}
-      on.click={session.toggle_carriers()}
-    >
-      "Carriers"
-    </button>
-    <button class="ghost" data-tip="Throw switches by themselves, without breaking a run" aria-pressed={session.has_signaller} on.click={session.toggle_signaller()}>"Signaller"</button>
-    <Button label="Chimes" icon={if chimes.is_on { icons.volume_2 } else { icons.volume_x }} aria-pressed={chimes.is_on} on.click={chimes.toggle()}/>
-  </div>
+  <Toggle
+    command={:carriers}
+    is_on={session.shows_carriers}
+    tip="Slow down, and watch the rule at work"
+  />
+  <Toggle
+    command={:signaller}
+    is_on={session.has_signaller}
+    tip="Have the switches thrown for you, without breaking a run"
+  />
+  <Button
+    command={:chimes}
+    icon={if chimes.is_on { icons.volume_2 } else { icons.volume_x }}
+    aria-pressed={chimes.is_on}
+  />
+  <Button command={:help} icon={icons.circle_question_mark}/>
 }
 
-view Button(label: Str, icon: icons.Drawing, ...button) {
-  <button class="ghost icon" aria-label={label} data-tip={label} ...><Icon name={icon}/></button>
+view Button(command: Command, icon: Drawing, ...button) {
+  <button
+    class="ghost icon"
+    aria-label={command.label}
+    data-tip={command.label}
+    data-tip-keys={command.keys}
+    on.click={commands.run(command)}
+    ...
+  >
+    <Icon name={icon}/>
+  </button>
+}
+
+view Toggle(command: Command, is_on: Bool, tip: Str) {
+  <button
+    class="ghost"
+    aria-pressed={is_on}
+    data-tip={tip}
+    data-tip-keys={command.keys}
+    on.click={commands.run(command)}
+  >
+    {command.label}
+  </button>
 }

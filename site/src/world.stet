@@ -50,7 +50,9 @@ pub fn World.fit_to(edit self, stage_size: Vec2) {
   (low, high) = @layout.bounds()
   size = high - low
   is_oblong = (size.x - size.y).abs() > 1
-  if is_oblong and (size.x > size.y) != (stage_size.x > stage_size.y) { @layout = @layout.transposed() }
+  if is_oblong and (size.x > size.y) != (stage_size.x > stage_size.y) {
+    @layout = @layout.transposed()
+  }
 }
 
 // Lets this many laps pass, but stops once the count of laps reaches `limit`.

@@ -1,0 +1,43 @@
+// What the toolbar and the keys can do. One table names them all, so the two can't disagree.
+import widgets/shortcuts
+import ./chimes
+import ./pointer
+import ./session
+
+pub table Command | label: Str         | keys: Str {
+  play            | "Play or pause"    | "p"
+  step            | "One lap"          | "n"
+  paint           | "Paint"            | "b"
+  erase           | "Erase"            | "e"
+  scatter         | "Scatter new runs" | "r"
+  clear           | "Clear the track"  | "x"
+  carriers        | "Carriers"         | "c"
+  signaller       | "Signaller"        | "s"
+  chimes          | "Chimes"           | "m"
+  help            | "How it works"     | "?"
+}
+
+pub live with_keys =
+  Command.all.map(id => shortcuts.Command { id, label: id.label, keys: shortcuts.Keys(id.keys) })
+
+pub var shows_help = false
+var listener = shortcuts.Listener()
+
+pub fn run(command: Command) {
+  match command {
+    :play => session.play_or_pause()
+    :step => session.step()
+    :paint => pointer.choose(:paint)
+    :erase => pointer.choose(:erase)
+    :scatter => session.request(:scatter(Random.below(1_000_000)))
+    :clear => session.request(:clear)
+    :carriers => session.toggle_carriers()
+    :signaller => session.toggle_signaller()
+    :chimes => chimes.toggle()
+    :help => @shows_help = not @shows_help
+  }
+}
+
+pub fn press(event: KeyEvent) {
+  if @listener.press(event, @with_keys) is some(command) { run(command) }
+}

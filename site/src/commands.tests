@@ -1,0 +1,26 @@
+import test_tabs { css, wait }
+import ./looking { open_scene }
+
+with test_tabs
+
+test "the keys do what the buttons do, and the help lists them" {
+  set_time_limit(5m)
+  tab = open_scene(:overtaking)
+  tab.focus("One lap")
+  for key in ["n", "e", "x"] {
+    tab.press(key)
+    wait(400ms)
+  }
+
+  expect tab.texts(css(".laps")) == ["Lap 1"]
+  expect tab.attribute("Erase", "aria-pressed") == "true"
+  expect tab.texts(css(".tally")) == ["0 on the track, 200 in the tray"]
+  tab.press("r")
+  wait(50ms)
+  expect tab.count(css(".run")) >= 2
+
+  tab.press("?")
+  expect tab.is_visible("The box-ball system") and tab.has_text(css(".help"), "Scatter new runs")
+  tab.click("Close")
+  expect not tab.is_visible("The box-ball system")
+}
