@@ -7,8 +7,7 @@ import widgets/toasts { ToastList }
 import widgets/tooltips { Tooltips }
 import ./chimes
 import ./commands
-import ./draw/bands { Paper }
-import ./draw/picture { Look }
+import ./draw/picture { Look, Picture }
 import ./help { Help }
 import ./ledger { Ledger }
 import ./pointer
@@ -36,7 +35,7 @@ task find_gpu {
 task play {
   run while @has_gpu == true and @screen is some(canvas)
 
-  var paper = Paper(session.world.layout)
+  var picture = Picture(session.world.layout)
   var last_frame = await Window.next_frame()
   loop {
     now = await Window.next_frame()
@@ -53,7 +52,7 @@ task play {
     viewport.fit(session.world.layout)
     view = viewport.camera.view(vec2(F32(canvas.client_width), F32(canvas.client_height)))
     look = Look { view, focus: session.focus, shows_carriers: session.shows_carriers }
-    picture.draw(canvas, edit paper, session.world, look)
+    picture.draw(canvas, session.world, look)
   }
 }
 

@@ -70,7 +70,7 @@ test "a run's past lies in a band of its color, inside its wheel and outside" {
   var lengths_seen = Set<Int>()
   for lap in start.history.laps.filter(lap => -12 <= lap.number <= -4) {
     course = lap.courses[0]
-    spread = (-(F32(lap.number) + 0.5) * lap_width / start.layout.wheels[0].radius()).exp()
+    spread = (-(F32(lap.number) + 0.5) * lap_width / start.layout.wheels[0].radius).exp()
     for trip in course.trips.filter(is_alone) {
       middle = (trip.along(0, 0.5) + trip.along(trip.length() - 1, 0.5)) / 2
       point = start.point(course.ring, middle)
@@ -128,4 +128,14 @@ test "an overtaking makes a flash, which has gone two laps later" {
   }
 
   expect seen[0] > seen[1] + 30
+}
+
+test "the busiest scene runs at top speed, and keeps every ball" {
+  set_time_limit(5m)
+  tab = open_scene(:rosette)
+  tab.click("Signaller")
+  tab.type("Speed", "16")
+  tab.click("Play")
+  wait(3s)
+  expect tab.texts(css(".tally")) == ["113 on the track, 87 in the tray"]
 }

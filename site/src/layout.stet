@@ -18,25 +18,32 @@ pub const knob_radius: F32 = 0.85
 
 // A wheel's places are numbered from `first_place`, whose box begins at `start_angle`. `turn` is 1
 // if its traffic runs clockwise, and -1 if not.
-pub data Wheel { center: Vec2, size: Int, first_place: Int, turn: F32, start_angle: F32 = 0 }
+pub data Wheel {
+  center: Vec2,
+  radius: F32,
+  size: Int,
+  first_place: Int,
+  turn: F32,
+  start_angle: F32 = 0,
+}
 
-pub fn Wheel.radius(self) -> F32 { F32(@size) / F32(tau) }
+fn radius_for(size: Int) -> F32 { F32(size) / F32(tau) }
 
 pub fn Wheel.has(self, place: Int) -> Bool { @first_place <= place < @first_place + @size }
 
 // The point that's `along` boxes round from the start of the wheel's first box.
 pub fn Wheel.point(self, along: F32) -> Vec2 {
-  @center + direction(@start_angle + @turn * along / @radius()) * @radius()
+  @center + direction(@start_angle + @turn * along / @radius) * @radius
 }
 
 // How far round the wheel a point is, from 0 to the wheel's size.
 pub fn Wheel.along(self, point: Vec2) -> F32 {
   offset = point - @center
-  shading.modulo(@turn * (offset.y.atan2(offset.x) - @start_angle) * @radius(), F32(@size))
+  shading.modulo(@turn * (offset.y.atan2(offset.x) - @start_angle) * @radius, F32(tau) * @radius)
 }
 
 // How far a point is outside the wheel. It's negative inside.
-pub fn Wheel.distance(self, point: Vec2) -> F32 { (point - @center).length() - @radius() }
+pub fn Wheel.distance(self, point: Vec2) -> F32 { (point - @center).length() - @radius }
 
 // One of a switch's two tracks, by the first box that comes after the switch.
 pub data Side { wheel: Wheel, box: Int }
@@ -62,13 +69,20 @@ pub type Layout { pub readonly wheels: List<Wheel>, pub readonly switches: List<
 // Every two wheels that end up side by side get a switch.
 pub fn Layout.new(first_size: Int, neighbors: [Neighbor]) -> Layout {
   var wheels: List<Wheel> = [
-    Wheel { center: Vec2.zero(), size: first_size, first_place: 0, turn: 1 },
+    Wheel {
+      center: Vec2.zero(),
+      radius: radius_for(first_size),
+      size: first_size,
+      first_place: 0,
+      turn: 1,
+    },
   ]
   for neighbor in neighbors {
     other = wheels[neighbor.beside]
-    apart = other.radius() + gap + F32(neighbor.size) / F32(tau)
+    apart = other.radius + gap + radius_for(neighbor.size)
     wheels.push(Wheel {
       center: other.center + direction(F32(neighbor.degrees) / 360 * F32(tau)) * apart,
+      radius: radius_for(neighbor.size),
       size: neighbor.size,
       first_place: wheels.sum(wheel => wheel.size),
       turn: -other.turn,
@@ -78,7 +92,7 @@ pub fn Layout.new(first_size: Int, neighbors: [Neighbor]) -> Layout {
   var switches = List<Switch>()
   for number, wheel in wheels {
     for other in wheels[..number] {
-      if other.distance(wheel.center) - wheel.radius() < gap + 0.01 {
+      if other.distance(wheel.center) - wheel.radius < gap + 0.01 {
         switches.push(Switch { a: side_facing(other, wheel), b: side_facing(wheel, other) })
       }
     }
@@ -130,8 +144,8 @@ pub fn Layout.point(self, place: Int, fraction: F32, throws: [F32]) -> Vec2 {
   var point = wheel.point(along)
   for number, switch in @switches {
     if throws[number] == 0 { continue }
-    if switch.a.wheel == wheel { point += bend(switch.a, switch.b, along) * throws[number] }
-    if switch.b.wheel == wheel { point += bend(switch.b, switch.a, along) * throws[number] }
+    if switch.a.wheel.has(place) { point += bend(switch.a, switch.b, along) * throws[number] }
+    if switch.b.wheel.has(place) { point += bend(switch.b, switch.a, along) * throws[number] }
   }
 
   point
@@ -148,8 +162,8 @@ fn bend(side: Side, toward: Side, along: F32) -> Vec2 {
 pub fn Layout.bounds(self) -> (Vec2, Vec2) {
   var low = Vec2.zero(), high = Vec2.zero()
   for wheel in @wheels {
-    low = low.min(wheel.center - wheel.radius())
-    high = high.max(wheel.center + wheel.radius())
+    low = low.min(wheel.center - wheel.radius)
+    high = high.max(wheel.center + wheel.radius)
   }
 
   (low, high)

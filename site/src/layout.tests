@@ -7,9 +7,9 @@ expect Scene.all.map(scene => Int(scene.layout().switches.size)) == [8, 0, 1, 17
 test "a wheel's boxes begin in the east, and its neighbor turns the other way" {
   layout = Scene.eight.layout()
   (west, east) = (layout.wheels[0], layout.wheels[1])
-  expect is_near(layout.point(0, 0, [0]), vec2(west.radius(), 0))
-  expect is_near(layout.point(18, 0, [0]), vec2(0, west.radius()))
-  expect is_near(layout.point(72 + 14, 0, [0]), east.center - vec2(0, east.radius()))
+  expect is_near(layout.point(0, 0, [0]), vec2(west.radius, 0))
+  expect is_near(layout.point(18, 0, [0]), vec2(0, west.radius))
+  expect is_near(layout.point(72 + 14, 0, [0]), east.center - vec2(0, east.radius))
   expect (east.along(layout.point(72 + 14, 0.5, [0])) - 14.5).abs() < 0.01
 }
 

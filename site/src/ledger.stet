@@ -61,7 +61,7 @@ view Outline(layout: Layout, places: List<Int>) {
 
   <svg viewBox="{low.x - 2} {low.y - 2} {size.x + 4} {size.y + 4}" aria-hidden="true">
     for wheel in layout.wheels key wheel.first_place {
-      <circle cx={F64(wheel.center.x)} cy={F64(wheel.center.y)} r={F64(wheel.radius())}/>
+      <circle cx={F64(wheel.center.x)} cy={F64(wheel.center.y)} r={F64(wheel.radius)}/>
     }
     <polygon points={corners(layout, places)}/>
   </svg>

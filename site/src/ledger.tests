@@ -35,7 +35,7 @@ test "pointing at a row lights its ring's rails, and no other's" {
   layout = Scene.junction.layout()
   rail_lights = [0, 1].map(k => {
     wheel = layout.wheels[k]
-    color_at(tab, layout, wheel.center + shading.vec2(0, wheel.radius() + 0.62)).r
+    color_at(tab, layout, wheel.center + shading.vec2(0, wheel.radius + 0.62)).r
   })
 
   expect rail_lights[0] > 200 and rail_lights[1] < 160

@@ -65,7 +65,7 @@ pub fn Paper.draw(self, edit pass: RenderPass, world: World, pixel_size: F32) {
     for strip in strips.items() {
       distance = strip.wheel.distance(point)
       if distance < nearest {
-        (nearest, spread) = (distance, 1 + distance / strip.wheel.radius())
+        (nearest, spread) = (distance, 1 + distance / strip.wheel.radius)
       }
     }
 
@@ -88,8 +88,8 @@ pub fn Paper.draw(self, edit pass: RenderPass, world: World, pixel_size: F32) {
 // bands keep their shape as they grow or shrink.
 fn Strip.print_at(self, point: Vec2, paper: Texture, now: F32, pixel_size: F32) -> Rgb {
   distance = @wheel.distance(point)
-  spread = max(1 + distance / @wheel.radius(), 0.001)
-  age = ln(spread).abs() * @wheel.radius() / lap_width
+  spread = max(1 + distance / @wheel.radius, 0.001)
+  age = ln(spread).abs() * @wheel.radius / lap_width
   column = @first_column + @wheel.along(point) * F32(columns_per_box)
   uv = vec2(column / F32(paper.width), (now - age) / F32(history.depth))
   rows_per_pixel = pixel_size / spread * F32(rows_per_lap) / lap_width

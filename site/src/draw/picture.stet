@@ -1,8 +1,10 @@
 // Draws one frame, from the back to the front.
 import browser
+import gpu
 import graphics { Frame }
 import shading { Camera2d }
 import ../focus { Focus }
+import ../layout { Layout }
 import ../palette
 import ../world { World }
 import ./bands { Paper }
@@ -16,9 +18,30 @@ import ./trains
 // How the world is to be shown. `view` is the part of the map that the canvas covers.
 pub data Look { view: Camera2d, focus: Focus, shows_carriers: Bool }
 
-pub fn draw(canvas: HTMLCanvasElement, edit paper: Paper, world: World, look: Look) {
-  paper.catch_up(world.layout, world.history)
-  scenery = knobs.strokes_of(world) + track.strokes_of(world, look.focus)
+// What's kept on the GPU from one frame to the next. The scenery is thousands of strokes, so it's
+// only made again when something that it was made from has changed.
+pub type Picture {
+  paper: Paper,
+  scenery: gpu.Buffer<Stroke>,
+  scenery_source: ScenerySource? = none,
+}
+
+data ScenerySource { layout: Layout, throws: List<F32>, focus: Focus }
+
+pub fn Picture.new(layout: Layout) -> Picture {
+  Picture { paper: Paper(layout), scenery: gpu.Buffer.of(List<Stroke>()) }
+}
+
+fn Picture.catch_up(edit self, world: World, focus: Focus) {
+  @paper.catch_up(world.layout, world.history)
+  source = ScenerySource { layout: world.layout, throws: world.throws, focus }
+  if @scenery_source == source { return }
+  @scenery = gpu.Buffer.of(knobs.strokes_of(world) + track.strokes_of(world, focus))
+  @scenery_source = source
+}
+
+pub fn Picture.draw(edit self, canvas: HTMLCanvasElement, world: World, look: Look) {
+  @catch_up(world, look.focus)
   (vehicles, balls, flashes) = if look.shows_carriers {
     (carriers.strokes_of(world), carriers.beads_of(world), List<Stroke>())
   } else {
@@ -29,9 +52,10 @@ pub fn draw(canvas: HTMLCanvasElement, edit paper: Paper, world: World, look: Lo
   pixel_size = look.view.size.y / F32(frame.height)
   frame.render_to_screen(palette.night, (edit pass) => {
     pass.camera = look.view
-    paper.draw(edit pass, world, pixel_size)
-    strokes.draw(edit pass, scenery + vehicles, :alpha, pixel_size)
-    strokes.draw(edit pass, flashes + track.alarm_of(world), :add, pixel_size)
+    @paper.draw(edit pass, world, pixel_size)
+    strokes.draw(edit pass, @scenery, :alpha, pixel_size)
+    strokes.draw(edit pass, gpu.Buffer.of(vehicles), :alpha, pixel_size)
+    strokes.draw(edit pass, gpu.Buffer.of(flashes + track.alarm_of(world)), :add, pixel_size)
     beads.draw(edit pass, balls, pixel_size)
   })
 }

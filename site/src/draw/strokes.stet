@@ -17,9 +17,9 @@ pub fn add_line(edit line: List<Stroke>, path: [Vec2], radius: F32, color: Rgba)
 }
 
 // `pixel_size` is in boxes, like everything else.
-pub fn draw(edit pass: RenderPass, strokes: [Stroke], blend: Blend, pixel_size: F32) {
+pub fn draw(edit pass: RenderPass, strokes: gpu.Buffer<Stroke>, blend: Blend, pixel_size: F32) {
   pass.draw_quads(
-    gpu.Buffer.of(strokes),
+    strokes,
     blend,
     stroke => Quad.stroke(stroke.from, stroke.to, stroke.radius + pixel_size),
     (pixel, stroke) => {
