@@ -32,6 +32,11 @@ task find_gpu {
   }
 }
 
+// The whole window swirls, so someone who has asked for less motion gets to press Play first.
+task respect_reduced_motion {
+  if window.match_media("(prefers-reduced-motion: reduce)").matches { session.play_or_pause() }
+}
+
 task play {
   run while @has_gpu == true and @screen is some(canvas)
 
@@ -43,17 +48,24 @@ task play {
     // A hidden tab gets no frames, so the gap is limited.
     seconds = F32(min(now - last_frame, 100.0) / 1000.0)
     last_frame = now
-    before = session.world.time()
-    session.tick(seconds)
-    chimes.ring_for(session.world, before)
-
-    graphics.resize_to_display(canvas)
-    session.fit_to(viewport.stage().1)
-    viewport.fit(session.world.layout)
-    view = viewport.camera.view(vec2(F32(canvas.client_width), F32(canvas.client_height)))
-    look = Look { view, focus: session.focus, shows_carriers: session.shows_carriers }
-    picture.draw(canvas, session.world, look)
+    advance(seconds)
+    draw(canvas, edit picture)
   }
+}
+
+fn advance(seconds: F32) {
+  before = session.world.time()
+  session.tick(seconds)
+  chimes.ring_for(session.world, before)
+}
+
+fn draw(canvas: HTMLCanvasElement, edit picture: Picture) {
+  graphics.resize_to_display(canvas)
+  session.fit_to(viewport.stage().1)
+  viewport.fit(session.world.layout)
+  view = viewport.camera.view(vec2(F32(canvas.client_width), F32(canvas.client_height)))
+  look = Look { view, focus: session.focus, shows_carriers: session.shows_carriers }
+  picture.draw(canvas, session.world, look)
 }
 
 view Page() {
@@ -85,8 +97,10 @@ view Page() {
         <button class="show-all panel" on.click={viewport.reset()}>"Show all"</button>
       }
     </div>
-    <Ledger/>
-    <Toolbar/>
+    if @has_gpu != false {
+      <Ledger/>
+      <Toolbar/>
+    }
     if commands.shows_help { <Help/> }
     <Tooltips/>
     <ToastList/>

@@ -1,5 +1,5 @@
 import shading { Vec2 }
-import test_tabs { css, open_tab, wait }
+import test_tabs { css, open_blank_tab, open_tab, wait }
 import ./draw/bands { lap_width }
 import ./looking {
   brightness, color_at, drag_over, draw_frame, length_shown, open_page, open_scene,
@@ -138,4 +138,36 @@ test "the busiest scene runs at top speed, and keeps every ball" {
   tab.click("Play")
   wait(3s)
   expect tab.texts(css(".tally")) == ["113 on the track, 87 in the tray"]
+}
+
+test "the rings and their history are still there after the GPU has been lost" {
+  set_time_limit(5m)
+  (tab, world) = (open_scene(:overtaking), World(:overtaking))
+  spoke = List.filled_by(8, k => world.middle_of(0) * (0.5 + F32(k) * 0.05))
+  draw_frame(tab)
+  before = spoke.map(point => color_at(tab, world.layout, point))
+  expect before.any(color => brightness(color) > 150)
+
+  tab.lose_gpu(missing_for: 1s)
+  wait(2200ms)
+  draw_frame(tab)
+  expect spoke.map(point => color_at(tab, world.layout, point)) == before
+}
+
+test "it starts paused for someone who has asked for less motion" {
+  set_time_limit(5m)
+  tab = open_blank_tab()
+  tab.add_gpu()
+  tab.set_gpu_drawing(false)
+  tab.set_reduced_motion(true)
+  tab.visit("/")
+  wait(1s)
+  expect tab.texts(css(".laps")) == ["Lap 0"] and tab.is_visible("Play")
+}
+
+test "it survives someone who presses everything" {
+  set_time_limit(5m)
+  tab = open_page()
+  tab.set_frame_rate(10)
+  tab.run_random_steps(40)
 }

@@ -23,3 +23,14 @@ test "a thrown switch joins two rings at once, and swings over in a moment" {
   world.animate(throw_seconds)
   expect world.throws[4] == 1
 }
+
+test "a ring can be painted to the brim with one long run, which keeps its length" {
+  var world = World(:overtaking)
+  world.make(:clear)
+  for place in 0..29 { world.make(:paint(place, true)) }
+  expect world.make(:paint(29, true)) fails Refusal.too_full(_)
+  expect world.alarm.places.size == 60
+  world.run(7)
+  expect world.yard.rings[0].lengths == [29]
+  expect world.courses()[0].trips[0].to[0] - world.courses()[0].trips[0].from[0] == 29
+}
