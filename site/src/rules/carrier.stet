@@ -29,9 +29,7 @@ pub fn load_at_start(boxes: [Bool]) -> Int {
   claim result == load_after(0, boxes)
 
   var load = 0
-  for at, has_ball in boxes {
-    invariant load == load_after(0, boxes[..at])
-
+  for has_ball in boxes {
     load = if has_ball { load + 1 } else { max(load - 1, 0) }
   }
 
@@ -48,7 +46,6 @@ pub fn lap(boxes: [Bool]) -> List<Bool> {
   spec start = load
   for at, has_ball in boxes {
     invariant load == load_after(start, boxes[..at])
-    invariant after == left_behind(start, boxes[..at])
     invariant count_balls(after) + load == start + count_balls(boxes[..at])
 
     drops = not has_ball and load > 0

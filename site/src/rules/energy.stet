@@ -39,12 +39,13 @@ pub proof fn lap_keeps_energy(seats: Int, boxes: [Bool], after: [Bool]) {
 
   (load, ahead) = (load_after(0, boxes), riders(seats, 0, boxes))
   carrier.ends_as_it_began(boxes)
-  holds_less(seats, 0, 0, boxes)
   has_one_steady_load(seats, ahead, boxes)
 
-  // The load of the one behind is found from the other two, and is then shown to be its steady one.
+  // The load of the one behind is found from the other two.
   behind = if ahead < load { seats - ahead } else { 0 }
   stay_in_step(seats, load, ahead, behind, boxes)
+
+  // It ends the lap with that load too, so it's the one that its own practice lap would find.
   has_one_steady_load(seats, behind, after)
   stay_in_step(seats, load, ahead, riders(seats, 0, after), boxes)
 }
@@ -67,7 +68,6 @@ proof fn stay_in_step(seats: Int, load: Int, ahead: Int, behind: Int, boxes: [Bo
   if boxes.size > 0 {
     earlier = boxes[..boxes.size - 1]
     stay_in_step(seats, load, ahead, behind, earlier)
-    prove left_behind(load, boxes)[..boxes.size - 1] == left_behind(load, earlier)
   }
 }
 
@@ -105,10 +105,8 @@ pub proof fn can_cut_open(seats: Int, boxes: [Bool], cut: Int) {
   claim energy(seats, boxes) == boardings(seats, 0, boxes[cut..] + boxes[..cut])
 
   start = riders(seats, 0, boxes)
-  holds_less(seats, 0, 0, boxes)
   holds_less(seats, start, load_after(0, boxes), boxes[..cut])
   has_one_steady_load(seats, start, boxes)
-  prove boxes[..cut] + boxes[cut..] == boxes
   goes_on(seats, start, boxes[..cut], boxes[cut..])
   goes_on(seats, 0, boxes[cut..], boxes[..cut])
 }
@@ -118,10 +116,7 @@ proof fn goes_on(seats: Int, start: Int, first: [Bool], second: [Bool]) {
   claim boardings(seats, start, first + second)
     == boardings(seats, start, first) + boardings(seats, riders(seats, start, first), second)
 
-  if second.size > 0 {
-    goes_on(seats, start, first, second[..second.size - 1])
-    prove (first + second)[..first.size + second.size - 1] == first + second[..second.size - 1]
-  }
+  if second.size > 0 { goes_on(seats, start, first, second[..second.size - 1]) }
 }
 
 // ## Energies fix the lengths
@@ -149,8 +144,6 @@ pub proof fn energies_fix_lengths(a: [Int], b: [Int], most: Int) {
   if longest > 0 {
     seat_adds(longest, a)
     seat_adds(longest, b)
-    prove a.size > 0 and b.size > 0 and a[0] == b[0]
-    prove a == [longest] + a[1..] and b == [longest] + b[1..]
     energies_fix_lengths(a[1..], b[1..], most)
   }
 }

@@ -63,7 +63,11 @@ pub fn Ring.after_lap(self) -> Ring {
     energy_of_lengths(seats, next.lengths) == energy_of_lengths(seats, @lengths)
   } by {
     energy.lap_keeps_energy(seats, boxes_in(@cells), boxes)
+
+    // The old lengths account for the whole of each energy.
     lengths_have_energy(seats, @runs, @lengths)
+
+    // So do the new ones.
     lengths_have_energy(seats, next.runs, next.lengths)
   }
 

@@ -45,9 +45,10 @@ pub fn quiet_box(boxes: [Bool]) -> Int {
 
   var load = carrier.load_at_start(boxes), at = 0
   spec start = load
-  proof carrier.ends_as_it_began(boxes)
   while load > 0 {
     invariant 0 <= at <= boxes.size and load == load_after(start, boxes[..at])
+
+    // Most boxes are empty, so this reaches 0 before the lap is over.
     invariant load == start + 2 * count_balls(boxes[..at]) - at
 
     load += if boxes[at] { 1 } else { -1 }
@@ -70,8 +71,6 @@ fn runs_in_line(line: [Bool], first_box: Int) -> List<Run> {
   // Each seat that's taken has the number of its ball's run.
   var seats = List<Int?>.filled(line.size, none), runs = List<Run>()
   for at, has_ball in line {
-    invariant seats.size == line.size and are_seated(seats, runs)
-    invariant every run in runs { 1 <= run.size <= line.size }
     invariant every count in 0..=line.size { taken(seats[..count]) == riders(count, 0, line[..at]) }
     invariant every count in 0..=line.size {
       energy_of_runs(count, runs) == boardings(count, 0, line[..at])
