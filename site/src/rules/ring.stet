@@ -50,10 +50,7 @@ pub fn Ring.load_at(self, at: Size) -> Int {
 // The ring after one lap of the carrier. Its runs are found afresh, from its boxes alone.
 pub fn Ring.after_lap(self) -> Ring {
   claim result.lengths == @lengths
-  claim balls_in(result.cells) == balls_in(@cells)
-  claim result.cells.size == @cells.size
-  claim every at, cell in result.cells { cell.place == @cells[at].place }
-  claim boxes_in(result.cells) == left_behind(load_after(0, boxes_in(@cells)), boxes_in(@cells))
+  claim is_one_lap_on(result.cells, @cells)
 
   boxes = carrier.lap(boxes_in(@cells))
   cells = List.filled_by(boxes.size, at => Cell { place: @cells[at].place, has_ball: boxes[at] })
@@ -73,6 +70,14 @@ pub fn Ring.after_lap(self) -> Ring {
 
   proof energy.energies_fix_lengths(next.lengths, @lengths, boxes.size)
   next
+}
+
+// The boxes are where they were, and hold the same number of balls, as the carrier leaves them.
+pub spec fn is_one_lap_on(now: [Cell], before: [Cell]) -> Bool {
+  now.size == before.size
+    and (every at, cell in now { cell.place == before[at].place })
+    and balls_in(now) == balls_in(before)
+    and boxes_in(now) == left_behind(load_after(0, boxes_in(before)), boxes_in(before))
 }
 
 proof fn lengths_have_energy(seats: Int, runs: [Run], lengths: [Int]) {

@@ -14,9 +14,6 @@ pub fn find_runs(boxes: [Bool]) -> List<Run> {
   proved require is_under_half(boxes)
   claim are_runs_of(boxes, result)
 
-  // Each ball is in exactly one run, and no empty box is in any.
-  claim every box, has_ball in boxes { times_listed(box, result) == Int(has_ball) }
-
   cut = quiet_box(boxes)
   runs = runs_in_line(boxes[cut..] + boxes[..cut], cut)
   prove every seats in 0..=boxes.size { energy_of_runs(seats, runs) == energy(seats, boxes) } by {
@@ -26,8 +23,11 @@ pub fn find_runs(boxes: [Bool]) -> List<Run> {
   runs
 }
 
+// Each ball is in exactly one run, no empty box is in any, and the lengths have the ring's
+// energies.
 pub spec fn are_runs_of(boxes: [Bool], runs: [Run]) -> Bool {
   (every run in runs { 1 <= run.size <= boxes.size })
+    and (every box, has_ball in boxes { times_listed(box, runs) == Int(has_ball) })
     and every seats in 0..=boxes.size { energy_of_runs(seats, runs) == energy(seats, boxes) }
 }
 

@@ -1,5 +1,5 @@
 // All of the rings, and the tray that holds the balls which aren't on any of them.
-import ./ring { Cell, Ring, balls_in, can_be_ring }
+import ./ring { Cell, Ring, balls_in, can_be_ring, is_one_lap_on }
 
 pub const supply = 200
 
@@ -46,6 +46,7 @@ pub fn Yard.spot_of(self, place: Int) -> Spot {
 pub fn Yard.step(edit self) {
   claim @rings.size == old @rings.size and @tray == old @tray
   claim every number, ring in @rings { ring.lengths == (old @rings)[number].lengths }
+  claim every number, ring in @rings { is_one_lap_on(ring.cells, (old @rings)[number].cells) }
 
   for edit ring in @rings { ring = ring.after_lap() }
 }
@@ -130,6 +131,8 @@ fn Yard.join(edit self, a: Spot, b: Spot) {
 // two are the same.
 fn stretch(cells: [Cell], from: Size, to: Size) -> List<Cell> {
   proved require from < cells.size and to < cells.size
+  claim result.size == if from < to { to - from } else { to - from + cells.size }
+  claim every k, cell in result { cell == cells[(from + k) % cells.size] }
 
   if from < to { cells[from..to].list() } else { cells[from..] + cells[..to] }
 }
