@@ -22,6 +22,16 @@ test "a drag paints a run from the tray, and the eraser puts balls back" {
   expect [10, 11, 13, 14].map(
     place => length_shown(color_at(tab, world.layout, world.middle_of(place)))
   ) == [3, 3, 1, 3]
+
+  // A thread holds the longer run together across the gap.
+  expect length_shown(color_at(tab, world.layout, world.middle_of(12))) == 3
+
+  (x, y) = pixel_of(tab, world.layout, world.middle_of(30))
+  tab.point_at(css("canvas"), x, y)
+  draw_frame(tab)
+  (brush_rim, bare_bed) = (world.layout.point(31, 0.14, []), world.layout.point(35, 0.14, []))
+  expect color_at(tab, world.layout, brush_rim).r > 200
+    and color_at(tab, world.layout, bare_bed).r < 40
 }
 
 test "a split that would leave a ring half full is refused, and that ring glows red" {
