@@ -30,7 +30,7 @@ main > header .hint { color: #ffe2a0; }
 .stage { grid-area: stage; position: relative; display: grid; place-items: center; pointer-events: none; }
 .show-all { position: absolute; bottom: 8px; }
 
-.panel { background: #0c0e20dd; border: 1px solid #ffffff1c; border-radius: 12px; pointer-events: auto; }
+.panel { background: #0c0e20f2; border: 1px solid #ffffff1c; border-radius: 12px; pointer-events: auto; }
 
 .toolbar { grid-area: toolbar; position: relative; display: flex; flex-wrap: wrap; justify-content: center; gap: 8px; pointer-events: none; }
 .toolbar .group { display: flex; align-items: center; gap: 4px; padding: 5px; }
