@@ -87,6 +87,35 @@ test "a run's past lies in a band of its color, inside its wheel and outside" {
   expect brightness(color_at(tab, start.layout, Vec2.zero())) < 40
 }
 
+test "the bands spread smoothly within a lap, and each wheel has its own" {
+  set_time_limit(5m)
+  (tab, start) = (open_scene(:eight), World(:eight))
+  tab.click("Carriers")
+  tab.type("Speed", "16")
+
+  // At 0.875 laps a second, this stops it 1.75 laps on.
+  tab.click("Play")
+  wait(2s)
+  tab.click("Pause")
+  draw_frame(tab)
+  wheel = start.layout.wheels[1]
+  var bands_seen = 0
+  for lap in start.history.laps.filter(lap => -7 <= lap.number <= -2) {
+    course = lap.courses[0]
+    spread = ((1.75 - F32(lap.number) - 0.5) * lap_width / wheel.radius).exp()
+    for trip in course.trips.filter(is_alone) {
+      middle = (trip.along(0, 0.5) + trip.along(trip.length() - 1, 0.5)) / 2
+      on_track = start.point(course.ring, middle)
+      if wheel.distance(on_track).abs() > 0.01 { continue }
+      point = wheel.center + (on_track - wheel.center) / spread
+      expect length_shown(color_at(tab, start.layout, point)) == trip.length()
+      bands_seen += 1
+    }
+  }
+
+  expect bands_seen >= 3
+}
+
 test "the carrier is shown lifting a run off the track" {
   set_time_limit(5m)
   (tab, world) = (open_scene(:overtaking), World(:overtaking))
