@@ -4,7 +4,7 @@ import shading { Rgb, srgb }
 // From one ball to twelve. Longer runs use the same colors again.
 const run_colors: [u32; _] = [
   0xff5470, 0xff9538, 0xffdf4f, 0x6fe06a, 0x22d8cf, 0x3f9bff,
-  0x9a78ff, 0xf56bff, 0xffc2d8, 0xfff1c9, 0xc6ffe0, 0xc4dcff,
+  0x9a78ff, 0xf56bff, 0xff9ed2, 0xd4ff4a, 0x7dffc0, 0x86dcff,
 ]
 
 // As CSS writes it, 0xrrggbb.
