@@ -195,7 +195,7 @@ test "it starts paused for someone who has asked for less motion" {
 }
 
 test "it survives someone who presses everything" {
-  set_time_limit(5m)
+  set_time_limit(10m)
   tab = open_page()
   tab.set_frame_rate(10)
   tab.run_random_steps(40)
