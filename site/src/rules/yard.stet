@@ -87,6 +87,12 @@ pub fn Yard.splice(edit self, a: Spot, b: Spot) {
   }
 
   claim has_same_cells(@rings, old @rings)
+  claim if succeeds { is_spliced(@rings, old @rings, a, b) }
+
+  // A ring that it doesn't touch keeps its boxes in their order, and so its runs.
+  claim every number, ring in old @rings {
+    number == a.ring or number == b.ring or @rings.has(ring)
+  }
 
   if a.ring == b.ring { @split(a.ring, a.at, b.at) } else { @join(a, b) }
 }
@@ -96,7 +102,7 @@ fn Yard.split(edit self, number: Size, a: Size, b: Size) {
   proved require a < @rings[number].cells.size and b < @rings[number].cells.size
   spec cells = old @rings[number].cells
   claim fails == (is_half_full(stretch(cells, a, b)) or is_half_full(stretch(cells, b, a)))
-  claim if fails { identical(self, old self) } else { @rings.size == old @rings.size + 1 }
+  claim if fails { identical(self, old self) } else { is_split(@rings, old @rings, number, a, b) }
   claim has_same_cells(@rings, old @rings)
 
   (first, second) = (stretch(@rings[number].cells, a, b), stretch(@rings[number].cells, b, a))
@@ -113,7 +119,7 @@ fn Yard.split(edit self, number: Size, a: Size, b: Size) {
 // Two rings that are each under half full make one that is too, so a join is never refused.
 fn Yard.join(edit self, a: Spot, b: Spot) {
   proved require @has(a) and @has(b) and a.ring != b.ring
-  claim @rings.size == old @rings.size - 1
+  claim is_joined(@rings, old @rings, a, b)
   claim has_same_cells(@rings, old @rings)
 
   first = stretch(@rings[a.ring].cells, a.at, a.at)
@@ -135,6 +141,34 @@ fn stretch(cells: [Cell], from: Size, to: Size) -> List<Cell> {
   claim every k, cell in result { cell == cells[(from + k) % cells.size] }
 
   if from < to { cells[from..to].list() } else { cells[from..] + cells[..to] }
+}
+
+// All that a splice does to the list of rings.
+pub spec fn is_spliced(now: [Ring], before: [Ring], a: Spot, b: Spot) -> Bool {
+  if a.ring == b.ring {
+    is_split(now, before, a.ring, a.at, b.at)
+  } else {
+    is_joined(now, before, a, b)
+  }
+}
+
+// The stretch from a to b closes into a ring, and so does the rest, which goes last in the list.
+spec fn is_split(now: [Ring], before: [Ring], number: Size, a: Size, b: Size) -> Bool {
+  now.size == before.size + 1
+    and now[number].cells == stretch(before[number].cells, a, b)
+    and now[before.size].cells == stretch(before[number].cells, b, a)
+    and every other, ring in before { other == number or now[other] == ring }
+}
+
+// One ring goes all the way round from a, and then all the way round from b. The rings that came
+// after b's move up in the list.
+spec fn is_joined(now: [Ring], before: [Ring], a: Spot, b: Spot) -> Bool {
+  now.size == before.size - 1
+    and now[a.ring - Int(a.ring > b.ring)].cells
+      == stretch(before[a.ring].cells, a.at, a.at) + stretch(before[b.ring].cells, b.at, b.at)
+    and every other, ring in before {
+      other == a.ring or other == b.ring or now[other - Int(other > b.ring)] == ring
+    }
 }
 
 spec fn is_half_full(cells: [Cell]) -> Bool { 2 * balls_in(cells) >= cells.size }
