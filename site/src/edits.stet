@@ -2,7 +2,7 @@
 import random
 import ./layout { Layout }
 import ./rules/ring { balls_in }
-import ./rules/yard { Refusal, Spot, Yard }
+import ./rules/yard { Refusal, Spot, Yard, supply }
 import ./switches
 
 const longest_scattered = 8
@@ -10,6 +10,15 @@ const longest_scattered = 8
 pub type Edit = throw(switch: Int) | paint(place: Int, has_ball: Bool) | clear | scatter(seed: Int)
 
 pub fn apply(edit yard: Yard, layout: Layout, change: Edit) {
+  claim if fails { identical(yard, old yard) }
+
+  // Only a switch changes the track.
+  claim if change is not :throw(_) { has_same_track(yard, old yard) }
+
+  // Clearing is never refused, and nor is scattering on a track of up to 600 boxes.
+  claim if change is :clear { succeeds and yard.tray == supply }
+  claim if change is :scatter(_) and box_count(old yard) <= 3 * supply { succeeds }
+
   match change {
     :throw(number) => switches.throw(edit yard, layout.switches[number])
     :paint(place, has_ball) => yard.paint(yard.spot_of(place), has_ball)
@@ -19,26 +28,84 @@ pub fn apply(edit yard: Yard, layout: Layout, change: Edit) {
 }
 
 fn clear(edit yard: Yard) {
+  claim succeeds and yard.tray == supply and has_same_track(yard, old yard)
+
   for ring in 0..yard.rings.size {
-    for at, cell in copy yard.rings[ring].cells {
+    invariant has_same_track(yard, old yard)
+    invariant every done in yard.rings[..ring] { balls_in(done.cells) == 0 }
+
+    cells = copy yard.rings[ring].cells
+    for at, cell in cells {
+      invariant has_same_track(yard, old yard)
+      invariant every done in yard.rings[..ring] { balls_in(done.cells) == 0 }
+      invariant every k, box in yard.rings[ring].cells {
+        box.has_ball == (k >= at and cells[k].has_ball)
+      }
+
       if cell.has_ball { yard.paint(Spot { ring, at }, false) }
     }
   }
 }
 
 // Replaces the balls with random runs. Each has twice its length of empty boxes ahead of it, or a
-// little more, so no ring is over a third full.
+// little more, so no ring is over a third full. A long enough track would empty the tray part of
+// the way through, so the work is done on a copy.
 fn scatter(edit yard: Yard, seed: Int) {
-  clear(edit yard)
+  claim if fails { identical(yard, old yard) }
+  claim has_same_track(yard, old yard)
+  claim if box_count(old yard) <= 3 * supply { succeeds }
+
+  var draft = yard
+  clear(edit draft)
   var dice = random.new(seed)
-  for ring in 0..yard.rings.size {
-    size = yard.rings[ring].cells.size
+  for ring in 0..draft.rings.size {
+    invariant is_scattered_up_to(ring, draft, yard)
+
+    size = draft.rings[ring].cells.size
     var back = 0
     while size - back >= 3 {
+      invariant is_scattered_up_to(ring + 1, draft, yard)
+      invariant 3 * balls_in(draft.rings[ring].cells) <= back
+
       length = 1 + dice.below(min((size - back) / 3, longest_scattered))
-      for at in back..back + length { yard.paint(Spot { ring, at }, true) }
+      for at in back..back + length {
+        invariant is_scattered_up_to(ring + 1, draft, yard)
+        invariant 3 * balls_in(draft.rings[ring].cells) <= back + 3 * (at - back)
+
+        proof has_ball_to_spare(draft, yard, ring)
+        draft.paint(Spot { ring, at }, true)
+      }
+
       back += 3 * length + dice.below(4)
     }
+  }
+
+  yard = draft
+}
+
+// No ring is over a third full, and those from this number on are still empty.
+spec fn is_scattered_up_to(number: Int, draft: Yard, yard: Yard) -> Bool {
+  has_same_track(draft, yard) and every other, ring in draft.rings {
+    3 * balls_in(ring.cells) <= if other < number { ring.cells.size } else { 0 }
+  }
+}
+
+// While one ring has room for another ball within its third, so has the tray.
+proof fn has_ball_to_spare(draft: Yard, yard: Yard, ring: Size) {
+  require is_scattered_up_to(ring + 1, draft, yard), ring < draft.rings.size
+  require 3 * balls_in(draft.rings[ring].cells) < draft.rings[ring].cells.size
+  claim 3 * (supply - draft.tray) < box_count(yard)
+
+  prove box_count(draft) == box_count(yard)
+}
+
+spec fn box_count(yard: Yard) -> Int { yard.rings.sum(ring => ring.cells.size) }
+
+// The same boxes make up the same rings, in the same order.
+spec fn has_same_track(now: Yard, before: Yard) -> Bool {
+  now.rings.size == before.rings.size and every number, ring in now.rings {
+    ring.cells.size == before.rings[number].cells.size
+      and every at, cell in ring.cells { cell.place == before.rings[number].cells[at].place }
   }
 }
 

@@ -1,4 +1,3 @@
-import ./rules/yard { supply }
 import ./scenes { Scene }
 
 test "clearing puts every ball back in the tray" {
@@ -7,7 +6,7 @@ test "clearing puts every ball back in the tray" {
   expect yard.tray == supply and yard.rings.all(ring => ring.lengths.is_empty())
 }
 
-// Scattering isn't undone if it's refused part of the way through, so it must never be.
+// The proof that scattering isn't refused needs this limit on a layout's size.
 test "scattering is never refused, and gives every ring some runs" {
   scene = Scene.all[each(0..5)]
   expect scene.layout().box_count() <= 3 * supply
@@ -15,5 +14,25 @@ test "scattering is never refused, and gives every ring some runs" {
   for seed in 0..3 {
     apply(edit yard, scene.layout(), :scatter(seed))
     expect yard.rings.all(ring => 0 < 3 * balls_in(ring.cells) <= ring.cells.size)
+  }
+}
+
+test "a scattering that empties the tray part of the way through changes nothing" {
+  var yard = Yard([400, 400])
+  yard.paint(yard.spot_of(799), true)
+  before = copy yard
+  expect apply(edit yard, Scene.eight.layout(), :scatter(1)) fails Refusal.tray_is_empty
+  expect yard == before
+}
+
+test "each number throws its own switch, and no other" {
+  scene = each(Scene.junction, Scene.quilt, Scene.rosette)
+  layout = scene.layout()
+  for number in 0..layout.switches.size {
+    var yard = Yard(layout.wheels.map(wheel => wheel.size))
+    apply(edit yard, layout, :throw(number))
+    for other, switch in layout.switches {
+      expect switches.is_thrown(yard, switch) == (other == number)
+    }
   }
 }
