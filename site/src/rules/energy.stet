@@ -88,7 +88,7 @@ proof fn catches_up(seats: Int, start: Int, boxes: [Bool]) {
   if boxes.size > 0 { catches_up(seats, start, boxes[..boxes.size - 1]) }
 }
 
-proof fn holds_less(seats: Int, start: Int, load: Int, boxes: [Bool]) {
+pub proof fn holds_less(seats: Int, start: Int, load: Int, boxes: [Bool]) {
   require start <= load
   claim riders(seats, start, boxes) <= load_after(load, boxes) or seats < 0
 
@@ -111,7 +111,7 @@ pub proof fn can_cut_open(seats: Int, boxes: [Bool], cut: Int) {
   goes_on(seats, 0, boxes[cut..], boxes[..cut])
 }
 
-proof fn goes_on(seats: Int, start: Int, first: [Bool], second: [Bool]) {
+pub proof fn goes_on(seats: Int, start: Int, first: [Bool], second: [Bool]) {
   claim riders(seats, start, first + second) == riders(seats, riders(seats, start, first), second)
   claim boardings(seats, start, first + second)
     == boardings(seats, start, first) + boardings(seats, riders(seats, start, first), second)

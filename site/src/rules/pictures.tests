@@ -1,4 +1,5 @@
 // Tests write a ring as a picture, with an o for a ball and a dot for an empty box.
+import random { Rng }
 
 pub fn boxes_of(picture: Str) -> List<Bool> { picture.bytes.map(byte => byte == 'o') }
 
@@ -16,4 +17,30 @@ pub fn every_ring(size: Int) -> List<List<Bool>> {
   List
     .filled_by(1 << size, bits => List.filled_by(size, at => ((bits >> at) & 1) == 1))
     .filter(boxes => 2 * boxes.count(has_ball => has_ball) < size)
+}
+
+// A ring as large as the page's, which have from 36 boxes to 552. Half of them are as crowded as
+// a ring can be, and their balls lie in anything from a fine dust to a few long blocks.
+pub fn large_ring(edit dice: Rng) -> List<Bool> {
+  size = dice.between(36, if dice.chance(0.5) { 80 } else { 552 })
+  most = (size - 1) / 2
+  balls = if dice.chance(0.5) { most } else { dice.between(1, most) }
+  longest = 1 << dice.below(6)
+  var blocks = blocks_of(true, balls, longest, edit dice)
+  blocks.append(blocks_of(false, size - balls, longest, edit dice))
+  dice.shuffle(edit blocks)
+  var boxes = blocks.flatten()
+  boxes.rotate_left(dice.below(size))
+  boxes
+}
+
+fn blocks_of(has_ball: Bool, total: Int, longest: Int, edit dice: Rng) -> List<List<Bool>> {
+  var blocks = List<List<Bool>>(), left = total
+  while left > 0 {
+    length = dice.between(1, min(longest, left))
+    blocks.push(List.filled(length, has_ball))
+    left -= length
+  }
+
+  blocks
 }

@@ -5,6 +5,7 @@
 // run, and any other belongs to the run of the ball that sits just in front of it.
 import ./carrier { count_balls, is_under_half, load_after }
 import ./energy { boardings, energy, energy_of_lengths, is_longest_first, riders }
+import ./grouping { largest_full, runs_along, with_ball }
 
 // The boxes that hold a run's balls, from its back to its front. In a collision they have gaps.
 pub type Run = List<Int>
@@ -13,6 +14,7 @@ pub type Run = List<Int>
 pub fn find_runs(boxes: [Bool]) -> List<Run> {
   proved require is_under_half(boxes)
   claim are_runs_of(boxes, result)
+  claim are_grouped_from(quiet_box(boxes), boxes, result)
 
   cut = quiet_box(boxes)
   runs = runs_in_line(boxes[cut..] + boxes[..cut], cut)
@@ -29,6 +31,17 @@ pub spec fn are_runs_of(boxes: [Bool], runs: [Run]) -> Bool {
   (every run in runs { 1 <= run.size <= boxes.size })
     and (every box, has_ball in boxes { times_listed(box, runs) == Int(has_ball) })
     and every seats in 0..=boxes.size { energy_of_runs(seats, runs) == energy(seats, boxes) }
+}
+
+// They're the runs of the line that's made by cutting the ring open where the carrier is empty.
+pub spec fn are_grouped_from(cut: Int, boxes: [Bool], runs: [Run]) -> Bool {
+  0 <= cut <= boxes.size
+    and load_after(load_after(0, boxes), boxes[..cut]) == 0
+    and runs == runs_along(boxes[cut..] + boxes[..cut], numbers_from(cut, boxes.size))
+}
+
+pub spec fn numbers_from(first: Int, size: Int) -> [Int] {
+  range_list(first, size) + range_list(0, first)
 }
 
 pub spec fn energy_of_runs(seats: Int, runs: [Run]) -> Int { runs.sum(run => min(run.size, seats)) }
@@ -67,6 +80,7 @@ fn runs_in_line(line: [Bool], first_box: Int) -> List<Run> {
   }
 
   claim every count in 0..=line.size { energy_of_runs(count, result) == boardings(count, 0, line) }
+  claim result == runs_along(line, numbers_from(first_box, line.size))
 
   // Each seat that's taken has the number of its ball's run.
   var seats = List<Int?>.filled(line.size, none), runs = List<Run>()
@@ -80,7 +94,12 @@ fn runs_in_line(line: [Bool], first_box: Int) -> List<Run> {
       times_listed(wrapped(first_box + other, line.size), runs) == Int(other < at and line[other])
     }
 
+    invariant runs == runs_along(line[..at], numbers_from(first_box, line.size)[..at])
+
     if has_ball {
+      spec full = largest_full(line[..at])
+      proof grouping.is_full_up_to_largest(full, line[..at])
+      proof grouping.is_full_up_to_largest(full + 1, line[..at])
       board(edit seats, edit runs, wrapped(first_box + at, line.size))
     } else {
       alight(edit seats, runs)
@@ -97,11 +116,13 @@ fn wrapped(box: Int, size: Size) -> Int {
 spec fn taken(seats: [Int?]) -> Int { seats.count(seat => seat is not none) }
 
 // A ball with a free seat behind it is the newest of its run, so its seat tells the run's length.
+// No run that began after a ball's own has reached its seat.
 spec fn are_seated(seats: [Int?], runs: [Run]) -> Bool {
   every seat in 0..seats.size {
     if seats[seat] is some(run) {
       0 <= run < runs.size
-        and if seat + 1 < seats.size and seats[seat + 1] is none { runs[run].size == seat + 1 }
+        and (if seat + 1 < seats.size and seats[seat + 1] is none { runs[run].size == seat + 1 })
+        and every later in run + 1..runs.size { runs[later].size <= seat }
     }
   }
 }
@@ -122,6 +143,12 @@ fn board(edit seats: List<Int?>, edit runs: List<Run>, box: Int) {
   claim every count in 0..=seats.size {
     energy_of_runs(count, runs)
       == energy_of_runs(count, old runs) + Int(taken((old seats)[..count]) < count)
+  }
+
+  claim every full in 0..seats.size {
+    if taken((old seats)[..full]) == full and taken((old seats)[..full + 1]) == full {
+      runs == with_ball(old runs, full, box)
+    }
   }
 
   seat = seats.find_where(seat => seat is none) else panic("there's a seat for every box")

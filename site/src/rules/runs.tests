@@ -1,4 +1,6 @@
-import ./pictures { boxes_of, every_ring }
+import random
+import ./pictures { boxes_of, every_ring, large_ring }
+import ./textbook { pair_off }
 
 fn runs_in(picture: Str) -> List<Run> { find_runs(boxes_of(picture)) }
 
@@ -50,5 +52,21 @@ test "each ball is in exactly one run, on every small ring" {
   for boxes in every_ring(each(1..=12)) {
     expect find_runs(boxes).flatten().sorted()
       == List.filled_by(boxes.size, at => at).filter(at => boxes[at])
+  }
+}
+
+test "the balls that share a run are the textbook's, on every small ring" {
+  for boxes in every_ring(each(1..=14)) {
+    expect find_runs(boxes).sorted() == pair_off(boxes).map(run => run.balls).sorted()
+  }
+}
+
+test "the runs and their lengths are the textbook's, on rings as large as the page's" (seed: u32) {
+  var dice = random.new(seed)
+  for _ in 0..5 {
+    boxes = large_ring(edit dice)
+    runs = find_runs(boxes)
+    expect runs.sorted() == pair_off(boxes).map(run => run.balls).sorted()
+    expect lengths_of(runs) == lengths_by_striking_out(boxes)
   }
 }
