@@ -1,5 +1,6 @@
 // Follows each run through one lap, so that it can glide from its old boxes to its new ones.
 import shading { mix }
+import ./rules/energy { is_longest_first }
 import ./rules/ring { Ring, boxes_in }
 import ./rules/runs { Run, quiet_box }
 
@@ -21,18 +22,72 @@ pub data Course { ring: Ring, start: Int, trips: List<Trip> }
 // Both lists of runs have the same lengths, and runs of one length never overtake each other. So
 // once they're sorted from the same place, each run is paired with itself.
 pub fn Course.of(ring: Ring) -> Course {
+  claim result.ring == ring
+
+  // Each run sets out just once, and each of the next lap's is landed on just once.
+  claim is_permutation(result.trips.map(trip => rolled_up(trip.from, ring.cells.size)), ring.runs)
+  claim is_permutation(
+    result.trips.map(trip => rolled_up(trip.to, ring.cells.size)),
+    ring.after_lap().runs,
+  )
+
+  // No run changes its length, and so its color, on the way.
+  claim every trip in result.trips { trip.to.size == trip.from.size }
+
+  // Two of one length land in the order that they set out in.
+  claim every a in result.trips {
+    every b in result.trips {
+      if a.from.size == b.from.size and front(a.from) < front(b.from) { front(a.to) <= front(b.to) }
+    }
+  }
+
   (start, size) = (quiet_box(boxes_in(ring.cells)), ring.cells.size)
   before = unrolled(ring.runs, start, size)
-  after = unrolled(ring.after_lap().runs, start, size)
-  Course {
-    ring,
-    start,
-    trips: List.filled_by(before.size, k => Trip { from: before[k], to: after[k] }),
-  }
+  next = ring.after_lap()
+  after = unrolled(next.runs, start, size)
+  proof are_in_one_order(before.map(run => Int(run.size)), ring.lengths)
+  proof are_in_one_order(after.map(run => Int(run.size)), next.lengths)
+  trips = List.filled_by(before.size, k => Trip { from: before[k], to: after[k] })
+  prove trips.map(trip => rolled_up(trip.from, size)) == before.map(run => rolled_up(run, size))
+  prove trips.map(trip => rolled_up(trip.to, size)) == after.map(run => rolled_up(run, size))
+  Course { ring, start, trips }
 }
 
 fn unrolled(runs: [Run], start: Int, size: Int) -> List<Run> {
-  runs
-    .map(run => run.map(at => if at < start { at + size } else { at }))
-    .sorted_by(run => (-Int(run.size), run[run.size - 1]))
+  proved require every run in runs {
+    run.size >= 1 and every at in run { 0 <= at < size }
+  }
+
+  claim is_permutation(result.map(run => rolled_up(run, size)), runs)
+  claim is_permutation(result.map(run => Int(run.size)), runs.map(run => Int(run.size)))
+  claim every later in 0..result.size {
+    every earlier in 0..later {
+      result[earlier].size > result[later].size
+        or (result[earlier].size == result[later].size
+          and front(result[earlier]) <= front(result[later]))
+    }
+  }
+
+  laid_out = runs.map(run => run.map(at => if at < start { at + size } else { at }))
+  spec unsorted = laid_out
+  sorted = laid_out.sorted_by(run => (-Int(run.size), run[run.size - 1]))
+  prove every k, run in runs { rolled_up(unsorted[k], size) == run }
+  prove unsorted.map(run => rolled_up(run, size)) == runs
+  proof permutation_map(sorted, unsorted, run => rolled_up(run, size))
+  prove unsorted.map(run => Int(run.size)) == runs.map(run => Int(run.size))
+  proof permutation_map(sorted, unsorted, run => Int(run.size))
+  sorted
+}
+
+spec fn rolled_up(run: [Int], size: Int) -> [Int] {
+  run.map(at => if at < size { at } else { at - size })
+}
+
+spec fn front(run: [Int]) -> Int { run.last() else 0 }
+
+proof fn are_in_one_order(a: [Int], b: [Int]) {
+  require is_permutation(a, b), is_longest_first(a), is_longest_first(b)
+  claim a == b
+
+  proof permutation_sorted(a, b, (x, y) => x > y)
 }

@@ -1,5 +1,7 @@
-import ./rules/pictures { every_ring, picture_of }
+import random
+import ./rules/pictures { every_ring, large_ring, picture_of }
 import ./rules/ring { ring_of }
+import ./rules/textbook { pair_off }
 
 fn trips_in(picture: Str) -> List<Trip> { Course.of(ring_of(picture)).trips }
 
@@ -31,5 +33,28 @@ test "each run lands on a run of its own length, on every small ring" {
         .flat_map(other => other.from + other.to)
       for at in (own.min() else 0)..(own.max() else 0) { expect own.has(at) or shorter.has(at) }
     }
+  }
+}
+
+fn expect_textbook_trips(ring: Ring) {
+  size = ring.cells.size
+  trips = Course.of(ring).trips
+  expect trips.all(trip => trip.from.is_sorted() and trip.to.is_sorted())
+  expect trips.map(trip => (trip.from.map(at => at % size), trip.to.map(at => at % size))).sorted()
+    == pair_off(boxes_in(ring.cells)).map(run => (run.balls, run.landings)).sorted()
+}
+
+test "each run lands where the textbook says, on every small ring" {
+  for boxes in every_ring(each(1..=14)) { expect_textbook_trips(ring_of(picture_of(boxes))) }
+}
+
+test "each run lands where the textbook says, lap after lap, on rings as large as the page's" (
+  seed: u32,
+) {
+  var dice = random.new(seed)
+  var ring = ring_of(picture_of(large_ring(edit dice)))
+  for _ in 0..10 {
+    expect_textbook_trips(ring)
+    ring = ring.after_lap()
   }
 }

@@ -29,6 +29,9 @@ pub fn find_runs(boxes: [Bool]) -> List<Run> {
 // energies.
 pub spec fn are_runs_of(boxes: [Bool], runs: [Run]) -> Bool {
   (every run in runs { 1 <= run.size <= boxes.size })
+    and (every run in runs {
+      every box in run { 0 <= box < boxes.size }
+    })
     and (every box, has_ball in boxes { times_listed(box, runs) == Int(has_ball) })
     and every seats in 0..=boxes.size { energy_of_runs(seats, runs) == energy(seats, boxes) }
 }
@@ -75,6 +78,10 @@ pub fn quiet_box(boxes: [Bool]) -> Int {
 fn runs_in_line(line: [Bool], first_box: Int) -> List<Run> {
   proved require 0 <= first_box <= line.size
   claim every run in result { 1 <= run.size <= line.size }
+  claim every run in result {
+    every box in run { 0 <= box < line.size }
+  }
+
   claim every at, has_ball in line {
     times_listed(wrapped(first_box + at, line.size), result) == Int(has_ball)
   }
