@@ -2,7 +2,7 @@
 // it moves runs from ring to ring and never breaks one up.
 import random { Rng }
 import ./layout { Layout }
-import ./rules/yard { Yard }
+import ./rules/yard { Yard, has_same_runs }
 import ./switches
 
 const laps_between_throws = 8
@@ -13,6 +13,8 @@ pub fn Signaller.new(seed: Int) -> Signaller { Signaller { dice: random.new(seed
 
 // Called between laps.
 pub fn Signaller.work(edit self, edit yard: Yard, layout: Layout) {
+  claim has_same_runs(yard.rings, old yard.rings)
+
   @laps_to_wait -= 1
   if @laps_to_wait > 0 { return }
   switch =

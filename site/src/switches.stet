@@ -1,8 +1,11 @@
 // What a switch on the map means for the rings in a yard.
-import ./layout { Side, Switch }
-import ./rules/yard { Yard }
+import ./layout { Switch }
+import ./rules/yard { Yard, has_same_runs }
 
 pub fn throw(edit yard: Yard, switch: Switch) {
+  claim if fails { identical(yard, old yard) }
+  claim if is_clear(old yard, switch) { has_same_runs(yard.rings, old yard.rings) }
+
   yard.splice(yard.spot_of(switch.a.place()), yard.spot_of(switch.b.place()))
 }
 
@@ -19,10 +22,6 @@ pub fn would_split(yard: Yard, switch: Switch) -> Bool {
 
 // Whether the carrier passes it empty on both tracks. Throwing it then breaks up no run.
 pub fn is_clear(yard: Yard, switch: Switch) -> Bool {
-  load_at(yard, switch.a) == 0 and load_at(yard, switch.b) == 0
-}
-
-fn load_at(yard: Yard, side: Side) -> Int {
-  spot = yard.spot_of(side.place())
-  yard.rings[spot.ring].load_at(spot.at)
+  yard.is_quiet_at(yard.spot_of(switch.a.place()))
+    and yard.is_quiet_at(yard.spot_of(switch.b.place()))
 }

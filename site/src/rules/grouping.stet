@@ -52,7 +52,7 @@ proof fn is_full_up_to(seats: Int, most: Int, line: [Bool]) {
   if most > 0 { is_full_up_to(seats, most - 1, line) }
 }
 
-proof fn more_seats_hold_more(fewer: Int, more: Int, line: [Bool]) {
+pub proof fn more_seats_hold_more(fewer: Int, more: Int, line: [Bool]) {
   require 0 <= fewer <= more
   claim 0 <= riders(more, 0, line) - riders(fewer, 0, line) <= more - fewer
 

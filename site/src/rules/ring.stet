@@ -1,7 +1,8 @@
 // One closed loop of track, with the runs that are hidden in it.
 import ./carrier { count_balls, is_under_half, left_behind, load_after }
+import ./cuts { ends_empty, opened_at }
 import ./energy { energy_of_lengths, is_longest_first }
-import ./runs { Run, are_runs_of, energy_of_runs, find_runs, lengths_of }
+import ./runs { Run, are_grouped_from, are_runs_of, energy_of_runs, find_runs, lengths_of }
 
 // A box keeps its `place` on the map, whichever ring it's spliced into.
 pub data Cell { place: Int, has_ball: Bool }
@@ -30,6 +31,7 @@ pub type Ring {
   claim 2 * balls_in(@cells) < @cells.size
   // The runs are never out of date, and the lengths are theirs.
   claim are_runs_of(boxes_in(@cells), @runs)
+  claim any cut in 0..=@cells.size { are_grouped_from(cut, boxes_in(@cells), @runs) }
   claim is_permutation(@lengths, @runs.map(run => Int(run.size))) and is_longest_first(@lengths)
 
 pub fn Ring.new(take cells: List<Cell>) -> Ring {
@@ -43,6 +45,7 @@ pub fn Ring.new(take cells: List<Cell>) -> Ring {
 // How many balls the carrier has on board as it comes to a box.
 pub fn Ring.load_at(self, at: Size) -> Int {
   require at < @cells.size
+  claim (result == 0) == ends_empty(opened_at(@cells, at))
 
   carrier.load_at_start(boxes_in(@cells[at..] + @cells[..at]))
 }

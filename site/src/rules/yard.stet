@@ -1,4 +1,5 @@
 // All of the rings, and the tray that holds the balls which aren't on any of them.
+import ./cuts { ends_empty, opened_at, placed_runs }
 import ./ring { Cell, Ring, balls_in, can_be_ring, is_one_lap_on }
 
 pub const supply = 200
@@ -40,6 +41,13 @@ pub fn Yard.spot_of(self, place: Int) -> Spot {
   }
 
   panic("there's no box at place {place}")
+}
+
+// Whether the carrier comes to this box with nothing on board.
+pub fn Yard.is_quiet_at(self, spot: Spot) -> Bool {
+  require @has(spot)
+
+  @rings[spot.ring].load_at(spot.at) == 0
 }
 
 // Sends a carrier once round every ring.
@@ -94,7 +102,19 @@ pub fn Yard.splice(edit self, a: Spot, b: Spot) {
     number == a.ring or number == b.ring or @rings.has(ring)
   }
 
+  // If the carrier comes to both boxes empty, it breaks up no run.
+  claim if old @is_quiet_at(a) and old @is_quiet_at(b) { has_same_runs(@rings, old @rings) }
+
+  spec before = @rings
   if a.ring == b.ring { @split(a.ring, a.at, b.at) } else { @join(a, b) }
+  proof if ends_empty(opened_at(before[a.ring].cells, a.at))
+      and ends_empty(opened_at(before[b.ring].cells, b.at)) {
+    if a.ring == b.ring {
+      split_keeps_runs(@rings, before, a.ring, a.at, b.at)
+    } else {
+      join_keeps_runs(@rings, before, a, b)
+    }
+  }
 }
 
 fn Yard.split(edit self, number: Size, a: Size, b: Size) {
@@ -181,3 +201,49 @@ spec fn has_same_cells(now: [Ring], before: [Ring]) -> Bool {
 }
 
 spec fn copies_in(cell: Cell, cells: [Cell]) -> Int { cells.count(other => other == cell) }
+
+// The same balls make up the same runs, though a run may be on another ring.
+pub spec fn has_same_runs(now: [Ring], before: [Ring]) -> Bool {
+  has_same_lengths(now, before) and every run: List<Int> {
+    now.sum(ring => placed_runs(ring).count_of(run))
+      == before.sum(ring => placed_runs(ring).count_of(run))
+  }
+}
+
+// Taking all of the rings together, there are as many runs of each length as there were.
+pub spec fn has_same_lengths(now: [Ring], before: [Ring]) -> Bool {
+  every length: Int {
+    now.sum(ring => ring.lengths.count_of(length))
+      == before.sum(ring => ring.lengths.count_of(length))
+  }
+}
+
+proof fn split_keeps_runs(now: [Ring], before: [Ring], number: Size, a: Size, b: Size) {
+  require number < before.size, a != b, a < before[number].cells.size, b < before[number].cells.size
+  require is_split(now, before, number, a, b)
+  require ends_empty(opened_at(before[number].cells, a)),
+    ends_empty(opened_at(before[number].cells, b))
+  claim has_same_runs(now, before)
+
+  (whole, first, second) = (before[number], now[number], now[before.size])
+  prove opened_at(whole.cells, a) == first.cells + second.cells
+  prove opened_at(whole.cells, b) == second.cells + first.cells
+  cuts.last_piece_ends_empty(first.cells, second.cells)
+  cuts.last_piece_ends_empty(second.cells, first.cells)
+  cuts.runs_are_shared_out(whole, a, first, 0, second, 0)
+  prove now == before.with_item_at(number, first) + [second]
+}
+
+proof fn join_keeps_runs(now: [Ring], before: [Ring], a: Spot, b: Spot) {
+  require a.ring < before.size, b.ring < before.size, a.ring != b.ring
+  require a.at < before[a.ring].cells.size, b.at < before[b.ring].cells.size
+  require is_joined(now, before, a, b)
+  require ends_empty(opened_at(before[a.ring].cells, a.at)),
+    ends_empty(opened_at(before[b.ring].cells, b.at))
+  claim has_same_runs(now, before)
+
+  whole = now[a.ring - Int(a.ring > b.ring)]
+  cuts.runs_are_shared_out(whole, 0, before[a.ring], a.at, before[b.ring], b.at)
+  replaced = before.with_item_at(a.ring, whole)
+  prove now == replaced[..b.ring] + replaced[b.ring + 1..]
+}
