@@ -1,7 +1,7 @@
 // The changes that a person can make to a yard between laps.
 import random
 import ./layout { Layout }
-import ./rules/ring { balls_in }
+import ./rules/ring { Ring, balls_in }
 import ./rules/yard { Refusal, Spot, Yard, supply }
 import ./switches
 
@@ -11,6 +11,7 @@ pub type Edit = throw(switch: Int) | paint(place: Int, has_ball: Bool) | clear |
 
 pub fn apply(edit yard: Yard, layout: Layout, change: Edit) {
   claim if fails { identical(yard, old yard) }
+  claim spares_the_rest(yard, old yard, layout, change)
 
   // Only a switch changes the track.
   claim if change is not :throw(_) { has_same_track(yard, old yard) }
@@ -24,6 +25,19 @@ pub fn apply(edit yard: Yard, layout: Layout, change: Edit) {
     :paint(place, has_ball) => yard.paint(yard.spot_of(place), has_ball)
     :clear => clear(edit yard)
     :scatter(seed) => scatter(edit yard, seed)
+  }
+}
+
+// Each ring that an edit isn't aimed at is still there, just as it was.
+pub spec fn spares_the_rest(now: Yard, before: Yard, layout: Layout, change: Edit) -> Bool {
+  every ring in before.rings { is_aimed_at(ring, layout, change) or now.rings.has(ring) }
+}
+
+spec fn is_aimed_at(ring: Ring, layout: Layout, change: Edit) -> Bool {
+  match change {
+    :throw(number) => layout.switches.get(number) is some(switch) and switches.lies_on(ring, switch)
+    :paint(place, _) => any cell in ring.cells { cell.place == place }
+    :clear | :scatter(_) => true
   }
 }
 

@@ -87,6 +87,11 @@ pub fn step() {
 }
 
 pub fn tick(seconds: F32) {
+  // The page makes no edit of its own.
+  claim if old @requests.is_empty() and old @world.signaller is none {
+    @world.yard.rings.map(ring => ring.lengths) == old @world.yard.rings.map(ring => ring.lengths)
+  }
+
   @world.animate(seconds)
   if @is_held or not @requests.is_empty() {
     @world.run(seconds * hurrying_speed, limit: @world.next_rest())
@@ -112,6 +117,8 @@ fn laps_per_second() -> F32 {
 }
 
 fn make_edits() {
+  claim if old @requests.is_empty() { identical(@world.yard, old @world.yard) }
+
   for change in @requests.take() {
     _ = @world.make(change) catch refusal { report(edits.explain(refusal)) }
   }

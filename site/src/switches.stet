@@ -1,12 +1,21 @@
 // What a switch on the map means for the rings in a yard.
 import ./layout { Switch }
+import ./rules/ring { Ring }
 import ./rules/yard { Yard, has_same_runs }
 
 pub fn throw(edit yard: Yard, switch: Switch) {
   claim if fails { identical(yard, old yard) }
+  claim if succeeds { yard.rings.size != old yard.rings.size }
+  claim every ring in old yard.rings { lies_on(ring, switch) or yard.rings.has(ring) }
   claim if is_clear(old yard, switch) { has_same_runs(yard.rings, old yard.rings) }
 
   yard.splice(yard.spot_of(switch.a.place()), yard.spot_of(switch.b.place()))
+}
+
+pub spec fn lies_on(ring: Ring, switch: Switch) -> Bool {
+  any cell in ring.cells {
+    cell.place == switch.a.place() or cell.place == switch.b.place()
+  }
 }
 
 // The rings alone say which way a switch lies, so the picture can't disagree with them.

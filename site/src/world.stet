@@ -5,13 +5,14 @@ import ./history { History }
 import ./layout { Layout }
 import ./motion { Course }
 import ./rules/ring { Ring }
-import ./rules/yard { Refusal, Yard }
+import ./rules/yard { Refusal, Yard, has_same_lengths }
 import ./scenes { Scene }
 import ./signaller { Signaller }
 import ./switches
 
 // `phase` is how much of the next lap has been shown, from 0 to 1. `throws` says how far over each
-// switch is.
+// switch is. `lengths_when_edited` is set when a scene opens, when a person's edit is made and when
+// the signaller throws a switch, and at no other time.
 pub type World {
   pub readonly layout: Layout,
   pub readonly yard: Yard,
@@ -21,7 +22,12 @@ pub type World {
   pub readonly throws: List<F32>,
   pub readonly alarm: Alarm = Alarm {},
   pub signaller: Signaller? = none,
+  lengths_when_edited: ProofOnly<List<List<Int>>>,
 }
+  // Between edits, each ring's list of run lengths stays exactly the same.
+  claim lengths_by_ring(@yard) == @lengths_when_edited
+
+spec fn lengths_by_ring(yard: Yard) -> [List<Int>] { yard.rings.map(ring => ring.lengths) }
 
 // The places of a ring that was refused. Its strength fades from 1 to 0.
 pub data Alarm { places: List<Int> = [], strength: F32 = 0 }
@@ -40,13 +46,23 @@ pub fn World.open(edit self, scene: Scene) {
 fn opening(scene: Scene, take past: History) -> World {
   (layout, yard) = (scene.layout(), scene.yard())
   throws = layout.switches.map(switch => F32(Int(switches.is_thrown(yard, switch))))
-  var world = World { layout, yard, history: past, laps: -history.depth, throws }
+  var world = World {
+    layout,
+    yard,
+    history: past,
+    laps: -history.depth,
+    throws,
+    lengths_when_edited: proof_only(lengths_by_ring(yard)),
+  }
+
   while world.laps < 0 { world.finish_lap() }
   world
 }
 
 // Stands a wide layout on end for a tall stage, and lays it down again for a wide one.
 pub fn World.fit_to(edit self, stage_size: Vec2) {
+  claim identical(@yard, old @yard)
+
   (low, high) = @layout.bounds()
   size = high - low
   is_oblong = (size.x - size.y).abs() > 1
@@ -57,6 +73,11 @@ pub fn World.fit_to(edit self, stage_size: Vec2) {
 
 // Lets this many laps pass, but stops once the count of laps reaches `limit`.
 pub fn World.run(edit self, laps: F32, limit: Int? = none) {
+  claim if old @signaller is none { lengths_by_ring(@yard) == lengths_by_ring(old @yard) }
+
+  // The signaller may move a run to another ring, but that's all.
+  claim has_same_lengths(@yard.rings, old @yard.rings) and @yard.tray == old @yard.tray
+
   @phase += laps
   while @phase >= 1 and not @has_reached(limit) {
     @finish_lap()
@@ -74,8 +95,18 @@ pub fn World.time(self) -> F64 { F64(@laps) + F64(@phase) }
 pub fn World.next_rest(self) -> Int { @laps + Int(@phase > 0) }
 
 fn World.finish_lap(edit self) {
+  claim (@signaller is none) == (old @signaller is none)
+  claim if @signaller is none or @yard.rings.size == old @yard.rings.size {
+    lengths_by_ring(@yard) == lengths_by_ring(old @yard)
+  }
+
+  claim has_same_lengths(@yard.rings, old @yard.rings) and @yard.tray == old @yard.tray
+
   @yard.step()
-  if edit @signaller is some(signaller) { signaller.work(edit @yard, @layout) }
+  if edit @signaller is some(signaller) and signaller.work(edit @yard, @layout) {
+    @lengths_when_edited = proof_only(lengths_by_ring(@yard))
+  }
+
   @laps += 1
   @history.plan(@laps, @yard)
 }
@@ -83,6 +114,10 @@ fn World.finish_lap(edit self) {
 // Edits are made between laps, while every ball is in a box.
 pub fn World.make(edit self, change: Edit) {
   require @phase == 0
+
+  // A refusal raises the alarm at most, whichever edit it was.
+  claim if fails { identical(self, World { ..old self, alarm: @alarm }) }
+  claim edits.spares_the_rest(@yard, old @yard, @layout, change)
 
   _ = edits.apply(edit @yard, @layout, change) catch refusal {
     if refusal is :too_full(cells) {
@@ -92,11 +127,14 @@ pub fn World.make(edit self, change: Edit) {
     fail refusal
   }
 
+  @lengths_when_edited = proof_only(lengths_by_ring(@yard))
   @history.plan(@laps, @yard)
 }
 
 // Moves the things that go by the clock, and not by the count of laps.
 pub fn World.animate(edit self, seconds: F32) {
+  claim identical(@yard, old @yard)
+
   @alarm.strength = max(@alarm.strength - seconds / alarm_seconds, 0)
   for number, switch in @layout.switches {
     change = if switches.is_thrown(@yard, switch) { seconds } else { -seconds }

@@ -34,3 +34,13 @@ test "a ring can be painted to the brim with one long run, which keeps its lengt
   expect world.yard.rings[0].lengths == [29]
   expect world.courses()[0].trips[0].to[0] - world.courses()[0].trips[0].from[0] == 29
 }
+
+test "a refused edit raises the alarm, and changes nothing else" {
+  var world = World(:eight)
+  world.make(:clear)
+  for place in 100..128 { world.make(:paint(place, true)) }
+  before = copy world
+  expect world.make(:throw(0)) fails Refusal.too_full(_)
+  expect world.alarm.places.sorted() == List.filled_by(56, k => 72 + k)
+  expect world.yard == before.yard and world.history == before.history
+}
