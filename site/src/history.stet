@@ -15,9 +15,16 @@ pub fn History.new() -> History { History {} }
 // Works out the lap that the yard is about to make. It replaces any that has this number or a later
 // one.
 pub fn History.plan(edit self, number: Int, yard: Yard) {
+  claim @ends_with(number, yard)
+
   @serial += 1
   @laps.retain(lap => number - depth < lap.number < number)
   @laps.push(Frozen.of(Lap { number, serial: @serial, courses: yard.rings.map(Course.of) }))
+}
+
+// The lap that's under way has this number, and a course for each of the yard's rings.
+pub spec fn History.ends_with(self, number: Int, yard: Yard) -> Bool {
+  @laps.last() is some(lap) and lap.number == number and lap.courses.map(course => course.ring) == yard.rings
 }
 
 pub fn History.current(self) -> read Lap { @laps[@laps.size - 1] }

@@ -26,6 +26,8 @@ pub type World {
 }
   // Between edits, each ring's list of run lengths stays exactly the same.
   claim lengths_by_ring(@yard) == @lengths_when_edited
+  // The beads are drawn from the history, which never falls behind the yard.
+  claim @history.ends_with(@laps, @yard)
 
 spec fn lengths_by_ring(yard: Yard) -> [List<Int>] { yard.rings.map(ring => ring.lengths) }
 
@@ -46,6 +48,7 @@ pub fn World.open(edit self, scene: Scene) {
 fn opening(scene: Scene, take past: History) -> World {
   (layout, yard) = (scene.layout(), scene.yard())
   throws = layout.switches.map(switch => F32(Int(switches.is_thrown(yard, switch))))
+  past.plan(-history.depth, yard)
   var world = World {
     layout,
     yard,
@@ -143,7 +146,11 @@ pub fn World.animate(edit self, seconds: F32) {
 }
 
 // There's one for each of the yard's rings.
-pub fn World.courses(self) -> [Course] { @history.current().courses }
+pub fn World.courses(self) -> [Course] {
+  claim result.map(course => course.ring) == @yard.rings
+
+  @history.current().courses
+}
 
 pub fn World.middle_of(self, place: Int) -> Vec2 { @layout.point(place, 0.5, @throws) }
 
