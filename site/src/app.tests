@@ -60,6 +60,62 @@ test "each ball has the color of its run's length, and glides to its next box" {
   expect brightness(color_at(tab, start.layout, start.point(ring, longest.along(0, 0)))) < 110
 }
 
+test "the balls of every ring are drawn, with the trains and with the carriers" {
+  set_time_limit(5m)
+  (tab, world) = (open_scene(:junction), World(:junction))
+  for _ in 0..2 {
+    draw_frame(tab)
+    for ring in world.yard.rings {
+      for run in ring.runs {
+        front = world.middle_of(ring.cells[run[run.size - 1]].place)
+        expect length_shown(color_at(tab, world.layout, front)) == run.size
+      }
+    }
+
+    tab.click("Carriers")
+  }
+}
+
+test "a second ring has its own threads, and its own carrier" {
+  set_time_limit(5m)
+  tab = open_scene(:eight)
+  var world = World(:eight)
+  world.make(:clear)
+  world.make(:throw(0))
+  world.animate(1)
+  tab.click("Clear the track")
+  tab.click("Switch 1")
+  wait(400ms)
+  for first in [10, 80] {
+    drag_over(tab, world, first, first + 1)
+    drag_over(tab, world, first + 3, first + 4)
+  }
+
+  draw_frame(tab)
+  expect [12, 82].map(gap => length_shown(color_at(tab, world.layout, world.middle_of(gap))))
+    == [3, 3]
+
+  // Both carriers set out from the switch. At a tenth of a lap a second, this takes them halfway
+  // round.
+  tab.click("Carriers")
+  tab.type("Speed", "0")
+  tab.set_frame_rate(10)
+  tab.click("Play")
+  wait(5143ms)
+  tab.click("Pause")
+  tab.set_frame_rate(60)
+  wait(200ms)
+  draw_frame(tab)
+  for place in [36, 72] {
+    cart = color_at(
+      tab,
+      world.layout,
+      world.layout.point(place, 0, world.throws) + shading.vec2(0.45, 0),
+    )
+    expect min(cart.r, min(cart.g, cart.b)) > 240
+  }
+}
+
 fn is_alone(trip: Trip) -> Bool { trip.to == trip.from.map(at => at + trip.length()) }
 
 test "a run's past lies in a band of its color, inside its wheel and outside" {
