@@ -1,4 +1,4 @@
-import test_tabs { css, wait }
+import test_tabs { BrowserTab, css, wait }
 import ./looking { brightness, color_at, draw_frame, open_scene, pixel_of }
 import ./scenes { Scene }
 
@@ -43,4 +43,46 @@ test "the signaller throws the switch by itself" {
   tab.click("One lap")
   wait(500ms)
   expect tab.count(css(".ledger li")) == 2
+}
+
+fn thrown(tab: BrowserTab) -> List<Int> {
+  List
+    .filled_by(8, k => k + 1)
+    .filter(number => tab.attribute("Switch {number}", "aria-pressed") == "true")
+}
+
+test "each knob throws its own switch, and shows that it has" {
+  set_time_limit(5m)
+  (tab, layout) = (open_scene(:junction), Scene.junction.layout())
+  tab.click("Clear the track")
+  var wanted: List<Int> = [1, 8]
+  for number in [3, 8, 5, 2, 1, 7, 4, 6] {
+    (x, y) = pixel_of(tab, layout, layout.switches[number - 1].knob())
+    tab.point_at(css("main"), x, y)
+    tab.pointer_down()
+    tab.pointer_up()
+    wait(50ms)
+    wanted = if wanted.has(number) {
+      wanted.filter(other => other != number)
+    } else {
+      (wanted + [number]).sorted()
+    }
+
+    expect thrown(tab) == wanted
+  }
+
+  tab.point_at(css("canvas"), 380.0, 110.0)
+  wait(400ms)
+  draw_frame(tab)
+  for k, switch in layout.switches {
+    face = switch.knob() + switch.heading().perpendicular() * 0.58
+    expect (brightness(color_at(tab, layout, face)) > 200) == wanted.has(k + 1)
+  }
+}
+
+test "a knob's tip says whether it would join or split" {
+  set_time_limit(5m)
+  tab = open_scene(:junction)
+  expect tab.attribute("Switch 1", "data-tip") == "Split this ring"
+  expect tab.attribute("Switch 3", "data-tip") == "Join these rings"
 }
