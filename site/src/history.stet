@@ -24,7 +24,9 @@ pub fn History.plan(edit self, number: Int, yard: Yard) {
 
 // The lap that's under way has this number, and a course for each of the yard's rings.
 pub spec fn History.ends_with(self, number: Int, yard: Yard) -> Bool {
-  @laps.last() is some(lap) and lap.number == number and lap.courses.map(course => course.ring) == yard.rings
+  @laps.last() is some(lap)
+    and lap.number == number
+    and lap.courses.map(course => course.ring) == yard.rings
 }
 
 pub fn History.current(self) -> read Lap { @laps[@laps.size - 1] }

@@ -1,7 +1,8 @@
 import shading
-import test_tabs { css, wait }
-import ./looking { brightness, color_at, draw_frame, open_scene }
+import test_tabs { BrowserTab, TestColor, css, wait }
+import ./looking { brightness, color_at, drag_over, draw_frame, length_shown, open_scene }
 import ./scenes { Scene }
+import ./world { World }
 
 with test_tabs
 
@@ -39,4 +40,34 @@ test "pointing at a row lights its ring's rails, and no other's" {
   })
 
   expect rail_lights[0] > 200 and rail_lights[1] < 160
+}
+
+// The color behind a number in the ledger. Its style reads "background-color: rgb(1, 2, 3);".
+fn chip_color(tab: BrowserTab, length: Int) -> TestColor {
+  style = tab.attribute(css(".run", text: "{length}"), "style") else ""
+  numbers = style.replace("background-color: rgb(", "").replace(");", "").split_text(", ")
+  [r, g, b] = numbers.list().filter_map(number => number.to_int()) else panic("can't read {style}")
+  TestColor { r, g, b }
+}
+
+test "each row lists its own ring's lengths, and each number has the color of its run's beads" {
+  set_time_limit(5m)
+  (tab, world) = (open_scene(:junction), World(:overtaking))
+  expect tab.texts(css(".ledger .lengths"))
+    == ["8 5 4 3 2 1", "4 3 2 1", "8 6 5 5 3 2 2 2 1", "5 2 1 1", "7 6 6 4 3 3 2 1 1"]
+
+  tab.type("Layout", "One ring")
+  wait(50ms)
+  draw_frame(tab)
+  for run in world.yard.rings[0].runs {
+    expect length_shown(chip_color(tab, run.size)) == run.size
+    expect length_shown(color_at(tab, world.layout, world.middle_of(run[0]))) == run.size
+  }
+
+  // The colors begin again after twelve.
+  tab.click("Clear the track")
+  drag_over(tab, world, 0, 12)
+  drag_over(tab, world, 30, 41)
+  expect chip_color(tab, 13) == TestColor { r: 255, g: 84, b: 112 }
+  expect chip_color(tab, 12) == TestColor { r: 134, g: 220, b: 255 }
 }
