@@ -1,4 +1,4 @@
-import test_tabs { css, wait }
+import test_tabs { BrowserTab, css, wait }
 import ./looking { color_at, drag_over, draw_frame, length_shown, open_page, open_scene, pixel_of }
 import ./world { World }
 
@@ -70,4 +70,56 @@ test "the world stands still while the brush is down" {
   tab.pointer_up()
   wait(1400ms)
   expect tab.texts(css(".laps")) == ["Lap 3"]
+}
+
+fn right_click_on(tab: BrowserTab, world: World, place: Int) {
+  (x, y) = pixel_of(tab, world.layout, world.middle_of(place))
+  tab.point_at(css("canvas"), x, y)
+  tab.right_click(css("canvas"))
+  wait(50ms)
+}
+
+test "Shift and the right button borrow the other tool" {
+  set_time_limit(5m)
+  (tab, world) = (open_scene(:overtaking), World(:overtaking))
+  tab.click("Clear the track")
+  drag_over(tab, world, 10, 17)
+  tab.key_down("shift")
+  drag_over(tab, world, 16, 19)
+  tab.key_up("shift")
+  expect tab.texts(css(".run")) == ["6"]
+  right_click_on(tab, world, 10)
+  expect tab.texts(css(".run")) == ["5"]
+
+  tab.click("Erase")
+  tab.key_down("shift")
+  drag_over(tab, world, 40, 42)
+  tab.key_up("shift")
+  right_click_on(tab, world, 30)
+  expect tab.texts(css(".run")) == ["5", "3", "1"]
+}
+
+test "painting stops when the tray is empty, and a notice says why" {
+  set_time_limit(5m)
+  (tab, world) = (open_scene(:rosette), World(:rosette))
+  tab.click("Clear the track")
+
+  // Seven wheels take 22 balls each, and three take 15, which leaves one in the tray.
+  for number in [0, 7, 8, 9, 10, 11, 12, 1, 2, 3] {
+    wheel = world.layout.wheels[number]
+    drag_over(
+      tab,
+      world,
+      wheel.first_place,
+      wheel.first_place + if wheel.size == 48 { 21 } else { 14 },
+    )
+  }
+
+  expect tab.texts(css(".tally")) == ["199 on the track, 1 in the tray"]
+  expect tab.count(css(".toast")) == 0
+  first = world.layout.wheels[4].first_place
+  drag_over(tab, world, first, first + 4)
+  expect tab.texts(css(".tally")) == ["200 on the track, 0 in the tray"]
+  expect tab.count(css(".toast")) == 1
+  expect tab.has_text(css(".toast"), "The tray is empty. Erase some balls to put them back in it.")
 }
