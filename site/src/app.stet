@@ -78,7 +78,7 @@ view Page() {
       on.pointerdown={pointer.press(event)}
       on.pointermove={pointer.move(event)}
       on.pointerup={pointer.lift(event)}
-      on.pointercancel={pointer.lift(event)}
+      on.pointercancel={pointer.cancel(event)}
       on.pointerleave={pointer.hover(none)}
       on.wheel={pointer.turn_wheel(event)}
       on.contextmenu={event.prevent_default()}

@@ -1,5 +1,5 @@
 // What the pointer does on the canvas. On a track it's a brush, and anywhere else it moves the
-// view.
+// view. Two fingers that come down together pinch, wherever they land.
 import shading { Vec2, vec2 }
 import extra/gestures { Pointers }
 import ./brush
@@ -9,8 +9,9 @@ import ./viewport
 
 pub type Tool = paint | erase
 
-// A drag that's painting or erasing, and the latest box that it reached.
-data Drag { pointer_id: Int, has_ball: Bool, place: Int }
+// A drag that's painting or erasing, and the latest box that it reached. A finger may be the first
+// of a pinch, so it `is_waiting` to paint until it's lifted or moves to another box.
+data Drag { pointer_id: Int, has_ball: Bool, place: Int, is_waiting: Bool }
 
 pub var tool = Tool.paint
 var drag: Drag? = none
@@ -20,6 +21,10 @@ var panning = Pointers.new()
 task end_drag {
   restart on session.scene
 
+  let_go()
+}
+
+fn let_go() {
   @drag = none
   session.hold(false)
 }
@@ -28,6 +33,7 @@ pub fn choose(chosen: Tool) { @tool = chosen }
 
 // Shift or the right button borrows the other tool.
 pub fn press(event: PointerEvent) {
+  if @drag?.is_waiting == true and event.touch { let_go() }
   if @drag is not none { return }
   under = if @panning.count() == 0 {
     brush.box_near(session.world, point_of(event), reach_of(event))
@@ -41,15 +47,16 @@ pub fn press(event: PointerEvent) {
   }
 
   has_ball = (@tool == :paint) != (event.shift or event.button == 2)
-  @drag = Drag { pointer_id: event.id, has_ball, place }
+  @drag = Drag { pointer_id: event.id, has_ball, place, is_waiting: event.touch }
   session.hold(true)
-  session.request(:paint(place, has_ball))
+  if event.touch { @panning.press(event) } else { session.request(:paint(place, has_ball)) }
 }
 
 pub fn move(event: PointerEvent) {
+  panned = @panning.move(event)
   if @drag is some(drag) {
     if drag.pointer_id == event.id { extend(drag, event) }
-  } else if @panning.move(event) is some(motion) {
+  } else if panned is some(motion) {
     viewport.follow(motion)
   } else {
     hover(brush.box_near(session.world, point_of(event), reach_of(event)))
@@ -58,17 +65,25 @@ pub fn move(event: PointerEvent) {
 
 fn extend(drag: Drag, event: PointerEvent) {
   places = brush.boxes_toward(session.world, drag.place, point_of(event), reach_of(event))
-  for place in places { session.request(:paint(place, drag.has_ball)) }
   last = places.last() else return
-  @drag = Drag { ..drag, place: last }
+  paint_first_box(drag)
+  for place in places { session.request(:paint(place, drag.has_ball)) }
+  @drag = Drag { ..drag, place: last, is_waiting: false }
   hover(last)
 }
 
+fn paint_first_box(drag: Drag) {
+  if drag.is_waiting { session.request(:paint(drag.place, drag.has_ball)) }
+}
+
 pub fn lift(event: PointerEvent) {
+  if @drag is some(drag) and drag.pointer_id == event.id { paint_first_box(drag) }
+  cancel(event)
+}
+
+pub fn cancel(event: PointerEvent) {
   @panning.cancel(event)
-  if @drag?.pointer_id != event.id { return }
-  @drag = none
-  session.hold(false)
+  if @drag?.pointer_id == event.id { let_go() }
 }
 
 pub fn turn_wheel(event: PointerEvent) {
