@@ -4,7 +4,7 @@ import ./edits { Edit }
 import ./history { History }
 import ./layout { Layout }
 import ./motion { Course }
-import ./rules/ring { Ring }
+import ./rules/ring { Ring, is_one_lap_on }
 import ./rules/yard { Refusal, Yard, has_same_lengths }
 import ./scenes { Scene }
 import ./signaller { Signaller }
@@ -98,9 +98,13 @@ pub fn World.time(self) -> F64 { F64(@laps) + F64(@phase) }
 pub fn World.next_rest(self) -> Int { @laps + Int(@phase > 0) }
 
 fn World.finish_lap(edit self) {
-  claim (@signaller is none) == (old @signaller is none)
+  claim @laps == old @laps + 1 and (@signaller is none) == (old @signaller is none)
+
+  // A throw changes the number of rings. Without one, each ring has made exactly one lap.
   claim if @signaller is none or @yard.rings.size == old @yard.rings.size {
-    lengths_by_ring(@yard) == lengths_by_ring(old @yard)
+    lengths_by_ring(@yard) == lengths_by_ring(old @yard) and every number, ring in @yard.rings {
+      is_one_lap_on(ring.cells, (old @yard.rings)[number].cells)
+    }
   }
 
   claim has_same_lengths(@yard.rings, old @yard.rings) and @yard.tray == old @yard.tray
