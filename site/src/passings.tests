@@ -22,3 +22,14 @@ test "an overtaking is found once, when and where it happens" {
 test "runs of one length never pass each other" {
   expect between(history_of("oo..oo....oo.......", 40), 0.0, 40.0).is_empty()
 }
+
+test "overtakings are found on every ring, at that ring's own places" {
+  var past = History(), yard = yard_of(["ooo...o.............", "oo...o.............."])
+  for number in 0..5 {
+    past.plan(number, yard)
+    yard.step()
+  }
+
+  // The second ring's places begin at 20. In lap 2 its single ball is pushed back from 27 to 26.
+  expect between(past, 0.0, 5.0).map(passing => (passing.long, passing.place)) == [(3, 7), (2, 27)]
+}
