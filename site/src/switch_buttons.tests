@@ -86,3 +86,12 @@ test "a knob's tip says whether it would join or split" {
   expect tab.attribute("Switch 1", "data-tip") == "Split this ring"
   expect tab.attribute("Switch 3", "data-tip") == "Join these rings"
 }
+
+test "pointing at a knob picks out the rings on both sides of it" {
+  set_time_limit(5m)
+  tab = open_scene(:junction)
+  tab.hover("Switch 3")
+  expect tab.texts(css(".ledger .lit small")) == ["23 balls in 80 boxes", "34 balls in 120 boxes"]
+  tab.point_at(css("canvas"), 380.0, 110.0)
+  expect tab.count(css(".ledger .lit")) == 0
+}
