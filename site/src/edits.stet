@@ -109,8 +109,6 @@ proof fn has_ball_to_spare(draft: Yard, yard: Yard, ring: Size) {
   require is_scattered_up_to(ring + 1, draft, yard), ring < draft.rings.size
   require 3 * balls_in(draft.rings[ring].cells) < draft.rings[ring].cells.size
   claim 3 * (supply - draft.tray) < box_count(yard)
-
-  prove box_count(draft) == box_count(yard)
 }
 
 spec fn box_count(yard: Yard) -> Int { yard.rings.sum(ring => ring.cells.size) }

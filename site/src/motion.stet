@@ -71,11 +71,8 @@ fn unrolled(runs: [Run], start: Int, size: Int) -> List<Run> {
   laid_out = runs.map(run => run.map(at => if at < start { at + size } else { at }))
   spec unsorted = laid_out
   sorted = laid_out.sorted_by(run => (-Int(run.size), run[run.size - 1]))
-  prove every k, run in runs { rolled_up(unsorted[k], size) == run }
   prove unsorted.map(run => rolled_up(run, size)) == runs
-  proof permutation_map(sorted, unsorted, run => rolled_up(run, size))
   prove unsorted.map(run => Int(run.size)) == runs.map(run => Int(run.size))
-  proof permutation_map(sorted, unsorted, run => Int(run.size))
   sorted
 }
 

@@ -40,11 +40,6 @@ pub proof fn runs_are_shared_out(whole: Ring, cut: Int, first: Ring, a: Int, sec
   can_be_read_from(whole, cut)
   can_be_read_from(first, a)
   can_be_read_from(second, b)
-  permutation_map(
-    placed_runs(whole),
-    placed_runs(first) + placed_runs(second),
-    run => Int(run.size),
-  )
   has_lengths_of_runs(whole)
   has_lengths_of_runs(first)
   has_lengths_of_runs(second)
@@ -71,6 +66,7 @@ proof fn can_be_read_from(ring: Ring, cut: Int) {
   }
 }
 
+// A ring's own runs are those of the line that `find_runs` made of it.
 proof fn was_read_from(cells: [Cell], runs: [List<Int>], cut: Int) {
   require are_grouped_from(cut, balls_of(cells), runs)
   claim ends_empty(opened_at(cells, cut))
@@ -93,6 +89,8 @@ proof fn cuts_agree(cells: [Cell], a: Int, b: Int) {
   claim is_permutation(runs_of_line(opened_at(cells, a)), runs_of_line(opened_at(cells, b)))
 
   (inner, outer) = (cells[a..b], cells[b..] + cells[..a])
+
+  // The two lines are the same two pieces, in opposite orders.
   prove opened_at(cells, a) == inner + outer and opened_at(cells, b) == outer + inner
   last_piece_ends_empty(inner, outer)
   last_piece_ends_empty(outer, inner)
@@ -154,16 +152,17 @@ proof fn forgets_quiet_start(first: [Bool], second: [Bool]) {
   prove every seats in 0..=first.size + second.size {
     (seats <= largest_full(first + second)) == (seats <= largest_full(second))
   } by {
+    // Every small carrier is empty after the first piece, so it does the second as if alone.
     energy.holds_less(seats, 0, 0, first)
     energy.goes_on(seats, 0, first, second)
     grouping.is_full_up_to_largest(seats, first + second)
     grouping.is_full_up_to_largest(seats, second)
   }
 
-  grouping.is_full_up_to_largest(0, first + second)
   grouping.is_full_up_to_largest(0, second)
 }
 
+// So a ball never has to look back past a quiet place for its run.
 proof fn has_run_to_join(line: [Bool], names: [Int]) {
   require names.size == line.size
   claim largest_full(line) == 0 or count_of_length(largest_full(line), runs_along(line, names)) > 0
@@ -171,7 +170,6 @@ proof fn has_run_to_join(line: [Bool], names: [Int]) {
   full = largest_full(line)
   grouping.is_full_up_to_largest(full, line)
   if full > 0 {
-    grouping.is_full_up_to_largest(full - 1, line)
     grouping.is_full_up_to_largest(full + 1, line)
     grouping.more_seats_hold_more(full, full + 1, line)
     has_run_for_last_seat(full, line, names)
@@ -193,12 +191,8 @@ proof fn has_run_for_last_seat(seats: Int, line: [Bool], names: [Int]) {
     (earlier, earlier_names) = (line[..line.size - 1], names[..line.size - 1])
     has_run_for_last_seat(seats, earlier, earlier_names)
     if seats > 1 { has_run_for_last_seat(seats - 1, earlier, earlier_names) }
-    if seats > 1 { grouping.is_full_up_to_largest(seats - 2, earlier) }
     grouping.is_full_up_to_largest(seats - 1, earlier)
     grouping.is_full_up_to_largest(seats, earlier)
-    grouping.is_full_up_to_largest(seats + 1, earlier)
-    grouping.more_seats_hold_more(seats - 1, seats, earlier)
-    grouping.more_seats_hold_more(seats, seats + 1, earlier)
   }
 }
 

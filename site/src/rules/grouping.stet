@@ -37,6 +37,7 @@ pub proof fn is_full_up_to_largest(seats: Int, line: [Bool]) {
   claim 0 <= largest_full(line) <= line.size
   claim (riders(seats, 0, line) == seats) == (seats <= largest_full(line))
 
+  // No carrier holds more than the real one, so a larger one can't be full.
   energy.holds_less(seats, 0, 0, line)
   is_full_up_to(seats, load_after(0, line), line)
 }

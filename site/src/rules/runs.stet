@@ -93,6 +93,8 @@ fn runs_in_line(line: [Bool], first_box: Int) -> List<Run> {
   var seats = List<Int?>.filled(line.size, none), runs = List<Run>()
   for at, has_ball in line {
     invariant every count in 0..=line.size { taken(seats[..count]) == riders(count, 0, line[..at]) }
+
+    // A ball boards each carrier that has at least as many seats as its run now has balls.
     invariant every count in 0..=line.size {
       energy_of_runs(count, runs) == boardings(count, 0, line[..at])
     }
@@ -104,6 +106,7 @@ fn runs_in_line(line: [Bool], first_box: Int) -> List<Run> {
     invariant runs == runs_along(line[..at], numbers_from(first_box, line.size)[..at])
 
     if has_ball {
+      // The first free seat is the one behind the largest carrier that's full.
       spec full = largest_full(line[..at])
       proof grouping.is_full_up_to_largest(full, line[..at])
       proof grouping.is_full_up_to_largest(full + 1, line[..at])
@@ -152,6 +155,7 @@ fn board(edit seats: List<Int?>, edit runs: List<Run>, box: Int) {
       == energy_of_runs(count, old runs) + Int(taken((old seats)[..count]) < count)
   }
 
+  // The run in the seat ahead is the latest one of its length.
   claim every full in 0..seats.size {
     if taken((old seats)[..full]) == full and taken((old seats)[..full + 1]) == full {
       runs == with_ball(old runs, full, box)
