@@ -34,7 +34,14 @@ pub fn Course.of(ring: Ring) -> Course {
   // No run changes its length, and so its color, on the way.
   claim every trip in result.trips { trip.to.size == trip.from.size }
 
-  // Two of one length land in the order that they set out in.
+  // Counting from where the carrier sets out empty, two of one length land in the order that they
+  // left in.
+  claim result.start == quiet_box(boxes_in(ring.cells))
+  claim every trip in result.trips {
+    is_counted_from(result.start, ring.cells.size, trip.from)
+      and is_counted_from(result.start, ring.cells.size, trip.to)
+  }
+
   claim every a in result.trips {
     every b in result.trips {
       if a.from.size == b.from.size and front(a.from) < front(b.from) { front(a.to) <= front(b.to) }
@@ -58,6 +65,8 @@ fn unrolled(runs: [Run], start: Int, size: Int) -> List<Run> {
     run.size >= 1 and every at in run { 0 <= at < size }
   }
 
+  proved require 0 <= start <= size
+  claim every run in result { is_counted_from(start, size, run) }
   claim is_permutation(result.map(run => rolled_up(run, size)), runs)
   claim is_permutation(result.map(run => Int(run.size)), runs.map(run => Int(run.size)))
   claim every later in 0..result.size {
@@ -78,6 +87,10 @@ fn unrolled(runs: [Run], start: Int, size: Int) -> List<Run> {
 
 spec fn rolled_up(run: [Int], size: Int) -> [Int] {
   run.map(at => if at < size { at } else { at - size })
+}
+
+spec fn is_counted_from(start: Int, size: Int, run: [Int]) -> Bool {
+  every at in run { start <= at < start + size }
 }
 
 spec fn front(run: [Int]) -> Int { run.last() else 0 }
