@@ -29,7 +29,7 @@ pub type Ring {
 }
   // No ring is ever half full.
   claim 2 * balls_in(@cells) < @cells.size
-  // The runs are never out of date, and the lengths are theirs.
+  // The runs are never out of date, they have the right balls, and the lengths are theirs.
   claim are_runs_of(boxes_in(@cells), @runs)
   claim any cut in 0..=@cells.size { are_grouped_from(cut, boxes_in(@cells), @runs) }
   claim is_permutation(@lengths, @runs.map(run => Int(run.size))) and is_longest_first(@lengths)
