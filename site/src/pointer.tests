@@ -123,3 +123,21 @@ test "painting stops when the tray is empty, and a notice says why" {
   expect tab.count(css(".toast")) == 1
   expect tab.has_text(css(".toast"), "The tray is empty. Erase some balls to put them back in it.")
 }
+
+test "an eraser that leaves the track and comes back spares the balls in between" {
+  set_time_limit(5m)
+  (tab, world) = (open_scene(:overtaking), World(:overtaking))
+  tab.click("Clear the track")
+  drag_over(tab, world, 0, 25)
+  tab.click("Erase")
+  (first, last) = (world.middle_of(0), world.middle_of(25))
+  for k, point in [first, first * 0.5, first * 0, last * 0.5, last] {
+    (x, y) = pixel_of(tab, world.layout, point)
+    tab.point_at(css("canvas"), x, y)
+    if k == 0 { tab.pointer_down() }
+  }
+
+  tab.pointer_up()
+  wait(50ms)
+  expect tab.texts(css(".run")) == ["24"]
+}
