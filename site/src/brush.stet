@@ -12,9 +12,19 @@ pub fn box_near(world: World, point: Vec2, reach: F32) -> Int? {
   if distance(world, nearest, point) <= reach { nearest } else { none }
 }
 
+// A drag, by the latest box that it reached.
+pub data Brush { place: Int }
+
+// Returns the boxes to paint on the way.
+pub fn Brush.move_to(edit self, world: World, point: Vec2, reach: F32) -> List<Int> {
+  passed = boxes_toward(world, @place, point, reach)
+  @place = passed.last() else @place
+  passed
+}
+
 // The boxes that a drag passes on its way from a box to a point. It follows the ring, so a quick or
 // shaky hand still paints one unbroken run.
-pub fn boxes_toward(world: World, from: Int, point: Vec2, reach: F32) -> List<Int> {
+fn boxes_toward(world: World, from: Int, point: Vec2, reach: F32) -> List<Int> {
   spot = world.yard.spot_of(from)
   cells = world.yard.rings[spot.ring].cells
   var passed = List<Int>(), at: Int = spot.at

@@ -1,3 +1,6 @@
+import random
+import ./scenes { Scene }
+
 test "the brush finds the box under the pointer, and nothing away from the track" {
   world = World(:junction)
   for place in 0..world.layout.box_count() by 7 {
@@ -22,4 +25,28 @@ test "a drag follows a thrown switch onto the other wheel" {
 test "a drag that leaves its ring picks up the one that it lands on" {
   world = World(:rosette)
   expect boxes_toward(world, 0, world.middle_of(400), 1) == [400]
+}
+
+test "wherever a drag wanders, it paints whenever it's on a track, and only near the pointer" (
+  scene: Scene,
+  seed: u32,
+) {
+  (world, stride) = (World(scene), F32(0.5))
+  var dice = random.new(seed)
+  var brush = Brush { place: dice.below(world.layout.box_count()) }
+  var point = world.middle_of(brush.place), last_painted = brush.place
+  for _ in 0..6 {
+    goal = world.middle_of(dice.below(world.layout.box_count()))
+    while point != goal {
+      way = goal - point
+      point = if way.length() <= stride { goal } else { point + way.normalize_or_zero() * stride }
+      for place in brush.move_to(world, point, 1.1) {
+        expect (world.middle_of(place) - point).length() <= 2.5 + stride
+        last_painted = place
+      }
+    }
+
+    // Beside a switch, that may be a box of the track that it was following.
+    expect (world.middle_of(last_painted) - goal).length() <= 2.5
+  }
 }

@@ -2,16 +2,16 @@
 // view. Two fingers that come down together pinch, wherever they land.
 import shading { Vec2, vec2 }
 import extra/gestures { Pointers }
-import ./brush
+import ./brush { Brush }
 import ./focus { Focus }
 import ./session
 import ./viewport
 
 pub type Tool = paint | erase
 
-// A drag that's painting or erasing, and the latest box that it reached. A finger may be the first
-// of a pinch, so it `is_waiting` to paint until it's lifted or moves to another box.
-data Drag { pointer_id: Int, has_ball: Bool, place: Int, is_waiting: Bool }
+// A drag that's painting or erasing. A finger may be the first of a pinch, so it `is_waiting` to
+// paint its first box until it's lifted or moves to another.
+data Drag { pointer_id: Int, has_ball: Bool, first_box: Int, brush: Brush, is_waiting: Bool }
 
 pub var tool = Tool.paint
 var drag: Drag? = none
@@ -47,7 +47,7 @@ pub fn press(event: PointerEvent) {
   }
 
   has_ball = (@tool == :paint) != (event.shift or event.button == 2)
-  @drag = Drag { pointer_id: event.id, has_ball, place, is_waiting: event.touch }
+  @drag = Drag { pointer_id: event.id, has_ball, first_box: place, brush: Brush { place }, is_waiting: event.touch }
   session.hold(true)
   if event.touch { @panning.press(event) } else { session.request(:paint(place, has_ball)) }
 }
@@ -64,16 +64,17 @@ pub fn move(event: PointerEvent) {
 }
 
 fn extend(drag: Drag, event: PointerEvent) {
-  places = brush.boxes_toward(session.world, drag.place, point_of(event), reach_of(event))
+  var moved = drag.brush
+  places = moved.move_to(session.world, point_of(event), reach_of(event))
   last = places.last() else return
   paint_first_box(drag)
   for place in places { session.request(:paint(place, drag.has_ball)) }
-  @drag = Drag { ..drag, place: last, is_waiting: false }
+  @drag = Drag { ..drag, brush: moved, is_waiting: false }
   hover(last)
 }
 
 fn paint_first_box(drag: Drag) {
-  if drag.is_waiting { session.request(:paint(drag.place, drag.has_ball)) }
+  if drag.is_waiting { session.request(:paint(drag.first_box, drag.has_ball)) }
 }
 
 pub fn lift(event: PointerEvent) {
