@@ -12,19 +12,28 @@ pub fn box_near(world: World, point: Vec2, reach: F32) -> Int? {
   if distance(world, nearest, point) <= reach { nearest } else { none }
 }
 
-// A drag, by the latest box that it reached.
-pub data Brush { place: Int }
+// A drag, by the box that it's on. That's none once it has let go of its track, and until it comes
+// within reach of another.
+pub data Brush { place: Int? }
 
 // Returns the boxes to paint on the way.
 pub fn Brush.move_to(edit self, world: World, point: Vec2, reach: F32) -> List<Int> {
-  passed = boxes_toward(world, @place, point, reach)
-  @place = passed.last() else @place
-  passed
+  if @place is some(from) {
+    passed = boxes_toward(world, from, point)
+    last = passed.last() else from
+    if distance(world, last, point) <= max(leash, reach) {
+      @place = last
+      return passed
+    }
+  }
+
+  @place = box_near(world, point, reach)
+  if @place is some(landed) { [landed] } else { [] }
 }
 
 // The boxes that a drag passes on its way from a box to a point. It follows the ring, so a quick or
 // shaky hand still paints one unbroken run.
-fn boxes_toward(world: World, from: Int, point: Vec2, reach: F32) -> List<Int> {
+fn boxes_toward(world: World, from: Int, point: Vec2) -> List<Int> {
   spot = world.yard.spot_of(from)
   cells = world.yard.rings[spot.ring].cells
   var passed = List<Int>(), at: Int = spot.at
@@ -36,8 +45,7 @@ fn boxes_toward(world: World, from: Int, point: Vec2, reach: F32) -> List<Int> {
     passed.push(cells[at].place)
   }
 
-  if distance(world, cells[at].place, point) <= max(leash, reach) { return passed }
-  if box_near(world, point, reach) is some(elsewhere) { [elsewhere] } else { [] }
+  passed
 }
 
 fn distance(world: World, place: Int, point: Vec2) -> F32 {

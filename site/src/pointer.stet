@@ -47,7 +47,14 @@ pub fn press(event: PointerEvent) {
   }
 
   has_ball = (@tool == :paint) != (event.shift or event.button == 2)
-  @drag = Drag { pointer_id: event.id, has_ball, first_box: place, brush: Brush { place }, is_waiting: event.touch }
+  @drag = Drag {
+    pointer_id: event.id,
+    has_ball,
+    first_box: place,
+    brush: Brush { place },
+    is_waiting: event.touch,
+  }
+
   session.hold(true)
   if event.touch { @panning.press(event) } else { session.request(:paint(place, has_ball)) }
 }
@@ -63,14 +70,15 @@ pub fn move(event: PointerEvent) {
   }
 }
 
-fn extend(drag: Drag, event: PointerEvent) {
-  var moved = drag.brush
-  places = moved.move_to(session.world, point_of(event), reach_of(event))
-  last = places.last() else return
-  paint_first_box(drag)
-  for place in places { session.request(:paint(place, drag.has_ball)) }
-  @drag = Drag { ..drag, brush: moved, is_waiting: false }
-  hover(last)
+fn extend(take drag: Drag, event: PointerEvent) {
+  for place in drag.brush.move_to(session.world, point_of(event), reach_of(event)) {
+    paint_first_box(drag)
+    drag.is_waiting = false
+    session.request(:paint(place, drag.has_ball))
+  }
+
+  hover(drag.brush.place)
+  @drag = drag
 }
 
 fn paint_first_box(drag: Drag) {
