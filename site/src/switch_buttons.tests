@@ -95,3 +95,16 @@ test "pointing at a knob picks out the rings on both sides of it" {
   tab.point_at(css("canvas"), 380.0, 110.0)
   expect tab.count(css(".ledger .lit")) == 0
 }
+
+test "a knob that's pressed in mid-lap does what its tip said, even with the signaller on" {
+  set_time_limit(5m)
+  tab = open_scene(:eight)
+  tab.click("Clear the track")
+  tab.click("Signaller")
+  tab.click("Play")
+  wait(200ms)
+  expect tab.attribute("Switch 1", "data-tip") == "Split this ring"
+  tab.click("Switch 1")
+  wait(200ms)
+  expect tab.count(css(".ledger li")) == 2
+}
