@@ -114,7 +114,7 @@ proof fn has_ball_to_spare(draft: Yard, yard: Yard, ring: Size) {
 spec fn box_count(yard: Yard) -> Int { yard.rings.sum(ring => ring.cells.size) }
 
 // The same boxes make up the same rings, in the same order.
-spec fn has_same_track(now: Yard, before: Yard) -> Bool {
+pub spec fn has_same_track(now: Yard, before: Yard) -> Bool {
   now.rings.size == before.rings.size and every number, ring in now.rings {
     ring.cells.size == before.rings[number].cells.size
       and every at, cell in ring.cells { cell.place == before.rings[number].cells[at].place }

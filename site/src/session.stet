@@ -94,7 +94,7 @@ pub fn tick(seconds: F32) {
 
   @world.animate(seconds)
   if @is_held or not @requests.is_empty() {
-    @world.run(seconds * hurrying_speed, limit: @world.next_rest())
+    @world.hurry(seconds * hurrying_speed)
     if @world.phase == 0 { make_edits() }
     return
   }

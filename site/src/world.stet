@@ -1,6 +1,6 @@
 // A yard on a layout, with the clock that sends the carriers round.
 import shading { Vec2, mix, saturate }
-import ./edits { Edit }
+import ./edits { Edit, has_same_track }
 import ./history { History }
 import ./layout { Layout }
 import ./motion { Course }
@@ -88,6 +88,14 @@ pub fn World.run(edit self, laps: F32, limit: Int? = none) {
   }
 
   if @has_reached(limit) { @phase = 0 }
+}
+
+// Goes on with the lap that's under way, for someone who's waiting to make an edit.
+pub fn World.hurry(edit self, laps: F32) {
+  // Their edit meets the rings that they saw, whether or not the signaller is on.
+  claim has_same_track(@yard, old @yard) and lengths_by_ring(@yard) == lengths_by_ring(old @yard)
+
+  @run(laps, limit: @next_rest())
 }
 
 fn World.has_reached(self, limit: Int?) -> Bool { limit is some(last) and @laps >= last }
