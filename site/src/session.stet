@@ -87,8 +87,8 @@ pub fn step() {
 }
 
 pub fn tick(seconds: F32) {
-  // The page makes no edit of its own.
-  claim if old @requests.is_empty() and old @world.signaller is none {
+  // The page makes no edit of its own, and the signaller makes none under a brush.
+  claim if old @requests.is_empty() and (old @world.signaller is none or old @is_held) {
     @world.yard.rings.map(ring => ring.lengths) == old @world.yard.rings.map(ring => ring.lengths)
   }
 

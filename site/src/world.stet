@@ -84,6 +84,7 @@ pub fn World.run(edit self, laps: F32, limit: Int? = none) {
   @phase += laps
   while @phase >= 1 and not @has_reached(limit) {
     @finish_lap()
+    @let_signaller_work()
     @phase -= 1
   }
 
@@ -95,7 +96,12 @@ pub fn World.hurry(edit self, laps: F32) {
   // Their edit meets the rings that they saw, whether or not the signaller is on.
   claim has_same_track(@yard, old @yard) and lengths_by_ring(@yard) == lengths_by_ring(old @yard)
 
-  @run(laps, limit: @next_rest())
+  if @phase == 0 { return }
+  @phase += laps
+  if @phase >= 1 {
+    @finish_lap()
+    @phase = 0
+  }
 }
 
 fn World.has_reached(self, limit: Int?) -> Bool { limit is some(last) and @laps >= last }
@@ -106,24 +112,27 @@ pub fn World.time(self) -> F64 { F64(@laps) + F64(@phase) }
 pub fn World.next_rest(self) -> Int { @laps + Int(@phase > 0) }
 
 fn World.finish_lap(edit self) {
-  claim @laps == old @laps + 1 and (@signaller is none) == (old @signaller is none)
-
-  // A throw changes the number of rings. Without one, each ring has made exactly one lap.
-  claim if @signaller is none or @yard.rings.size == old @yard.rings.size {
-    lengths_by_ring(@yard) == lengths_by_ring(old @yard) and every number, ring in @yard.rings {
-      is_one_lap_on(ring.cells, (old @yard.rings)[number].cells)
-    }
+  claim @laps == old @laps + 1 and @signaller == old @signaller and @yard.tray == old @yard.tray
+  claim lengths_by_ring(@yard) == lengths_by_ring(old @yard)
+  claim every number, ring in @yard.rings {
+    is_one_lap_on(ring.cells, (old @yard.rings)[number].cells)
   }
 
-  claim has_same_lengths(@yard.rings, old @yard.rings) and @yard.tray == old @yard.tray
+  claim has_same_lengths(@yard.rings, old @yard.rings)
 
   @yard.step()
-  if edit @signaller is some(signaller) and signaller.work(edit @yard, @layout) {
-    @lengths_when_edited = proof_only(lengths_by_ring(@yard))
-  }
-
   @laps += 1
   @history.plan(@laps, @yard)
+}
+
+fn World.let_signaller_work(edit self) {
+  claim if old @signaller is none { identical(self, old self) }
+  claim has_same_lengths(@yard.rings, old @yard.rings) and @yard.tray == old @yard.tray
+
+  if edit @signaller is some(signaller) and signaller.work(edit @yard, @layout) {
+    @lengths_when_edited = proof_only(lengths_by_ring(@yard))
+    @history.plan(@laps, @yard)
+  }
 }
 
 // Edits are made between laps, while every ball is in a box.
