@@ -130,3 +130,26 @@ test "a pinch that begins on a track zooms too, and paints nothing" {
   wait(500ms)
   expect tab.texts(css(".laps")) == ["Lap 1"]
 }
+
+test "pinching to look closer at a paused carrier leaves it in mid-lap" {
+  set_time_limit(5m)
+  (tab, world) = open_empty_track()
+  tab.click("Carriers")
+  tab.click("Play")
+  wait(300ms)
+  tab.click("Pause")
+  touch(tab, world, world.middle_of(5))
+  wait(50ms)
+  touch(tab, world, Vec2.zero(), finger: 2)
+  slide(tab, world, world.middle_of(5) * 1.5)
+  lift(tab)
+  lift(tab, finger: 2)
+  expect tab.is_visible("Show all")
+  expect tab.texts(css(".laps")) == ["Lap 0"]
+
+  // An edit still has to finish the lap.
+  touch(tab, world, world.middle_of(5) * 1.5)
+  lift(tab)
+  wait(50ms)
+  expect tab.texts(css(".laps")) == ["Lap 1"] and tab.texts(css(".run")) == ["1"]
+}
