@@ -92,6 +92,11 @@ pub fn tick(seconds: F32) {
     @world.yard.rings.map(ring => ring.lengths) == old @world.yard.rings.map(ring => ring.lengths)
   }
 
+  // Only an edit moves carriers that have been paused.
+  claim if old @playback == :frozen and old @requests.is_empty() {
+    @world.laps == old @world.laps and identical(@world.phase, old @world.phase)
+  }
+
   @world.animate(seconds)
   if @is_held or not @requests.is_empty() {
     @world.hurry(seconds * hurrying_speed)
