@@ -98,7 +98,7 @@ pub fn tick(seconds: F32) {
   }
 
   @world.animate(seconds)
-  if @is_held or not @requests.is_empty() {
+  if (@is_held and @playback != :frozen) or not @requests.is_empty() {
     @world.hurry(seconds * hurrying_speed)
     if @world.phase == 0 { make_edits() }
     return
