@@ -141,3 +141,19 @@ test "an eraser that leaves the track and comes back spares the balls in between
   wait(50ms)
   expect tab.texts(css(".run")) == ["24"]
 }
+
+test "a second refusal has its own notice, with its own numbers" {
+  set_time_limit(5m)
+  (tab, world) = (open_scene(:eight), World(:eight))
+  tab.click("Clear the track")
+  drag_over(tab, world, 105, 119)
+  drag_over(tab, world, 120, 77)
+  tab.click("Switch 1")
+  wait(50ms)
+  expect tab.has_text(css(".toast"), "29 balls in a ring of 56 boxes")
+  tab.click("Erase")
+  drag_over(tab, world, 77, 77)
+  tab.click("Switch 1")
+  wait(50ms)
+  expect tab.has_text(css(".toast"), "28 balls in a ring of 56 boxes")
+}
