@@ -1,5 +1,7 @@
+import random
 import test_tabs { css, wait }
-import ./looking { open_page, open_scene }
+import ./looking { drag_over, open_page, open_scene }
+import ./world { World }
 
 with test_tabs
 
@@ -48,4 +50,36 @@ test "carriers can be paused in mid-lap, but trains finish it" {
   tab.click("Carriers")
   wait(1s)
   expect tab.texts(css(".laps")) == ["Lap 1"]
+}
+
+test "whatever came before it, a refusal leaves one notice, which is its own" {
+  set_time_limit(5m)
+  (tab, eight) = (open_scene(:eight), World(:eight))
+  tab.click("Clear the track")
+
+  // One more ball would be half of the ring, and 30 of the 63 are on the small wheel.
+  for (from, to) in [(105, 119), (120, 78), (10, 26), (27, 42)] { drag_over(tab, eight, from, to) }
+  tab.set_frame_rate(20)
+  var dice = random.new(1)
+  for _ in 0..24 {
+    reason = if dice.chance(0.5) {
+      tab.click("Switch 1")
+      "30 balls in a ring of 56 boxes"
+    } else {
+      drag_over(tab, eight, 50, 55)
+      "64 balls in a ring of 128 boxes"
+    }
+
+    wait(300ms)
+    expect tab.texts(css(".toast")).map(notice => notice.contains(reason)) == [true]
+    match dice.below(3) {
+      0 => tab.click("Dismiss")
+      1 => wait(500ms)
+      else => {}
+    }
+  }
+
+  tab.point_at(css("canvas"), 380.0, 110.0)
+  wait(6s)
+  expect tab.count(css(".toast")) == 0
 }
