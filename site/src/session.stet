@@ -34,6 +34,9 @@ var requests: List<Edit> = []
 // The world stands still under a brush.
 var is_held = false
 
+// The reason for the latest refusal, for as long as that's shown.
+var notice: Text? = none
+
 pub var focus = Focus {}
 
 // The world changes at every frame, so views read these, which seldom do.
@@ -125,14 +128,16 @@ fn make_edits() {
   claim if old @requests.is_empty() { identical(@world.yard, old @world.yard) }
 
   for change in @requests.take() {
-    _ = @world.make(change) catch refusal { report(edits.explain(refusal)) }
+    _ = @world.make(change) catch refusal { @notice = edits.explain(refusal) }
   }
 }
 
-// One notice is enough, however many edits are refused while it shows.
-action report(text: Text) {
-  skip if running
+// A drag may be refused at many boxes, for one reason, and gets one notice. Another reason replaces
+// it, since a toast that has a button goes when its task is stopped.
+task show_notice {
+  run while @notice is some(text)
+  restart on @notice
 
-  toasts.show(text, kind: :warning, duration: 5s)
-  await sleep(5s)
+  _ = await toasts.show_with_button(text, "OK", kind: :warning, duration: 5s)
+  @notice = none
 }
