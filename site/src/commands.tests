@@ -24,3 +24,14 @@ test "the keys do what the buttons do, and the help lists them" {
   tab.click("Close")
   expect not tab.is_visible("The box-ball system")
 }
+
+test "R scatters runs on the layout that has just been chosen" {
+  set_time_limit(5m)
+  tab = open_scene(:overtaking)
+  tab.click("Clear the track")
+  wait(2s)
+  tab.press_in("Layout", "r")
+  wait(50ms)
+  expect tab.value("Layout") == "overtaking"
+  expect tab.count(css(".run")) >= 2
+}
