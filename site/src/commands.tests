@@ -35,3 +35,21 @@ test "R scatters runs on the layout that has just been chosen" {
   expect tab.value("Layout") == "overtaking"
   expect tab.count(css(".run")) >= 2
 }
+
+test "the shortcuts work whichever control has the focus" {
+  set_time_limit(5m)
+  tab = open_scene(:eight)
+  var has_reached_layouts = false
+  tab.focus("Switch 1")
+  for _ in 0..30 {
+    tab.press("e")
+    expect tab.attribute("Erase", "aria-pressed") == "true"
+    tab.press("b")
+    expect tab.attribute("Paint", "aria-pressed") == "true"
+    if tab.is_focused("Layout") { has_reached_layouts = true }
+    if tab.is_focused("How it works") { break }
+    tab.press("tab")
+  }
+
+  expect has_reached_layouts and tab.is_focused("How it works")
+}
