@@ -38,6 +38,10 @@ pub fn run(command: Command) {
   }
 }
 
+// Nothing on the page takes typing. The list of layouts counts as a field, but there the R that
+// scatters would choose Rosette.
 pub fn press(event: KeyEvent) {
-  if @listener.press(event, @with_keys) is some(command) { run(command) }
+  if @listener.press(KeyEvent { ..event, in_text_field: false }, @with_keys) is some(command) {
+    run(command)
+  }
 }
