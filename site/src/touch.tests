@@ -17,13 +17,13 @@ fn open_empty_track() -> (BrowserTab, World) {
 
 fn touch(tab: BrowserTab, world: World, point: Vec2, finger: Int = 1) {
   (x, y) = pixel_of(tab, world.layout, point)
-  tab.finger_down(css("canvas"), x, y, finger: finger)
+  tab.finger_down(css("main"), x, y, finger: finger)
   wait(50ms)
 }
 
 fn slide(tab: BrowserTab, world: World, point: Vec2, finger: Int = 1) {
   (x, y) = pixel_of(tab, world.layout, point)
-  tab.finger_move(css("canvas"), x, y, finger: finger)
+  tab.finger_move(css("main"), x, y, finger: finger)
   wait(50ms)
 }
 
@@ -152,4 +152,30 @@ test "pinching to look closer at a paused carrier leaves it in mid-lap" {
   lift(tab)
   wait(50ms)
   expect tab.texts(css(".laps")) == ["Lap 1"] and tab.texts(css(".run")) == ["1"]
+}
+
+test "a pinch that begins on a knob zooms, and throws no switch" {
+  set_time_limit(5m)
+  (tab, world) = open_empty_track()
+  (width, knob) = (knob_width(tab), world.layout.switches[0].knob())
+  touch(tab, world, knob)
+  touch(tab, world, Vec2.zero(), finger: 2)
+  slide(tab, world, knob * -0.5, finger: 2)
+  lift(tab)
+  lift(tab, finger: 2)
+  expect (knob_width(tab) / width - 1.5).abs() < 0.03
+  expect tab.count(css(".ledger li")) == 1
+}
+
+test "a finger that wobbles onto the next box can still begin a pinch" {
+  set_time_limit(5m)
+  (tab, world) = open_empty_track()
+  touch(tab, world, world.layout.point(5, 0.9, world.throws))
+  slide(tab, world, world.layout.point(6, 0.2, world.throws))
+  touch(tab, world, Vec2.zero(), finger: 2)
+  slide(tab, world, world.middle_of(5) * -0.5, finger: 2)
+  lift(tab)
+  lift(tab, finger: 2)
+  expect tab.texts(css(".tally")) == ["0 on the track, 200 in the tray"]
+  expect tab.is_visible("Show all")
 }
