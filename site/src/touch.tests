@@ -179,3 +179,39 @@ test "a finger that wobbles onto the next box can still begin a pinch" {
   expect tab.texts(css(".tally")) == ["0 on the track, 200 in the tray"]
   expect tab.is_visible("Show all")
 }
+
+test "two unsteady fingers zoom and edit nothing, whatever each one lands on" {
+  set_time_limit(5m)
+  (tab, world) = open_empty_track()
+  width = knob_width(tab)
+  spots = [
+    Vec2.zero(),
+    world.layout.wheels[1].center,
+    world.layout.point(20, 0.9, world.throws),
+    world.layout.point(90, 0.9, world.throws),
+    world.layout.switches[0].knob(),
+  ]
+  for first in spots {
+    for second in spots.filter(spot => spot != first) {
+      slipped = first + shading.vec2(-0.3, 0)
+      touch(tab, world, first)
+      slide(tab, world, slipped)
+      touch(tab, world, second, finger: 2)
+      slide(tab, world, slipped.mix(second, 1.25), finger: 2)
+      lift(tab)
+      lift(tab, finger: 2)
+      expect tab.texts(css(".ledger small")) == ["0 balls in 128 boxes"]
+      expect (knob_width(tab) / width - 1.25).abs() < 0.05
+      tab.click("Show all")
+      wait(50ms)
+    }
+  }
+}
+
+test "a tap on a knob throws its switch" {
+  set_time_limit(5m)
+  (tab, world) = open_empty_track()
+  touch(tab, world, world.layout.switches[0].knob())
+  lift(tab)
+  expect tab.texts(css(".ledger small")) == ["0 balls in 72 boxes", "0 balls in 56 boxes"]
+}
