@@ -19,7 +19,7 @@ canvas { position: fixed; inset: 0; width: 100%; height: 100%; touch-action: non
 canvas.on-track { cursor: crosshair; }
 
 .switches { position: fixed; inset: 0; overflow: clip; pointer-events: none; }
-.switches button { position: absolute; min-height: 0; aspect-ratio: 1; padding: 0; border-radius: 50%; translate: -50% -50%; cursor: pointer; pointer-events: auto; }
+.switches button { position: absolute; min-height: 0; aspect-ratio: 1; padding: 0; border-radius: 50%; translate: -50% -50%; cursor: pointer; pointer-events: auto; touch-action: none; }
 .switches button:hover { background: #ffe2a030; }
 
 main > header { grid-area: title; justify-self: start; position: relative; pointer-events: none; background: #090b1ab0; box-shadow: 0 0 28px 26px #090b1ab0; }

@@ -83,7 +83,7 @@ view Page() {
       on.wheel={pointer.turn_wheel(event)}
       on.contextmenu={event.prevent_default()}
     ></canvas>
-    if @has_gpu == true { <SwitchButtons on.wheel={pointer.turn_wheel(event)}/> }
+    if @has_gpu == true { <SwitchButtons/> }
     <header>
       <h1>"Trains That Pass Through"</h1>
       <p>"Long runs overtake short ones, and both come out whole."</p>

@@ -17,11 +17,13 @@ pub var tool = Tool.paint
 var drag: Drag? = none
 var panning = Pointers.new()
 
-// A place means nothing in another layout, so choosing one ends the drag.
+// A place means nothing in another layout, so choosing one ends the drag. A finger on a knob that
+// has gone might never be heard to lift, so the fingers are forgotten too.
 task end_drag {
   restart on session.scene
 
   let_go()
+  @panning = Pointers.new()
 }
 
 fn let_go() {
@@ -33,7 +35,7 @@ pub fn choose(chosen: Tool) { @tool = chosen }
 
 // Shift or the right button borrows the other tool.
 pub fn press(event: PointerEvent) {
-  if @drag?.is_waiting == true and event.touch { let_go() }
+  yield_to_pinch(event)
   if @drag is not none { return }
   under = if @panning.count() == 0 {
     brush.box_near(session.world, point_of(event), reach_of(event))
@@ -59,10 +61,25 @@ pub fn press(event: PointerEvent) {
   if event.touch { @panning.press(event) } else { session.request(:paint(place, has_ball)) }
 }
 
+// A knob's own button hears a click or a tap, but a finger there may also be part of a pinch.
+// Its position is measured from the window's corner, as the others' are, and not from the button's.
+pub fn press_knob(event: PointerEvent) {
+  yield_to_pinch(event)
+  if @drag is none and event.touch {
+    @panning.press(PointerEvent { ..event, x: event.client_x, y: event.client_y })
+  }
+}
+
+fn yield_to_pinch(event: PointerEvent) {
+  if @drag?.is_waiting == true and event.touch { let_go() }
+}
+
 pub fn move(event: PointerEvent) {
   panned = @panning.move(event)
   if @drag is some(drag) {
-    if drag.pointer_id == event.id { extend(drag, event) }
+    // There's no motion while a finger has only wobbled.
+    is_wobble = drag.is_waiting and panned is none
+    if drag.pointer_id == event.id and not is_wobble { extend(drag, event) }
   } else if panned is some(motion) {
     viewport.follow(motion)
   } else {

@@ -2,12 +2,21 @@
 // readers.
 import ./focus { Focus }
 import ./layout { Switch, knob_radius }
+import ./pointer
 import ./session
 import ./switches
 import ./viewport
 
-pub view SwitchButtons(...div) {
-  <div class="switches" ...>
+// An element that heard both presses and moves would capture the mouse, and the button would lose
+// its click. So the buttons hear the presses.
+pub view SwitchButtons() {
+  <div
+    class="switches"
+    on.pointermove={if event.touch { pointer.move(event) }}
+    on.pointerup={pointer.lift(event)}
+    on.pointercancel={pointer.cancel(event)}
+    on.wheel={pointer.turn_wheel(event)}
+  >
     for number, switch in session.layout.switches key number {
       <SwitchButton number={number} switch={switch}/>
     }
@@ -33,6 +42,7 @@ view SwitchButton(number: Int, switch: Switch) {
     style.top="{@at.y}px"
     style.width="{@width}px"
     on.click={session.request(:throw(number))}
+    on.pointerdown={pointer.press_knob(event)}
     on.pointerenter={session.point_out(Focus { rings: [switch.a.place(), switch.b.place()] })}
     on.pointerleave={session.point_out(Focus {})}
   ></button>

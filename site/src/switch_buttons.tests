@@ -108,3 +108,16 @@ test "a knob that's pressed in mid-lap does what its tip said, even with the sig
   wait(200ms)
   expect tab.count(css(".ledger li")) == 2
 }
+
+test "a mouse that slips on a knob still throws it, and moves nothing else" {
+  set_time_limit(5m)
+  (tab, layout) = (open_scene(:eight), Scene.eight.layout())
+  (x, y) = pixel_of(tab, layout, layout.switches[0].knob())
+  tab.point_at(css("main"), x - 5.0, y)
+  tab.pointer_down()
+  for slip in [-2.0, 1.0, 5.0] { tab.point_at(css("main"), x + slip, y) }
+  tab.pointer_up()
+  wait(50ms)
+  expect tab.attribute("Switch 1", "aria-pressed") == "false"
+  expect not tab.is_visible("Show all")
+}

@@ -208,10 +208,12 @@ test "two unsteady fingers zoom and edit nothing, whatever each one lands on" {
   }
 }
 
-test "a tap on a knob throws its switch" {
+test "a tap on a knob throws its switch, even if it wobbles" {
   set_time_limit(5m)
   (tab, world) = open_empty_track()
-  touch(tab, world, world.layout.switches[0].knob())
+  knob = world.layout.switches[0].knob()
+  touch(tab, world, knob)
+  slide(tab, world, knob + shading.vec2(0.3, 0))
   lift(tab)
   expect tab.texts(css(".ledger small")) == ["0 balls in 72 boxes", "0 balls in 56 boxes"]
 }
