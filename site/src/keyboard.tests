@@ -1,5 +1,5 @@
 // What the pointer can do on the canvas can be done with the keys alone.
-import test_tabs { BrowserTab, css, wait }
+import test_tabs { BrowserTab, becomes_true, css, wait }
 import ./looking { color_at, draw_frame, length_shown, open_scene }
 import ./world { World }
 
@@ -23,4 +23,43 @@ test "the keys paint a run, and erase a ball" {
   expect [57, 58, 1, 2].map(
     place => length_shown(color_at(tab, world.layout, world.middle_of(place)))
   ) == [none, 4, 4, none]
+}
+
+test "the keys reach each ring in the ledger's order, and pick out its row" {
+  set_time_limit(5m)
+  tab = open_scene(:junction)
+  press_each(tab, "x")
+  for size in [80, 40, 120, 40, 120] {
+    press_each(tab, "i k")
+    expect tab.texts(css(".ledger .lit small")) == ["1 ball in {size} boxes"]
+  }
+
+  expect tab.texts(css(".ledger .lengths")) == ["1", "1", "1", "1", "1"]
+}
+
+test "the keys zoom and move the view, but leave the slider its arrows" {
+  set_time_limit(5m)
+  tab = open_scene(:eight)
+  knob = tab.bounding_box("Switch 1")
+  tab.press_in("Speed", "right")
+  wait(50ms)
+  expect tab.value(css("input")) == "4" and tab.bounding_box("Switch 1") == knob
+
+  tab.focus("Switch 1")
+  press_each(tab, "shift+tab left")
+  expect (tab.bounding_box("Switch 1").x - knob.x - 100.0).abs() < 1.0
+  press_each(tab, "+")
+  expect tab.bounding_box("Switch 1").width > knob.width * 1.1
+}
+
+test "the keys scroll the ledger to its last row" {
+  set_time_limit(5m)
+  tab = open_scene(:rosette)
+
+  // Chromium would let a list that scrolls take the focus without this, but Safari wouldn't.
+  expect tab.attribute(css(".ledger ul"), "tabindex") == "0"
+  list = tab.bounding_box(css(".ledger ul"))
+  expect not tab.bounding_box(css(".ledger li:last-child")).overlaps(list)
+  tab.press_in(css(".ledger ul"), "end")
+  expect becomes_true(2s, () => tab.bounding_box(css(".ledger li:last-child")).overlaps(list))
 }
