@@ -16,6 +16,7 @@ main {
 }
 
 canvas { position: fixed; inset: 0; width: 100%; height: 100%; touch-action: none; }
+canvas:focus-visible { outline-offset: -3px; }
 canvas.on-track { cursor: crosshair; }
 
 .switches { position: fixed; inset: 0; overflow: clip; pointer-events: none; }

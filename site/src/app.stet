@@ -73,8 +73,10 @@ view Page() {
     <canvas
       role="img"
       aria-label="Runs of colored beads racing round looping tracks"
+      tabindex="0"
       class.on-track={session.focus.box is not none}
       on.mount={@screen = element}
+      on.keydown={viewport.press(event)}
       on.pointerdown={pointer.press(event)}
       on.pointermove={pointer.move(event)}
       on.pointerup={pointer.lift(event)}

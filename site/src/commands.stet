@@ -1,20 +1,25 @@
 // What the toolbar and the keys can do. One table names them all, so the two can't disagree.
 import widgets/shortcuts
 import ./chimes
+import ./keyboard
 import ./pointer
 import ./session
 
-pub table Command | label: Str         | keys: Str {
-  play            | "Play or pause"    | "p"
-  step            | "One lap"          | "n"
-  paint           | "Paint"            | "b"
-  erase           | "Erase"            | "e"
-  scatter         | "Scatter new runs" | "r"
-  clear           | "Clear the track"  | "x"
-  carriers        | "Carriers"         | "c"
-  signaller       | "Signaller"        | "s"
-  chimes          | "Chimes"           | "m"
-  help            | "How it works"     | "?"
+pub table Command | label: Str                    | keys: Str {
+  play            | "Play or pause"               | "p"
+  step            | "One lap"                     | "n"
+  paint           | "Paint"                       | "b"
+  erase           | "Erase"                       | "e"
+  dab             | "Paint or erase at the brush" | "k"
+  brush_back      | "Move the brush back"         | "j"
+  brush_on        | "Move the brush on"           | "l"
+  next_ring       | "Move it to the next ring"    | "i"
+  scatter         | "Scatter new runs"            | "r"
+  clear           | "Clear the track"             | "x"
+  carriers        | "Carriers"                    | "c"
+  signaller       | "Signaller"                   | "s"
+  chimes          | "Chimes"                      | "m"
+  help            | "How it works"                | "?"
 }
 
 pub live with_keys =
@@ -29,6 +34,10 @@ pub fn run(command: Command) {
     :step => session.step()
     :paint => pointer.choose(:paint)
     :erase => pointer.choose(:erase)
+    :dab => keyboard.dab()
+    :brush_back => keyboard.move_brush(-1)
+    :brush_on => keyboard.move_brush(1)
+    :next_ring => keyboard.visit_next_ring()
     :scatter => session.request(:scatter(Random.below(1_000_000)))
     :clear => session.request(:clear)
     :carriers => session.toggle_carriers()

@@ -10,8 +10,12 @@ data Entry { key first_place: Int, places: List<Int>, balls: Int, lengths: List<
 
 fn entry_of(ring: Ring) -> Entry {
   places = ring.cells.map(cell => cell.place)
-  first_place = places.min() else panic("a ring has at least one box")
-  Entry { first_place, places, balls: balls_in(ring.cells), lengths: ring.lengths }
+  Entry {
+    first_place: ring.lowest_place(),
+    places,
+    balls: balls_in(ring.cells),
+    lengths: ring.lengths,
+  }
 }
 
 pub view Ledger() {
@@ -19,7 +23,7 @@ pub view Ledger() {
 
   <aside class="ledger panel" aria-label="Runs found on each ring">
     <h2>"Runs found"</h2>
-    <ul>
+    <ul tabindex="0">
       for entry in @entries { <Row entry={entry}/> }
     </ul>
     <p class="tally muted">

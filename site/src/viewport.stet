@@ -19,6 +19,14 @@ pub fn follow(motion: Motion) {
   @placement.follow(motion, min_scale: least_zoom, max_scale: most_zoom)
 }
 
+// The arrows move the view, and + and - zoom it.
+pub fn press(event: KeyEvent) {
+  canvas = page.rect("canvas") else panic("the page always has a canvas")
+  motion = gestures.key(event, canvas.width, canvas.height) else return
+  event.prevent_default()
+  follow(motion)
+}
+
 pub fn reset() { @placement = Placement {} }
 
 // The top left corner and the size of the part of the window that the panels leave free.

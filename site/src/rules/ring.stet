@@ -42,6 +42,11 @@ pub fn Ring.new(take cells: List<Cell>) -> Ring {
   Ring { cells, lengths: lengths_of(runs), runs }
 }
 
+// A ring is known by this, since a splice renumbers the others.
+pub fn Ring.lowest_place(self) -> Int {
+  @cells.map(cell => cell.place).min() else panic("a ring has at least one box")
+}
+
 // How many balls the carrier has on board as it comes to a box.
 pub fn Ring.load_at(self, at: Size) -> Int {
   require at < @cells.size
