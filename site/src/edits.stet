@@ -2,7 +2,7 @@
 import random
 import ./layout { Layout }
 import ./rules/ring { Ring, balls_in }
-import ./rules/yard { Refusal, Spot, Yard, supply }
+import ./rules/yard { Refusal, Spot, Yard, is_painted, supply }
 import ./switches
 
 const longest_scattered = 8
@@ -10,21 +10,38 @@ const longest_scattered = 8
 pub type Edit = throw(switch: Int) | paint(place: Int, has_ball: Bool) | clear | scatter(seed: Int)
 
 pub fn apply(edit yard: Yard, layout: Layout, change: Edit) {
-  claim if fails { identical(yard, old yard) }
+  claim if fails { identical(yard, old yard) } else { is_made(yard, old yard, layout, change) }
+  claim if fails { may_refuse(old yard, layout, change) }
   claim spares_the_rest(yard, old yard, layout, change)
 
   // Only a switch changes the track.
   claim if change is not :throw(_) { has_same_track(yard, old yard) }
-
-  // Clearing is never refused, and nor is scattering on a track of up to 600 boxes.
-  claim if change is :clear { succeeds and yard.tray == supply }
-  claim if change is :scatter(_) and box_count(old yard) <= 3 * supply { succeeds }
 
   match change {
     :throw(number) => switches.throw(edit yard, layout.switches[number])
     :paint(place, has_ball) => yard.paint(yard.spot_of(place), has_ball)
     :clear => clear(edit yard)
     :scatter(seed) => scatter(edit yard, seed)
+  }
+}
+
+// The yard is as the edit asked. A scattering may put its runs anywhere.
+pub spec fn is_made(now: Yard, before: Yard, layout: Layout, change: Edit) -> Bool {
+  match change {
+    :throw(number) => switches.is_spliced_at(now, before, layout.switches[number])
+    :paint(place, has_ball) => is_painted(now.rings, before.rings, before.spot_of(place), has_ball)
+    :clear => now.tray == supply and has_same_track(now, before)
+    :scatter(_) => has_same_track(now, before)
+  }
+}
+
+// The only reasons for a refusal. Scattering has none on a track of up to 600 boxes.
+pub spec fn may_refuse(yard: Yard, layout: Layout, change: Edit) -> Bool {
+  match change {
+    :throw(number) => switches.must_refuse(yard, layout.switches[number])
+    :paint(place, has_ball) => yard.must_refuse_paint(yard.spot_of(place), has_ball)
+    :clear => false
+    :scatter(_) => box_count(yard) > 3 * supply
   }
 }
 

@@ -25,7 +25,9 @@ pub view Help() {
       </li>
       <li>"Throw a switch while a run is crossing it, and see what becomes of the pieces."</li>
       <li>"Crowd a small wheel and try to split it off. A ring has to stay under half full."</li>
-      <li>"Scroll or pinch to zoom, and drag the background to move. Or tab to the picture, and use +, - and the arrows."</li>
+      <li>
+        "Scroll or pinch to zoom, and drag the background to move. Or tab to the picture, and use +, - and the arrows."
+      </li>
     </ul>
     <shortcuts.Sheet class="wide-only" commands={commands.with_keys}/>
     <footer><button class="primary" on.click={commands.run(:help)}>"Close"</button></footer>

@@ -1,15 +1,29 @@
 // What a switch on the map means for the rings in a yard.
 import ./layout { Switch }
 import ./rules/ring { Ring }
-import ./rules/yard { Yard, has_same_runs }
+import ./rules/yard { Yard, has_same_runs, is_spliced }
 
 pub fn throw(edit yard: Yard, switch: Switch) {
-  claim if fails { identical(yard, old yard) }
+  claim fails == must_refuse(old yard, switch)
+  claim if fails { identical(yard, old yard) } else { is_spliced_at(yard, old yard, switch) }
   claim if succeeds { yard.rings.size != old yard.rings.size }
   claim every ring in old yard.rings { lies_on(ring, switch) or yard.rings.has(ring) }
   claim if is_clear(old yard, switch) { has_same_runs(yard.rings, old yard.rings) }
 
   yard.splice(yard.spot_of(switch.a.place()), yard.spot_of(switch.b.place()))
+}
+
+pub spec fn must_refuse(yard: Yard, switch: Switch) -> Bool {
+  yard.must_refuse_splice(yard.spot_of(switch.a.place()), yard.spot_of(switch.b.place()))
+}
+
+pub spec fn is_spliced_at(now: Yard, before: Yard, switch: Switch) -> Bool {
+  is_spliced(
+    now.rings,
+    before.rings,
+    before.spot_of(switch.a.place()),
+    before.spot_of(switch.b.place()),
+  )
 }
 
 pub spec fn lies_on(ring: Ring, switch: Switch) -> Bool {

@@ -141,6 +141,12 @@ pub fn World.make(edit self, change: Edit) {
 
   // A refusal raises the alarm at most, whichever edit it was.
   claim if fails { identical(self, World { ..old self, alarm: @alarm }) }
+  claim if fails {
+    edits.may_refuse(old @yard, @layout, change)
+  } else {
+    edits.is_made(@yard, old @yard, @layout, change)
+  }
+
   claim edits.spares_the_rest(@yard, old @yard, @layout, change)
 
   _ = edits.apply(edit @yard, @layout, change) catch refusal {

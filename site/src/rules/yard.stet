@@ -62,15 +62,9 @@ pub fn Yard.step(edit self) {
 // Moves a ball from the tray to a box, or back. A box that's already as asked is left alone.
 pub fn Yard.paint(edit self, spot: Spot, has_ball: Bool) {
   require @has(spot)
-  spec before = old @rings[spot.ring].cells
-  spec adds_ball = has_ball and not before[spot.at].has_ball
-  claim fails == (adds_ball and (old @tray == 0 or 2 * (balls_in(before) + 1) >= before.size))
+  claim fails == old @must_refuse_paint(spot, has_ball)
   claim if fails { identical(self, old self) }
-  claim @rings.size == old @rings.size
-  claim every number, ring in @rings { number == spot.ring or ring == (old @rings)[number] }
-  claim if succeeds {
-    @rings[spot.ring].cells == before.with_item_at(spot.at, Cell { ..before[spot.at], has_ball })
-  }
+  claim if succeeds { is_painted(@rings, old @rings, spot, has_ball) }
 
   var cells = @rings[spot.ring].cells
   taken = Int(has_ball) - Int(cells[spot.at].has_ball)
@@ -81,14 +75,27 @@ pub fn Yard.paint(edit self, spot: Spot, has_ball: Bool) {
   @tray -= taken
 }
 
+// It would add a ball, and either the tray has none or the ring would be half full.
+pub spec fn Yard.must_refuse_paint(self, spot: Spot, has_ball: Bool) -> Bool {
+  cells = @rings[spot.ring].cells
+  has_ball
+    and not cells[spot.at].has_ball
+    and (@tray == 0 or 2 * (balls_in(cells) + 1) >= cells.size)
+}
+
+// That box is as asked, and every other is as it was.
+pub spec fn is_painted(now: [Ring], before: [Ring], spot: Spot, has_ball: Bool) -> Bool {
+  cells = before[spot.ring].cells
+  now.size == before.size
+    and (every number, ring in now { number == spot.ring or ring == before[number] })
+    and now[spot.ring].cells == cells.with_item_at(spot.at, Cell { ..cells[spot.at], has_ball })
+}
+
 // Exchanges the tracks that lead into two boxes. That joins their rings if they're in different
 // ones, and splits their ring in two if they share one.
 pub fn Yard.splice(edit self, a: Spot, b: Spot) {
   require @has(a), @has(b), a != b
-  spec cells = old @rings[a.ring].cells
-  spec leaves_half_full = a.ring == b.ring
-    and (is_half_full(stretch(cells, a.at, b.at)) or is_half_full(stretch(cells, b.at, a.at)))
-  claim fails == leaves_half_full
+  claim fails == old @must_refuse_splice(a, b)
   claim if fails { identical(self, old self) }
   claim if succeeds {
     @rings.size == old @rings.size + if a.ring == b.ring { 1 } else { -1 }
@@ -115,6 +122,13 @@ pub fn Yard.splice(edit self, a: Spot, b: Spot) {
       join_keeps_runs(@rings, before, a, b)
     }
   }
+}
+
+// It would leave a ring half full or more.
+pub spec fn Yard.must_refuse_splice(self, a: Spot, b: Spot) -> Bool {
+  cells = @rings[a.ring].cells
+  a.ring == b.ring
+    and (is_half_full(stretch(cells, a.at, b.at)) or is_half_full(stretch(cells, b.at, a.at)))
 }
 
 fn Yard.split(edit self, number: Size, a: Size, b: Size) {
