@@ -71,3 +71,32 @@ test "each row lists its own ring's lengths, and each number has the color of it
   expect chip_color(tab, 13) == TestColor { r: 255, g: 84, b: 112 }
   expect chip_color(tab, 12) == TestColor { r: 134, g: 220, b: 255 }
 }
+
+// For each row, the wheels that its small map picks out. The points read "1.0,2.0 3.0,4.0".
+fn wheels_on_maps(tab: BrowserTab, layout: Layout) -> List<List<Int>> {
+  List.filled_by(tab.count(css(".ledger li")), row => {
+    points = tab.attribute(css(".ledger li:nth-child({row + 1}) polygon"), "points") else ""
+    var found = Set<Int>()
+    for point in points.words() {
+      [x, y] = point.split(',').list().filter_map(number => number.to_float())
+        else panic("can't read {point}")
+      at = shading.vec2(F32(x), F32(y))
+      found.add(layout.wheels.find_where(wheel => wheel.distance(at).abs() < 0.1) else -1)
+    }
+
+    found.keys().sorted()
+  })
+}
+
+test "each row's small map shows its own ring, and follows a splice or a change of layout" {
+  set_time_limit(5m)
+  tab = open_scene(:junction)
+  expect wheels_on_maps(tab, Scene.junction.layout()) == [[0], [1], [2, 6], [3], [4, 5]]
+  tab.click("Switch 8")
+  wait(50ms)
+  expect wheels_on_maps(tab, Scene.junction.layout()) == [[0], [1], [2, 6], [3], [4], [5]]
+  tab.type("Layout", "Figure of eight")
+  wait(50ms)
+  expect wheels_on_maps(tab, Scene.eight.layout()) == [[0, 1]]
+  expect tab.count(css(".ledger circle")) == 2
+}
