@@ -57,7 +57,7 @@ main > header .hint { color: #ffe2a0; }
 .help { width: min(40rem, 100vw - 2rem); max-width: none; background: #12142b; user-select: text; }
 .help h2 { font-family: var(--font-heading); font-size: 1.5rem; font-weight: 500; color: #fff4dc; outline: none; }
 .help p { color: inherit; }
-.help .shortcuts { grid-template-columns: 1fr 1fr; column-gap: 2rem; }
+.help .shortcuts { columns: 2; column-gap: 2rem; }
 
 .toasts { --toasts-inset: auto 18px 76px auto; }
 

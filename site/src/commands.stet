@@ -5,21 +5,21 @@ import ./keyboard
 import ./pointer
 import ./session
 
-pub table Command | label: Str                    | keys: Str {
-  play            | "Play or pause"               | "p"
-  step            | "One lap"                     | "n"
-  paint           | "Paint"                       | "b"
-  erase           | "Erase"                       | "e"
-  dab             | "Paint or erase at the brush" | "k"
-  brush_back      | "Move the brush back"         | "j"
-  brush_on        | "Move the brush on"           | "l"
-  next_ring       | "Move it to the next ring"    | "i"
-  scatter         | "Scatter new runs"            | "r"
-  clear           | "Clear the track"             | "x"
-  carriers        | "Carriers"                    | "c"
-  signaller       | "Signaller"                   | "s"
-  chimes          | "Chimes"                      | "m"
-  help            | "How it works"                | "?"
+pub table Command | label: Str                        | keys: Str {
+  play            | "Play or pause"                   | "p"
+  step            | "One lap"                         | "n"
+  paint           | "Paint"                           | "b"
+  erase           | "Erase"                           | "e"
+  dab             | "Paint or erase at the brush"     | "k"
+  brush_back      | "Move the brush back"             | "j"
+  brush_on        | "Move the brush on"               | "l"
+  next_ring       | "Move the brush to the next ring" | "i"
+  scatter         | "Scatter new runs"                | "r"
+  clear           | "Clear the track"                 | "x"
+  carriers        | "Carriers"                        | "c"
+  signaller       | "Signaller"                       | "s"
+  chimes          | "Chimes"                          | "m"
+  help            | "How it works"                    | "?"
 }
 
 pub live with_keys =
