@@ -73,3 +73,15 @@ pub fn drag_over(tab: BrowserTab, world: World, from: Int, to: Int) {
   tab.pointer_up()
   wait(50ms)
 }
+
+// The boxes that show a bead. It looks to one side of the thread, which crosses empty boxes too.
+pub fn balls_shown(tab: BrowserTab, world: World) -> List<Int> {
+  draw_frame(tab)
+  List.filled_by(world.layout.box_count(), place => place).filter(place => {
+    middle = world.middle_of(place)
+    outward = (middle - world.layout.wheel_of(place).center).normalize_or_zero()
+    brightness(color_at(tab, world.layout, middle + outward * 0.3)) > 150
+  })
+}
+
+pub fn boxes(first: Int, last: Int) -> List<Int> { List.filled_by(last + 1 - first, k => first + k) }
