@@ -1,6 +1,10 @@
 // The eraser in mid-lap, when the beads aren't where the lap will leave them.
+import random
 import shading { Vec2 }
 import test_tabs { BrowserTab, css, wait }
+import ./brush
+import ./draw/carriers
+import ./draw/trains
 import ./looking { balls_shown, boxes, drag_over, open_scene, pixel_of }
 import ./world { World }
 
@@ -63,4 +67,59 @@ test "the eraser takes a bead that's waiting for a paused carrier" {
   expect tab.texts(css(".laps")) == ["Lap 1"] and tab.texts(css(".run")) == ["6"]
   tab.click("Carriers")
   expect balls_shown(tab, world) == boxes(18, 23)
+}
+
+fn beads_drawn(world: World, has_carriers: Bool) -> List<Vec2> {
+  (if has_carriers { carriers.beads_of(world) } else { trains.beads_of(world) }).map(
+    bead => bead.at
+  )
+}
+
+// The beads that lie on the track and clear of the rest, so that a frame more or less is no matter.
+// Each comes with the box that it's drawn in as the lap ends.
+fn targets(world: World, has_carriers: Bool) -> List<(Vec2, Int)> {
+  var later = world
+  later.run(0.9999 - world.phase)
+  (now, landed) = (beads_drawn(world, has_carriers), beads_drawn(later, has_carriers))
+  var found = List<(Vec2, Int)>()
+  for k, at in now {
+    is_on_track = world.layout.wheels.any(wheel => wheel.distance(at).abs() < 0.01)
+    if is_on_track and now.count(other => (other - at).length() < 0.9) == 1 {
+      found.push((at, brush.box_near(later, landed[k], 0.1) else panic("a bead lands in a box")))
+    }
+  }
+
+  found
+}
+
+test "whichever bead is pressed, and whenever, its ball is the only one that goes" {
+  set_time_limit(5m)
+  has_carriers = each(false, true)
+  tab = open_scene(:eight)
+  var world = World(:eight), dice = random.new(1)
+  if has_carriers { tab.click("Carriers") }
+  tab.type("Speed", if has_carriers { "16" } else { "0" })
+  laps_per_second: F32 = if has_carriers { 0.875 } else { 1 }
+  for _ in 0..10 {
+    (ms, hand) = (50 * dice.between(1, 17), if dice.chance(0.5) { Hand.mouse } else { :finger })
+    is_borrowed = hand == :mouse and dice.chance(0.5)
+    tab.click(if is_borrowed { "Paint" } else { "Erase" })
+    tab.click("Play")
+    wait(Duration.from_ms(ms))
+    if has_carriers { tab.click("Pause") }
+    world.run(F32(ms) / 1000 * laps_per_second)
+
+    (point, landing) = dice.choice(targets(world, has_carriers)) else panic("no bead is clear")
+    if is_borrowed { tab.key_down("shift") }
+    put_down(tab, world, point, hand)
+    if is_borrowed { tab.key_up("shift") }
+    pause_and_lift(tab, hand)
+    world.hurry(1)
+    world.make(:paint(landing, false))
+    expect tab.texts(css(".run")) == world.yard.rings[0].lengths.map(length => "{length}")
+  }
+
+  if has_carriers { tab.click("Carriers") }
+  expect balls_shown(tab, world)
+    == world.yard.rings[0].cells.filter(cell => cell.has_ball).map(cell => cell.place).sorted()
 }
