@@ -1,5 +1,6 @@
-// Works out which boxes the pointer is on.
+// Works out which boxes or bead the pointer is on.
 import shading { Vec2 }
+import ./draw/beads { Bead }
 import ./world { World }
 
 // A drag lets go of its track when the pointer strays this many boxes from it.
@@ -10,6 +11,19 @@ pub fn box_near(world: World, point: Vec2, reach: F32) -> Int? {
   places = List.filled_by(world.layout.box_count(), place => place)
   nearest = try places.min_by(place => distance(world, place, point))
   if distance(world, nearest, point) <= reach { nearest } else { none }
+}
+
+// The bead that's pressed at a point, whose nearest box is at `place`. Of beads that overlap there,
+// the last is drawn on top. A press beside one counts too, up to about half a box along the track,
+// as it does for a ball in a box.
+pub fn bead_under(world: World, drawn: [Bead], point: Vec2, place: Int) -> Bead? {
+  if drawn.last_where(bead => (bead.at - point).length() <= beads.radius) is some(top) {
+    return top
+  }
+
+  nearest = try drawn.min_by(bead => (bead.at - point).length())
+  reach = distance(world, place, point).hypot(0.5)
+  if (nearest.at - point).length() <= reach { nearest } else { none }
 }
 
 // A drag, by the box that it's on. That's none once it has let go of its track, and until it comes

@@ -1,4 +1,6 @@
 import random
+import ./draw/carriers
+import ./draw/trains
 import ./scenes { Scene }
 
 test "the brush finds the box under the pointer, and nothing away from the track" {
@@ -53,5 +55,44 @@ test "wherever a drag wanders, it paints whenever it's on a track, and only near
 
     // Beside a switch, that may be a box of the track that it was following.
     expect (world.middle_of(last_painted) - goal).length() <= 2.5
+  }
+}
+
+// One ring with balls in these boxes, part of the way through a lap.
+fn in_mid_lap(balls: [Int], phase: F32) -> World {
+  var world = World(:overtaking)
+  world.make(:clear)
+  for place in balls { world.make(:paint(place, true)) }
+  world.run(phase)
+  world
+}
+
+// Where the bead lands that's pressed this far round the ring, and this far outside it.
+fn landing_at(world: World, along: F64, aside: F32 = 0) -> Int? {
+  on_track = world.point(world.yard.rings[0], F32(along))
+  point = on_track + on_track.normalize_or_zero() * aside
+  bead_under(world, trains.beads_of(world), point, try box_near(world, point, 2))?.landing
+}
+
+test "a press beside a bead counts, and one on the bare track ahead or behind doesn't" {
+  world = in_mid_lap([10, 11], 0.25)
+  expect [10.2, 10.6, 11.4, 11.6, 12.4, 12.8].map(along => landing_at(world, along))
+    == [none, 12, 12, 13, 13, none]
+  expect [10.2, 11, 12, 12.8].map(along => landing_at(world, along, aside: 1.5))
+    == [none, 12, 13, none]
+}
+
+test "where two beads overlap, the press is on the one that shows" {
+  // The single bead is at 3.15, on its way back to box 2. It's drawn over one of the longer run's,
+  // which is at 3.25 and bound for box 6.
+  world = in_mid_lap([0, 1, 3, 4], 0.35)
+  expect [3.25, 3.65].map(along => landing_at(world, along)) == [2, 6]
+}
+
+test "every bead's landing is the box where it's drawn as the lap ends" (scene: Scene, laps: u8) {
+  var world = World(scene)
+  world.run(F32(laps % 16) + 0.9999)
+  for bead in trains.beads_of(world) + carriers.beads_of(world) {
+    expect box_near(world, bead.at, 0.1) == bead.landing
   }
 }

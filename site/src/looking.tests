@@ -74,13 +74,14 @@ pub fn drag_over(tab: BrowserTab, world: World, from: Int, to: Int) {
   wait(50ms)
 }
 
-// The boxes that show a bead. It looks to one side of the thread, which crosses empty boxes too.
+// The boxes that show a bead. A thread crosses empty boxes too, so it looks to one side, which is
+// the one that's away from the other track at a switch.
 pub fn balls_shown(tab: BrowserTab, world: World) -> List<Int> {
   draw_frame(tab)
   List.filled_by(world.layout.box_count(), place => place).filter(place => {
     middle = world.middle_of(place)
-    outward = (middle - world.layout.wheel_of(place).center).normalize_or_zero()
-    brightness(color_at(tab, world.layout, middle + outward * 0.3)) > 150
+    inward = (world.layout.wheel_of(place).center - middle).normalize_or_zero()
+    brightness(color_at(tab, world.layout, middle + inward * 0.3)) > 150
   })
 }
 

@@ -19,6 +19,9 @@ pub fn Trip.along(self, bead: Int, phase: F32) -> F32 {
 // trips are longest first.
 pub data Course { ring: Ring, start: Int, trips: List<Trip> }
 
+// The place of a position that's counted as a Trip's are.
+pub fn Course.place_at(self, at: Int) -> Int { @ring.cells[at % @ring.cells.size].place }
+
 // Both lists of runs have the same lengths, and runs of one length never overtake each other. So
 // once they're sorted from the same place, each run is paired with itself.
 pub fn Course.of(ring: Ring) -> Course {

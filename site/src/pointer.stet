@@ -3,6 +3,8 @@
 import shading { Vec2, vec2 }
 import extra/gestures { Pointers }
 import ./brush { Brush }
+import ./draw/carriers
+import ./draw/trains
 import ./focus { Focus }
 import ./session
 import ./viewport
@@ -49,16 +51,25 @@ pub fn press(event: PointerEvent) {
   }
 
   has_ball = (@tool == :paint) != (event.shift or event.button == 2)
+  first_box = if has_ball { place } else { box_to_erase(point_of(event), place) }
   @drag = Drag {
     pointer_id: event.id,
     has_ball,
-    first_box: place,
+    first_box,
     brush: Brush { place },
     is_waiting: event.touch,
   }
 
   session.hold(true)
-  if event.touch { @panning.press(event) } else { session.request(:paint(place, has_ball)) }
+  if event.touch { @panning.press(event) } else { session.request(:paint(first_box, has_ball)) }
+}
+
+// An edit waits for the end of the lap, so a bead's ball has to be erased from where it lands.
+fn box_to_erase(point: Vec2, place: Int) -> Int {
+  world = session.world
+  if world.phase == 0 { return place }
+  drawn = if session.shows_carriers { carriers.beads_of(world) } else { trains.beads_of(world) }
+  brush.bead_under(world, drawn, point, place)?.landing else place
 }
 
 // A knob's own button hears a click or a tap, but a finger there may also be part of a pinch.

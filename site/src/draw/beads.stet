@@ -6,7 +6,8 @@ import shading { Quad, Rgb, Rgba, Vec2, exp, smoothstep, vec2, white }
 pub const radius: F32 = 0.45
 const glow_radius: F32 = 2.2
 
-pub data Bead { at: Vec2, color: Rgb }
+// `landing` is the place where its ball will be when the lap ends.
+pub data Bead { at: Vec2, color: Rgb, landing: Int }
 
 pub fn draw(edit pass: RenderPass, beads: [Bead], pixel_size: F32) {
   items = gpu.Buffer.of(beads)

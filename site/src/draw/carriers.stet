@@ -16,6 +16,7 @@ pub fn beads_of(world: World) -> List<Bead> {
         at: beside(world, course.ring, ride.along(carrier), ride.height(rides, carrier)),
         color: run_color(ride.length_before)
           .mix(run_color(ride.length_after), ride.progress(carrier)),
+        landing: course.place_at(ride.to),
       })
     }
   }

@@ -15,7 +15,8 @@ pub fn beads_of(world: World) -> List<Bead> {
     for trip in course.trips {
       color = run_color(trip.length())
       for bead in 0..trip.length() {
-        found.push(Bead { at: world.point(course.ring, trip.along(bead, world.phase)), color })
+        at = world.point(course.ring, trip.along(bead, world.phase))
+        found.push(Bead { at, color, landing: course.place_at(trip.to[bead]) })
       }
     }
   }
