@@ -43,7 +43,7 @@ test "pointing at a row lights its ring's rails, and no other's" {
 }
 
 // The color behind a number in the ledger. Its style reads "background-color: rgb(1, 2, 3);".
-fn chip_color(tab: BrowserTab, length: Int) -> TestColor {
+pub fn chip_color(tab: BrowserTab, length: Int) -> TestColor {
   style = tab.attribute(css(".run", text: "{length}"), "style") else ""
   numbers = style.replace("background-color: rgb(", "").replace(");", "").split_text(", ")
   [r, g, b] = numbers.list().filter_map(number => number.to_int()) else panic("can't read {style}")

@@ -1,0 +1,37 @@
+import shading { vec3 }
+import test_tabs { TestColor, css, wait }
+import ./draw/bands { lap_width }
+import ./ledger { chip_color }
+import ./looking { brightness, color_at, drag_over, draw_frame, length_shown, open_scene }
+import ./world { World }
+
+fn distance(a: TestColor, b: TestColor) -> F32 {
+  vec3(F32(a.r - b.r), F32(a.g - b.g), F32(a.b - b.b)).length()
+}
+
+test "a run of 14 isn't like a run of 2, in the ledger, on its beads or in its band"
+    with test_tabs {
+  set_time_limit(5m)
+  (tab, world) = (open_scene(:overtaking), World(:overtaking))
+  tab.click("Clear the track")
+  drag_over(tab, world, 10, 23)
+  drag_over(tab, world, 45, 46)
+  orange = TestColor { r: 255, g: 149, b: 56 }
+  expect tab.texts(css(".run")) == ["14", "2"]
+  expect chip_color(tab, 2) == orange and distance(chip_color(tab, 14), orange) > 150
+
+  draw_frame(tab)
+  expect length_shown(color_at(tab, world.layout, world.middle_of(45))) == 2
+  expect distance(color_at(tab, world.layout, world.middle_of(16)), orange) > 150
+
+  // In the middle of the first lap, the runs lay over boxes 17 to 30, and 46 and 47.
+  for _ in 0..5 { tab.click("One lap") }
+  wait(2s)
+  draw_frame(tab)
+  spread = (4.5 * lap_width / world.layout.wheels[0].radius).exp()
+  expect length_shown(color_at(tab, world.layout, world.layout.point(47, 0, []) / spread)) == 2
+  for place in 21..27 {
+    seen = color_at(tab, world.layout, world.middle_of(place) / spread)
+    expect brightness(seen) > 110 and length_shown(seen) != 2
+  }
+}
