@@ -32,8 +32,14 @@ pub fn ring_for(world: World, time: F64) {
   strike(context, hertz_of(passing.short))
 }
 
-fn hertz_of(length: Int) -> F64 {
-  top_hertz * F64(2).pow(-F64(steps_down[(length - 1) % steps_down.size]) / 12.0)
+fn hertz_of(length: Int) -> F64 { top_hertz * F64(2).pow(-F64(semitones_down(length)) / 12.0) }
+
+fn semitones_down(length: Int) -> Int { steps_down[(length - 1) % steps_down.size] }
+
+// A longer run has a lower note, except that all runs of over twelve share one.
+pub proof fn notes_tell_lengths_apart(shorter: Int, longer: Int) {
+  claim if 1 <= shorter < longer and shorter <= 12 { semitones_down(shorter) < semitones_down(longer) }
+  claim if 12 < shorter < longer { semitones_down(shorter) == semitones_down(longer) }
 }
 
 fn strike(context: AudioContext, hertz: F64) {

@@ -10,6 +10,13 @@ const run_colors: [u32; _] = [
 // As CSS writes it, 0xrrggbb.
 pub fn run_hex(length: Int) -> u32 { run_colors[(length - 1).floor_mod(run_colors.size)] }
 
+// No two lengths up to 24 share a color, and no longer run has a short one's.
+pub proof fn colors_tell_lengths_apart(shorter: Int, longer: Int) {
+  claim if 1 <= shorter < longer and (longer <= 24 or shorter <= 12) {
+    run_hex(shorter) != run_hex(longer)
+  }
+}
+
 pub fn run_color(length: Int) -> Rgb { srgb(run_hex(length)) }
 
 pub const night: Rgb = srgb(0x090b1a)

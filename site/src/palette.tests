@@ -35,3 +35,19 @@ test "a run of 14 isn't like a run of 2, in the ledger, on its beads or in its b
     expect brightness(seen) > 110 and length_shown(seen) != 2
   }
 }
+
+fn color_of(length: Int) -> TestColor {
+  hex = Int(run_hex(length))
+  TestColor { r: hex >> 16, g: (hex >> 8) & 255, b: hex & 255 }
+}
+
+// The two most alike of the first twelve are 54 apart.
+test "a long run's color is far from every short one's, and not near another's up to 24" {
+  for long in 13..=200 {
+    for short in 1..=12 { expect distance(color_of(long), color_of(short)) > 100 }
+  }
+
+  for long in 13..=24 {
+    for other in 13..long { expect distance(color_of(long), color_of(other)) > 54 }
+  }
+}
