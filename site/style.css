@@ -52,6 +52,7 @@ main > header .hint { color: #ffe2a0; }
 .ledger polygon { stroke: #ffe2a0; stroke-width: 1.3; }
 .lengths { display: flex; flex-wrap: wrap; gap: 2px; }
 .run { min-width: 19px; padding-inline: 3px; border-radius: 10px; color: #0c0e1c; font-size: 12px; font-weight: 700; line-height: 19px; text-align: center; }
+.run.long { min-width: 26px; color: #fff; box-shadow: inset 0 0 0 1.5px #fff; }
 .tally { margin: 6px 8px 0; font-size: 0.86rem; }
 
 .help { width: min(40rem, 100vw - 2rem); max-width: none; background: #12142b; user-select: text; }

@@ -4,7 +4,8 @@ import ./passings
 import ./world { World }
 
 // Semitones below the note of a single ball. It's a pentatonic scale, so any two go well together.
-const steps_down: [Int; _] = [0, 3, 5, 8, 10, 12, 15, 17, 20, 22, 24, 27]
+// The last is for every run of over twelve.
+const steps_down: [Int; _] = [0, 3, 5, 8, 10, 12, 15, 17, 20, 22, 24, 27, 29]
 const top_hertz = 1046.5
 
 // At high speeds most passings go unheard, or they'd be a din.
@@ -34,11 +35,14 @@ pub fn ring_for(world: World, time: F64) {
 
 fn hertz_of(length: Int) -> F64 { top_hertz * F64(2).pow(-F64(semitones_down(length)) / 12.0) }
 
-fn semitones_down(length: Int) -> Int { steps_down[(length - 1) % steps_down.size] }
+fn semitones_down(length: Int) -> Int { steps_down[min(length, steps_down.size) - 1] }
 
 // A longer run has a lower note, except that all runs of over twelve share one.
 pub proof fn notes_tell_lengths_apart(shorter: Int, longer: Int) {
-  claim if 1 <= shorter < longer and shorter <= 12 { semitones_down(shorter) < semitones_down(longer) }
+  claim if 1 <= shorter < longer and shorter <= 12 {
+    semitones_down(shorter) < semitones_down(longer)
+  }
+
   claim if 12 < shorter < longer { semitones_down(shorter) == semitones_down(longer) }
 }
 

@@ -12,7 +12,7 @@ pub view Help() {
       " slows it down so that you can watch."
     </p>
     <p>
-      "A run of five balls moves five boxes in a lap, so long runs catch short ones. They tangle for a while, and then both come out whole. Each ball is colored by the length of the run that it really belongs to, even in a tangle."
+      "A run of five balls moves five boxes in a lap, so long runs catch short ones. They tangle for a while, and then both come out whole. Each ball is colored by the length of the run that it really belongs to, even in a tangle. Runs of over twelve are trimmed with white."
     </p>
     <p>
       "The spirals are the past. They spread from the track, inward and outward, and a zigzag shows where a run was knocked back as a longer one passed through it."

@@ -1,6 +1,6 @@
 // Turns a lap into rows of pixels, as if each bead left a trail of ink on paper that moved under
 // it. Each wheel has a strip of columns of its own, and time runs down.
-import shading { Rgba }
+import shading { Rgba, white }
 import ./history { Lap }
 import ./layout { Layout }
 import ./motion { Course, Trip }
@@ -41,14 +41,19 @@ pub fn print(lap: Lap, layout: Layout) -> List<u32> {
 }
 
 fn print_trip(edit row: List<u32>, course: Course, trip: Trip, row_number: Int) {
-  (cells, ink) = (course.ring.cells, run_color(trip.length()).opaque())
+  (cells, color) = (course.ring.cells, run_color(trip.length()))
   (first, covers) = covers_of(trip, row_number)
   for k, cover in covers {
     place = cells[(first + k).floor_div(columns_per_box).floor_mod(cells.size)].place
-    edit pixel = row[place * columns_per_box + (first + k).floor_mod(columns_per_box)]
-    pixel = Rgba.from_bytes(pixel).mix(ink, min(cover, 1)).to_bytes()
+    column = place * columns_per_box + (first + k).floor_mod(columns_per_box)
+    ink = if palette.is_long(trip.length()) and is_on_bar(column) { white } else { color }
+    row[column] = Rgba.from_bytes(row[column]).mix(ink.opaque(), min(cover, 1)).to_bytes()
   }
 }
+
+// A long run's band is crossed by a white bar at every other box. The band is too thin to show a
+// stripe along its length.
+fn is_on_bar(column: Int) -> Bool { column % (2 * columns_per_box) < columns_per_box / 2 }
 
 // How much of a row's time each column spends under the train, from the first that's touched. That
 // smears a fast train along the row, so that its band has a straight edge and not a staircase.

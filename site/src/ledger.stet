@@ -53,7 +53,11 @@ view Row(entry: Entry) {
 view Chip(length: Int) {
   hex = palette.run_hex(length)
 
-  <span class="run" style.background-color="rgb({hex >> 16} {(hex >> 8) & 255} {hex & 255})">
+  <span
+    class="run"
+    class.long={palette.is_long(length)}
+    style.background-color="rgb({hex >> 16} {(hex >> 8) & 255} {hex & 255})"
+  >
     {length}
   </span>
 }

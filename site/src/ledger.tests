@@ -64,12 +64,13 @@ test "each row lists its own ring's lengths, and each number has the color of it
     expect length_shown(color_at(tab, world.layout, world.middle_of(run[0]))) == run.size
   }
 
-  // The colors begin again after twelve.
+  // The deep colors begin after twelve, and only they are trimmed with white.
   tab.click("Clear the track")
   drag_over(tab, world, 0, 12)
   drag_over(tab, world, 30, 41)
-  expect chip_color(tab, 13) == TestColor { r: 255, g: 84, b: 112 }
+  expect chip_color(tab, 13) == TestColor { r: 8, g: 122, b: 20 }
   expect chip_color(tab, 12) == TestColor { r: 134, g: 220, b: 255 }
+  expect tab.texts(css(".run.long")) == ["13"]
 }
 
 // For each row, the wheels that its small map picks out. The points read "1.0,2.0 3.0,4.0".

@@ -85,4 +85,6 @@ pub fn balls_shown(tab: BrowserTab, world: World) -> List<Int> {
   })
 }
 
-pub fn boxes(first: Int, last: Int) -> List<Int> { List.filled_by(last + 1 - first, k => first + k) }
+pub fn boxes(first: Int, last: Int) -> List<Int> {
+  List.filled_by(last + 1 - first, k => first + k)
+}

@@ -1,6 +1,9 @@
 import shading { vec3 }
 import test_tabs { TestColor, css, wait }
 import ./draw/bands { lap_width }
+import ./draw/carriers
+import ./draw/trains
+import ./ink
 import ./ledger { chip_color }
 import ./looking { brightness, color_at, drag_over, draw_frame, length_shown, open_scene }
 import ./world { World }
@@ -8,6 +11,8 @@ import ./world { World }
 fn distance(a: TestColor, b: TestColor) -> F32 {
   vec3(F32(a.r - b.r), F32(a.g - b.g), F32(a.b - b.b)).length()
 }
+
+fn is_white(color: TestColor) -> Bool { min(color.r, min(color.g, color.b)) > 200 }
 
 test "a run of 14 isn't like a run of 2, in the ledger, on its beads or in its band"
     with test_tabs {
@@ -23,6 +28,8 @@ test "a run of 14 isn't like a run of 2, in the ledger, on its beads or in its b
   draw_frame(tab)
   expect length_shown(color_at(tab, world.layout, world.middle_of(45))) == 2
   expect distance(color_at(tab, world.layout, world.middle_of(16)), orange) > 150
+  expect [16, 45].map(place => is_white(color_at(tab, world.layout, world.middle_of(place) * 1.04)))
+    == [true, false]
 
   // In the middle of the first lap, the runs lay over boxes 17 to 30, and 46 and 47.
   for _ in 0..5 { tab.click("One lap") }
@@ -49,5 +56,20 @@ test "a long run's color is far from every short one's, and not near another's u
 
   for long in 13..=24 {
     for other in 13..long { expect distance(color_of(long), color_of(other)) > 54 }
+  }
+}
+
+test "just the runs of over twelve have white rims on their beads, and white bars on their bands" {
+  var world = World(:overtaking)
+  world.make(:clear)
+  for length in 1..=29 {
+    world.make(:paint(length, true))
+    for bead in trains.beads_of(world) + carriers.beads_of(world) {
+      expect bead.trim == if length > 12 { 1 } else { 0 }
+    }
+
+    pixels = ink.print(world.history.current(), world.layout)
+    expect pixels.has(0xffffffff) == (length > 12)
+    if length > 1 { expect pixels.has(run_color(length).opaque().to_bytes()) }
   }
 }

@@ -2,12 +2,16 @@
 import gpu
 import graphics { RenderPass }
 import shading { Quad, Rgb, Rgba, Vec2, exp, smoothstep, vec2, white }
+import ../palette
 
 pub const radius: F32 = 0.45
 const glow_radius: F32 = 2.2
 
-// `landing` is the place where its ball will be when the lap ends.
-pub data Bead { at: Vec2, color: Rgb, landing: Int }
+// `trim` is how much it shows of a long run's white rim, from 0 to 1. `landing` is the place where
+// its ball will be when the lap ends.
+pub data Bead { at: Vec2, color: Rgb, trim: F32, landing: Int }
+
+pub fn trim_for(length: Int) -> F32 { F32(Int(palette.is_long(length))) }
 
 pub fn draw(edit pass: RenderPass, beads: [Bead], pixel_size: F32) {
   items = gpu.Buffer.of(beads)
@@ -36,5 +40,7 @@ fn Bead.color_at(self, point: Vec2, pixel_size: F32) -> Rgba {
   body = @color * (0.45 + 0.75 * smoothstep(1.25, 0.1, (offset - vec2(0.12, 0.16)).length()))
   glint = smoothstep(0.36, 0.08, (offset - vec2(-0.33, -0.4)).length())
   edge = pixel_size / radius * 0.6
-  body.mix(white, glint * 0.85).with_alpha(smoothstep(1 + edge, 1 - edge, offset.length()))
+  rim = @trim * smoothstep(0.72 - edge, 0.72 + edge, offset.length())
+  body.mix(white, max(glint * (1 - @trim), rim) * 0.85)
+    .with_alpha(smoothstep(1 + edge, 1 - edge, offset.length()))
 }

@@ -1,10 +1,10 @@
 // The close-up of a lap, which shows each ring's carrier at work in place of the gliding trains.
-import shading { Vec2, white }
+import shading { Vec2, mix, white }
 import ../palette { run_color }
 import ../rides { carrier_along, rides_of }
 import ../rules/ring { Ring }
 import ../world { World }
-import ./beads { Bead }
+import ./beads { Bead, trim_for }
 import ./strokes { Stroke, dot }
 
 pub fn beads_of(world: World) -> List<Bead> {
@@ -12,10 +12,11 @@ pub fn beads_of(world: World) -> List<Bead> {
   for course in world.courses() {
     (rides, carrier) = (rides_of(course), carrier_along(course, world.phase))
     for ride in rides {
+      progress = ride.progress(carrier)
       found.push(Bead {
         at: beside(world, course.ring, ride.along(carrier), ride.height(rides, carrier)),
-        color: run_color(ride.length_before)
-          .mix(run_color(ride.length_after), ride.progress(carrier)),
+        color: run_color(ride.length_before).mix(run_color(ride.length_after), progress),
+        trim: mix(trim_for(ride.length_before), trim_for(ride.length_after), progress),
         landing: course.place_at(ride.to),
       })
     }

@@ -13,10 +13,10 @@ pub fn beads_of(world: World) -> List<Bead> {
   var found = List<Bead>()
   for course in world.courses() {
     for trip in course.trips {
-      color = run_color(trip.length())
+      (color, trim) = (run_color(trip.length()), beads.trim_for(trip.length()))
       for bead in 0..trip.length() {
         at = world.point(course.ring, trip.along(bead, world.phase))
-        found.push(Bead { at, color, landing: course.place_at(trip.to[bead]) })
+        found.push(Bead { at, color, trim, landing: course.place_at(trip.to[bead]) })
       }
     }
   }
