@@ -12,9 +12,12 @@ import ./help { Help }
 import ./ledger { Ledger }
 import ./pointer
 import ./session
+import ./speaker { Speaker, WebAudio }
 import ./switch_buttons { SwitchButtons }
 import ./toolbar { Toolbar }
 import ./viewport
+
+with Speaker = WebAudio {}
 
 var screen: HTMLCanvasElement? = none
 var has_gpu: Bool? = none

@@ -1,6 +1,6 @@
 // When one run overtakes another, each sounds its own note. Longer runs have lower ones.
-import browser
 import ./passings
+import ./speaker { Speaker }
 import ./world { World }
 
 // Semitones below the note of a single ball. It's a pentatonic scale, so any two go well together.
@@ -12,25 +12,23 @@ const top_hertz = 1046.5
 const least_gap_seconds = 0.11
 
 pub var is_on = false
-var audio: AudioContext? = none
 var last_chime = -1.0
 
-// A browser only allows sound after a click or a key press, so the context is made here.
 pub fn toggle() {
-  if @audio is none and window.supports("AudioContext") { @audio = AudioContext() }
+  Speaker.wake()
   @is_on = not @is_on
 }
 
 // Sounds a passing that has happened since `time`, which is in laps.
 pub fn ring_for(world: World, time: F64) {
   if not @is_on { return }
-  context = @audio else return
-  if context.current_time < @last_chime + least_gap_seconds { return }
+  now = Speaker.seconds() else return
+  if now < @last_chime + least_gap_seconds { return }
   passing =
     passings.between(world.history, time, world.time()).max_by(passing => passing.long) else return
-  @last_chime = context.current_time
-  strike(context, hertz_of(passing.long))
-  strike(context, hertz_of(passing.short))
+  @last_chime = now
+  Speaker.strike(hertz_of(passing.long))
+  Speaker.strike(hertz_of(passing.short))
 }
 
 fn hertz_of(length: Int) -> F64 { top_hertz * F64(2).pow(-F64(semitones_down(length)) / 12.0) }
@@ -44,16 +42,4 @@ pub proof fn notes_tell_lengths_apart(shorter: Int, longer: Int) {
   }
 
   claim if 12 < shorter < longer { semitones_down(shorter) == semitones_down(longer) }
-}
-
-fn strike(context: AudioContext, hertz: F64) {
-  now = context.current_time
-  (tone, volume) = (OscillatorNode(context, frequency: hertz, type: :sine), GainNode(context))
-  volume.gain.set_value_at_time(0.0001, now)
-  volume.gain.exponential_ramp_to_value_at_time(0.07, now + 0.008)
-  volume.gain.exponential_ramp_to_value_at_time(0.0001, now + 1.6)
-  tone.connect(volume)
-  volume.connect(context.destination)
-  tone.start(now)
-  tone.stop(now + 1.6)
 }
