@@ -65,13 +65,27 @@ fn likeness(seen: shading.Vec3, length: Int) -> F32 {
 
 // Drags the pointer from the middle of one box to the middle of another.
 pub fn drag_over(tab: BrowserTab, world: World, from: Int, to: Int) {
-  (x, y) = pixel_of(tab, world.layout, world.middle_of(from))
-  tab.point_at(css("canvas"), x, y)
-  tab.pointer_down()
-  (to_x, to_y) = pixel_of(tab, world.layout, world.middle_of(to))
-  tab.point_at(css("canvas"), to_x, to_y)
+  drag_through(tab, world, [from, to])
+}
+
+pub fn drag_through(tab: BrowserTab, world: World, places: [Int]) {
+  for k, place in places {
+    point_at_box(tab, world, place)
+    if k == 0 { tab.pointer_down() }
+  }
+
   tab.pointer_up()
   wait(50ms)
+}
+
+pub fn point_at_box(tab: BrowserTab, world: World, place: Int) {
+  (x, y) = pixel_of(tab, world.layout, world.middle_of(place))
+  tab.point_at(css("canvas"), x, y)
+}
+
+// The layout, the lap, each ring's row and the tray, as the panels give them.
+pub fn summary(tab: BrowserTab) -> Text {
+  "{tab.value("Layout")} | {tab.texts(css(".ledger li, .tally, .laps")).join(" | ")}"
 }
 
 // The boxes that show a bead. A thread crosses empty boxes too, so it looks to one side, which is
