@@ -7,10 +7,20 @@ pub const depth = 80
 // An edit changes the lap that's about to begin, so a number can be used again. A serial never is.
 pub data Lap { number: Int, serial: Int, courses: List<Course> }
 
-// The oldest is first, and the last is the one that's under way.
-pub type History { pub readonly laps: List<Frozen<Lap>> = [], serial: Int = 0 }
+// The oldest is first, and the last is the one that's under way. A lap whose serial is below
+// `first_serial` belongs to a past that has been left behind.
+pub type History {
+  pub readonly laps: List<Frozen<Lap>> = [],
+  pub readonly first_serial: Int = 0,
+  serial: Int = 0,
+}
 
 pub fn History.new() -> History { History {} }
+
+pub fn History.forget(edit self) {
+  @laps.clear()
+  @first_serial = @serial + 1
+}
 
 // Works out the lap that the yard is about to make. It replaces any that has this number or a later
 // one.

@@ -20,7 +20,6 @@ const hurrying_speed: F32 = 16
 // When the carriers are shown, the fastest passes this many boxes in the usual time of a lap.
 const carrier_pace: F32 = 7
 
-pub var scene = Scene.junction
 pub var world = World(:junction)
 var playback = Playback.playing
 pub var shows_carriers = false
@@ -40,6 +39,7 @@ var notice: Text? = none
 pub var focus = Focus {}
 
 // The world changes at every frame, so views read these, which seldom do.
+pub live scene = @world.scene
 pub live layout = @world.layout
 pub live yard = @world.yard
 pub live laps = @world.laps
@@ -56,7 +56,7 @@ pub fn hold(is_held: Bool) { @is_held = is_held }
 pub fn request(change: Edit) { @requests.push(change) }
 
 pub fn open(chosen: Scene) {
-  (@scene, @requests, @focus) = (chosen, [], Focus {})
+  (@requests, @focus) = ([], Focus {})
   @world.open(chosen)
   if not @is_playing { @playback = :stopping(0) }
 }

@@ -11,9 +11,10 @@ import ./signaller { Signaller }
 import ./switches
 
 // `phase` is how much of the next lap has been shown, from 0 to 1. `throws` says how far over each
-// switch is. `lengths_when_edited` is set when a scene opens, when a person's edit is made and when
-// the signaller throws a switch, and at no other time.
+// switch is. `lengths_when_edited` is set when a scene opens, when a snapshot is restored, when a
+// person's edit is made and when the signaller throws a switch, and at no other time.
 pub type World {
+  pub readonly scene: Scene,
   pub readonly layout: Layout,
   pub readonly yard: Yard,
   pub readonly history: History,
@@ -31,6 +32,9 @@ pub type World {
 
 spec fn lengths_by_ring(yard: Yard) -> [List<Int>] { yard.rings.map(ring => ring.lengths) }
 
+// What a person can get back. The yard has every ball, the tray and how each switch lies.
+pub data Snapshot { scene: Scene, yard: Yard, laps: Int }
+
 // The places of a ring that was refused. Its strength fades from 1 to 0.
 pub data Alarm { places: List<Int> = [], strength: F32 = 0 }
 
@@ -46,20 +50,38 @@ pub fn World.open(edit self, scene: Scene) {
 
 // A scene has already been running for a while when it opens, so that it has a past to show.
 fn opening(scene: Scene, take past: History) -> World {
-  (layout, yard) = (scene.layout(), scene.yard())
+  var world = starting_from(Snapshot { scene, yard: scene.yard(), laps: -history.depth }, past)
+  while world.laps < 0 { world.finish_lap() }
+  world
+}
+
+// In mid-lap, it's of the lap's start.
+pub fn World.snapshot(self) -> Snapshot { Snapshot { scene: @scene, yard: @yard, laps: @laps } }
+
+pub fn World.restore(edit self, snapshot: Snapshot) {
+  claim @scene == snapshot.scene and @yard == snapshot.yard and @laps == snapshot.laps
+  claim @phase == 0 and @signaller == old @signaller
+
+  // The bands have nothing to show but the lap that's about to begin.
+  claim @history.laps.size == 1
+
+  self = World { ..starting_from(snapshot, @history), signaller: @signaller }
+}
+
+fn starting_from(snapshot: Snapshot, take past: History) -> World {
+  (layout, yard) = (snapshot.scene.layout(), snapshot.yard)
   throws = layout.switches.map(switch => F32(Int(switches.is_thrown(yard, switch))))
-  past.plan(-history.depth, yard)
-  var world = World {
+  past.forget()
+  past.plan(snapshot.laps, yard)
+  World {
+    scene: snapshot.scene,
     layout,
     yard,
     history: past,
-    laps: -history.depth,
+    laps: snapshot.laps,
     throws,
     lengths_when_edited: proof_only(lengths_by_ring(yard)),
   }
-
-  while world.laps < 0 { world.finish_lap() }
-  world
 }
 
 // Stands a wide layout on end for a tall stage, and lays it down again for a wide one.

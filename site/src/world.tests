@@ -44,3 +44,23 @@ test "a refused edit raises the alarm, and changes nothing else" {
   expect world.alarm.places.sorted() == List.filled_by(56, k => 72 + k)
   expect world.yard == before.yard and world.history == before.history
 }
+
+test "a snapshot brings back its own layout and switches, with no glow and no past" {
+  var world = World(:eight)
+  world.run(2.5)
+  (snapshot, yard) = (world.snapshot(), copy world.yard)
+  world.open(:rosette)
+  world.make(:clear)
+  for place in 0..24 {
+    _ = world.make(:paint(place, true)) catch _ {}
+  }
+
+  expect world.alarm.strength == 1
+  last_serial = world.history.current().serial
+
+  world.restore(snapshot)
+  expect (world.scene, world.laps, world.phase) == (:eight, 2, 0) and world.yard == yard
+  expect world.layout == Scene.eight.layout() and world.throws == [1] and world.alarm == Alarm {}
+  expect world.history.laps.map(lap => lap.number) == [2]
+  expect last_serial < world.history.first_serial <= world.history.current().serial
+}

@@ -28,10 +28,10 @@ pub fn Paper.new(layout: Layout) -> Paper {
   }
 }
 
-// Prints the laps that it doesn't have yet.
+// Prints the laps that it doesn't have yet, on a clean sheet if the history has started afresh.
 pub fn Paper.catch_up(edit self, layout: Layout, past: History) {
   width = ink.width(layout)
-  if @texture.width != width { self = Paper(layout) }
+  if @texture.width != width or @printed < past.first_serial { self = Paper(layout) }
   for lap in past.laps {
     if lap.serial <= @printed { continue }
     pixels = gpu.Buffer.of(ink.print(lap, layout))
