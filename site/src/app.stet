@@ -40,6 +40,13 @@ task respect_reduced_motion {
   if window.match_media("(prefers-reduced-motion: reduce)").matches { session.play_or_pause() }
 }
 
+// A layout is shown whole when it arrives, whether it's chosen or Undo brings it back.
+task show_new_layout {
+  restart on session.scene
+
+  viewport.reset()
+}
+
 task play {
   run while @has_gpu == true and @screen is some(canvas)
 

@@ -16,6 +16,8 @@ pub table Command | label: Str                        | keys: Str {
   next_ring       | "Move the brush to the next ring" | "i"
   scatter         | "Scatter new runs"                | "r"
   clear           | "Clear the track"                 | "x"
+  undo            | "Undo"                            | "z"
+  redo            | "Redo"                            | "y"
   carriers        | "Carriers"                        | "c"
   signaller       | "Signaller"                       | "s"
   chimes          | "Chimes"                          | "m"
@@ -40,6 +42,9 @@ pub fn run(command: Command) {
     :next_ring => keyboard.visit_next_ring()
     :scatter => session.request(:scatter(Random.below(1_000_000)))
     :clear => session.request(:clear)
+    // A drag that's under way was aimed at the track that has just gone.
+    :undo => if session.undo() { pointer.let_go() }
+    :redo => if session.redo() { pointer.let_go() }
     :carriers => session.toggle_carriers()
     :signaller => session.toggle_signaller()
     :chimes => chimes.toggle()

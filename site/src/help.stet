@@ -25,6 +25,7 @@ pub view Help() {
       </li>
       <li>"Throw a switch while a run is crossing it, and see what becomes of the pieces."</li>
       <li>"Crowd a small wheel and try to split it off. A ring has to stay under half full."</li>
+      <li>"Undo takes back your latest change and the laps since, and Redo returns to them."</li>
       <li>
         "Scroll or pinch to zoom, and drag the background to move. Or tab to the picture, and use +, - and the arrows."
       </li>

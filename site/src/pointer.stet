@@ -12,11 +12,19 @@ import ./viewport
 pub type Tool = paint | erase
 
 // A drag that's painting or erasing. A finger may be the first of a pinch, so it `is_waiting` to
-// paint its first box until it's lifted or moves to another.
-data Drag { pointer_id: Int, has_ball: Bool, first_box: Int, brush: Brush, is_waiting: Bool }
+// paint its first box until it's lifted or moves to another. Its `number` makes its edits one step.
+data Drag {
+  number: Int,
+  pointer_id: Int,
+  has_ball: Bool,
+  first_box: Int,
+  brush: Brush,
+  is_waiting: Bool,
+}
 
 pub var tool = Tool.paint
 var drag: Drag? = none
+var drags_begun = 0
 var panning = Pointers.new()
 
 // A place means nothing in another layout, so choosing one ends the drag. A finger on a knob that
@@ -28,7 +36,7 @@ task end_drag {
   @panning = Pointers.new()
 }
 
-fn let_go() {
+pub fn let_go() {
   @drag = none
   session.hold(false)
 }
@@ -52,7 +60,9 @@ pub fn press(event: PointerEvent) {
 
   has_ball = (@tool == :paint) != (event.shift or event.button == 2)
   first_box = if has_ball { place } else { box_to_erase(point_of(event), place) }
-  @drag = Drag {
+  @drags_begun += 1
+  begun = Drag {
+    number: @drags_begun,
     pointer_id: event.id,
     has_ball,
     first_box,
@@ -60,8 +70,9 @@ pub fn press(event: PointerEvent) {
     is_waiting: event.touch,
   }
 
+  @drag = begun
   session.hold(true)
-  if event.touch { @panning.press(event) } else { session.request(:paint(first_box, has_ball)) }
+  if event.touch { @panning.press(event) } else { paint(begun, first_box) }
 }
 
 // An edit waits for the end of the lap, so a bead's ball has to be erased from where it lands.
@@ -102,7 +113,7 @@ fn extend(take drag: Drag, event: PointerEvent) {
   for place in drag.brush.move_to(session.world, point_of(event), reach_of(event)) {
     paint_first_box(drag)
     drag.is_waiting = false
-    session.request(:paint(place, drag.has_ball))
+    paint(drag, place)
   }
 
   hover(drag.brush.place)
@@ -110,7 +121,11 @@ fn extend(take drag: Drag, event: PointerEvent) {
 }
 
 fn paint_first_box(drag: Drag) {
-  if drag.is_waiting { session.request(:paint(drag.first_box, drag.has_ball)) }
+  if drag.is_waiting { paint(drag, drag.first_box) }
+}
+
+fn paint(drag: Drag, place: Int) {
+  session.request(:paint(place, drag.has_ball), drag: drag.number)
 }
 
 pub fn lift(event: PointerEvent) {

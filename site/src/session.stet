@@ -5,11 +5,15 @@ import ./edits { Edit }
 import ./focus { Focus }
 import ./scenes { Scene }
 import ./signaller { Signaller }
-import ./world { World }
+import ./steps { Steps }
+import ./world { Snapshot, World }
 
 // `stopping` holds the count of laps at which the world comes to rest. Carriers can be `frozen` in
 // the middle of a lap, but trains always finish theirs, so that every ball is in a box.
 type Playback = playing | stopping(Int) | frozen
+
+// `drag` is the number of the press or drag of the brush that asked for it.
+data Request { change: Edit, drag: Int? }
 
 // A lap that's under way when the world is stopped is finished at no less than this speed.
 const stopping_speed: F32 = 3
@@ -28,7 +32,9 @@ pub var shows_carriers = false
 pub var tempo = 3
 
 // Edits wait here until the lap that's under way has ended.
-var requests: List<Edit> = []
+var requests: List<Request> = []
+
+var steps = Steps()
 
 // The world stands still under a brush.
 var is_held = false
@@ -46,6 +52,8 @@ pub live laps = @world.laps
 pub live has_signaller = @world.signaller is not none
 
 pub live is_playing = @playback == :playing
+pub live can_undo = @steps.can_undo()
+pub live can_redo = @steps.can_redo()
 
 pub fn set_tempo(notch: Int) { @tempo = notch }
 
@@ -53,12 +61,61 @@ pub fn point_out(focus: Focus) { @focus = focus }
 
 pub fn hold(is_held: Bool) { @is_held = is_held }
 
-pub fn request(change: Edit) { @requests.push(change) }
+pub fn request(change: Edit, drag: Int? = none) { @requests.push(Request { change, drag }) }
 
 pub fn open(chosen: Scene) {
   (@requests, @focus) = ([], Focus {})
+  before = @world.snapshot()
   @world.open(chosen)
+  @steps.record(before, @world.snapshot())
   if not @is_playing { @playback = :stopping(0) }
+}
+
+// Returns whether there was a step to undo. An edit that's still waiting is made first, so that
+// it's the one to go.
+pub fn undo() -> Bool {
+  claim if old @requests.is_empty() {
+    if old @steps.done.last() is some(before) {
+      result and is_paused_at(@world, @playback, before)
+    } else {
+      not result and identical(@world, old @world)
+    }
+  }
+
+  make_edits_now()
+  if not @steps.can_undo() { return false }
+  @world.hurry(1)
+  go_to(@steps.undo(@world.snapshot()))
+  true
+}
+
+pub fn redo() -> Bool {
+  claim if old @requests.is_empty() {
+    if old @steps.undone.last() is some(undone) {
+      result and is_paused_at(@world, @playback, undone.left)
+    } else {
+      not result and identical(@world, old @world)
+    }
+  }
+
+  make_edits_now()
+  if not @steps.can_redo() { return false }
+  go_to(@steps.redo())
+  true
+}
+
+spec fn is_paused_at(world: World, playback: Playback, snapshot: Snapshot) -> Bool {
+  world.scene == snapshot.scene
+    and world.yard == snapshot.yard
+    and world.laps == snapshot.laps
+    and world.phase == 0
+    and playback == :stopping(snapshot.laps)
+}
+
+fn go_to(snapshot: Snapshot) {
+  if snapshot.scene != @world.scene { @focus = Focus {} }
+  @world.restore(snapshot)
+  @playback = :stopping(snapshot.laps)
 }
 
 pub fn fit_to(stage_size: Vec2) { @world.fit_to(stage_size) }
@@ -127,9 +184,17 @@ fn laps_per_second() -> F32 {
 fn make_edits() {
   claim if old @requests.is_empty() { identical(@world.yard, old @world.yard) }
 
-  for change in @requests.take() {
-    _ = @world.make(change) catch refusal { @notice = edits.explain(refusal) }
+  for asked in @requests.take() {
+    before = @world.snapshot()
+    _ = @world.make(asked.change) catch refusal { @notice = edits.explain(refusal) }
+    @steps.record(before, @world.snapshot(), drag: asked.drag)
   }
+}
+
+fn make_edits_now() {
+  if @requests.is_empty() { return }
+  @world.hurry(1)
+  make_edits()
 }
 
 // A drag may be refused at many boxes, for one reason, and gets one notice. Another reason replaces

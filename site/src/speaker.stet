@@ -4,6 +4,7 @@ import browser
 pub port Speaker {
   // A browser only allows sound after a click or a key press, so one of those has to call this.
   wake()
+
   // The speaker's own clock. It's none if there's no sound.
   seconds() -> F64?
   strike(hertz: F64)

@@ -5,7 +5,6 @@ import ./commands { Command }
 import ./pointer
 import ./scenes { Scene }
 import ./session
-import ./viewport
 
 pub view Toolbar() {
   <footer class="toolbar">
@@ -17,12 +16,7 @@ pub view Toolbar() {
 }
 
 view ScenePicker() {
-  fn open(scene: Scene) {
-    session.open(scene)
-    viewport.reset()
-  }
-
-  <select aria-label="Layout" value={session.scene} on.change={open(value)}>
+  <select aria-label="Layout" value={session.scene} on.change={session.open(value)}>
     for scene in Scene.all { <option value={scene.name}>{scene.title}</option> }
   </select>
 }
@@ -57,6 +51,8 @@ view Tools() {
   <Button command={:erase} icon={icons.eraser} aria-pressed={pointer.tool == :erase}/>
   <Button command={:scatter} icon={icons.dices}/>
   <Button command={:clear} icon={icons.trash_2}/>
+  <Button command={:undo} icon={icons.undo_2} disabled={not session.can_undo}/>
+  <Button command={:redo} icon={icons.redo_2} disabled={not session.can_redo}/>
 }
 
 view Extras() {

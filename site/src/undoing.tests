@@ -1,6 +1,9 @@
 // Undo and Redo, on the page.
 import test_tabs { BrowserTab, css, wait }
-import ./looking { balls_shown, boxes, drag_over, drag_through, open_scene, summary }
+import ./looking {
+  balls_shown, boxes, brightness, color_at, drag_over, drag_through, draw_frame, open_page,
+  open_scene, pixel_of, point_at_box, summary,
+}
 import ./world { World }
 
 with test_tabs
@@ -48,4 +51,126 @@ test "choosing a layout is a step, and a refusal isn't" {
   expect balls_shown(tab, world) == boxes(72, 76) + boxes(105, 127)
   click_each(tab, ["Undo"])
   expect summary(tab) == "eight | 0 balls in 128 boxes | 0 on the track, 200 in the tray | Lap 0"
+}
+
+test "with nothing to do, both are disabled and their keys leave the world playing" {
+  set_time_limit(5m)
+  tab = open_page()
+  for key in ["z", "y"] { tab.press(key) }
+  expect tab.is_disabled("Undo") and tab.is_disabled("Redo")
+  expect tab.is_visible("Pause") and tab.texts(css(".laps")) == ["Lap 0"]
+
+  // This Clear is still waiting for the lap to end.
+  for key in ["x", "z"] { tab.press(key) }
+  wait(200ms)
+  expect tab.texts(css(".tally, .laps")) == ["109 on the track, 91 in the tray", "Lap 1"]
+
+  // The keys still work after a button has been disabled with the focus on it.
+  click_each(tab, ["Redo"])
+  expect tab.texts(css(".tally")) == ["0 on the track, 200 in the tray"] and tab.is_disabled("Redo")
+  tab.press("z")
+  expect tab.texts(css(".tally")) == ["109 on the track, 91 in the tray"]
+
+  tab.press("?")
+  expect tab.has_text(css(".shortcuts"), "Undo") and tab.has_text(css(".shortcuts"), "Redo")
+}
+
+test "both pause the world, and Redo returns to the end of the lap that was under way" {
+  set_time_limit(5m)
+  tab = open_scene(:overtaking)
+  tab.set_frame_rate(20)
+  tab.type("Speed", "0")
+  opening = summary(tab)
+  tab.click("Play")
+  wait(500ms)
+  tab.click("Scatter new runs")
+  wait(1600ms)
+  scattered = tab.texts(css(".run"))
+  expect tab.texts(css(".laps")) == ["Lap 2"] and scattered != ["7", "4", "2", "1"]
+
+  for _ in 0..2 {
+    tab.click("Undo")
+    wait(500ms)
+    expect summary(tab) == opening.replace("Lap 0", "Lap 1")
+    tab.click("Play")
+    wait(1200ms)
+    tab.click("Redo")
+    wait(500ms)
+    expect tab.texts(css(".run")) == scattered and tab.texts(css(".laps")) == ["Lap 3"]
+    expect tab.is_visible("Play")
+  }
+}
+
+test "the signaller's throws aren't steps, and Undo puts them back too" {
+  set_time_limit(5m)
+  tab = open_scene(:eight)
+  opening = summary(tab)
+  click_each(tab, ["Clear the track", "Signaller", "One lap"])
+  wait(400ms)
+  expect tab.attribute("Switch 1", "aria-pressed") == "false"
+  click_each(tab, ["Undo"])
+  expect summary(tab) == opening and tab.attribute("Switch 1", "aria-pressed") == "true"
+  click_each(tab, ["Redo"])
+  expect tab.attribute("Switch 1", "aria-pressed") == "false"
+}
+
+test "a finger's drag is one step, and Undo ends one that's under way" {
+  set_time_limit(5m)
+  (tab, world) = (open_scene(:overtaking), World(:overtaking))
+  click_each(tab, ["Clear the track"])
+  for place in [10, 14, 18] {
+    (x, y) = pixel_of(tab, world.layout, world.middle_of(place))
+    if place == 10 {
+      tab.finger_down(css("main"), x, y)
+    } else {
+      tab.finger_move(css("main"), x, y)
+    }
+
+    wait(50ms)
+    if place == 14 {
+      expect tab.texts(css(".run")) == ["5"]
+      tab.press("z")
+    }
+  }
+
+  tab.finger_up()
+  wait(50ms)
+  expect tab.count(css(".run")) == 0
+  click_each(tab, ["Redo"])
+  expect tab.texts(css(".run")) == ["5"]
+}
+
+test "a smaller layout comes back whole, without the brush that was on the larger one" {
+  set_time_limit(5m)
+  tab = open_scene(:overtaking)
+  opening = summary(tab)
+  tab.type("Layout", "Rosette")
+  wait(50ms)
+  point_at_box(tab, World(:rosette), 400)
+  tab.scroll_by(css("canvas"), 0.0, -200.0)
+  expect tab.is_visible("Show all")
+  for key in ["z", "k"] { tab.press(key) }
+  wait(50ms)
+  expect summary(tab) == opening and not tab.is_visible("Show all")
+}
+
+test "the bands show no lap that was undone" {
+  set_time_limit(5m)
+  (tab, world) = (open_scene(:overtaking), World(:overtaking))
+  click_each(tab, ["Clear the track"])
+  drag_over(tab, world, 0, 11)
+
+  // These laps go right round the paper, so they lie where those before lap 0 belong.
+  tab.type("Speed", "16")
+  tab.set_frame_rate(10)
+  tab.click("Play")
+  wait(5500ms)
+  tab.set_frame_rate(60)
+  wait(200ms)
+  spoke = List.filled_by(16, k => world.middle_of(0) * (0.5 + F32(k) * 0.025))
+  draw_frame(tab)
+  expect spoke.any(point => brightness(color_at(tab, world.layout, point)) > 150)
+  tab.click("Undo")
+  draw_frame(tab)
+  expect spoke.all(point => brightness(color_at(tab, world.layout, point)) < 70)
 }
