@@ -3,6 +3,7 @@ import random { Rng }
 import test_tabs { BrowserTab, css, wait }
 import ./edits { Edit }
 import ./looking { balls_shown, drag_over, open_page, point_at_box, summary }
+import ./reloading { reload }
 import ./scenes { Scene }
 import ./world { World }
 
@@ -59,7 +60,7 @@ fn wander(tab: BrowserTab, edit model: Model, edit dice: Rng) {
   world = copy model.now.world
   (first, has_ball) = (dice.between(5, 50), dice.chance(0.6))
   tab.press(if has_ball { "b" } else { "e" })
-  match dice.below(14) {
+  match dice.below(15) {
     0 | 1 => {
       drag_over(tab, world, first, first + 5)
       model.make(List.filled_by(6, k => Edit.paint(first + k, has_ball)))
@@ -91,6 +92,11 @@ fn wander(tab: BrowserTab, edit model: Model, edit dice: Rng) {
       tab.press("z")
       model.undo()
     }
+    11 => {
+      reload(tab)
+      tab.type("Speed", "16")
+      model = Model { now: model.now }
+    }
     else => {
       tab.press("y")
       model.redo()
@@ -100,7 +106,8 @@ fn wander(tab: BrowserTab, edit model: Model, edit dice: Rng) {
   wait(50ms)
 }
 
-test "whatever is done, undone and redone, the page shows what the person had" with test_tabs {
+test "whatever is done, undone, redone or reloaded, the page shows what the person had"
+    with test_tabs {
   set_time_limit(10m)
   tab = open_page()
   tab.click("Pause")
