@@ -1,4 +1,5 @@
 // The layouts that a person can choose from, and the runs that each one begins with.
+import json { Json }
 import ./layout { Layout, Neighbor }
 import ./rules/yard { Spot, Yard }
 import ./switches
@@ -10,6 +11,8 @@ pub table Scene | title: Str {
   quilt         | "Quilt"
   rosette       | "Rosette"
 }
+
+pub Scene is Json
 
 pub fn Scene.layout(self) -> Layout {
   match self {

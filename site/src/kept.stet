@@ -1,0 +1,49 @@
+// The form in which the browser keeps a world. It may have been changed by hand, so it has no rings
+// and no tray. Those are built again by the yard's own edits, which refuse what breaks a rule.
+import json { Json }
+import ./rules/yard { Yard }
+import ./scenes { Scene }
+import ./switches
+import ./world { Snapshot }
+
+// That's two thousand years at top speed. A count from far beyond it would overflow.
+const most_laps = 1_000_000_000_000
+
+// `thrown` has the numbers of the switches that are thrown, and `balls` the places that have a
+// ball. Both are in order.
+pub data Kept { scene: Scene, thrown: List<Int>, balls: List<Int>, laps: Int, is_paused: Bool }
+pub Kept is Json { is_saved = true }
+
+pub fn Kept.of(snapshot: Snapshot, is_paused: Bool) -> Kept {
+  (layout, yard) = (snapshot.scene.layout(), snapshot.yard)
+  thrown = List
+    .filled_by(layout.switches.size, number => number)
+    .filter(number => switches.is_thrown(yard, layout.switches[number]))
+  cells = yard.rings.flat_map(ring => ring.cells)
+  balls = cells.filter(cell => cell.has_ball).map(cell => cell.place).sorted()
+  Kept { scene: snapshot.scene, thrown, balls, laps: snapshot.laps, is_paused }
+}
+
+// It's none if this isn't how any world would be kept.
+pub fn Kept.snapshot(self) -> Snapshot? {
+  if not (0 <= @laps <= most_laps) { return none }
+  layout = @scene.layout()
+  var yard = Yard(layout.wheels.map(wheel => wheel.size))
+
+  // Each switch is thrown while the track is empty, so that no ring is too full on the way.
+  for number, switch in layout.switches {
+    if @thrown.has(number) {
+      switches.throw(edit yard, switch) catch _ { return none }
+    }
+  }
+
+  for place in 0..layout.box_count() {
+    if @balls.has(place) {
+      yard.paint(yard.spot_of(place), true) catch _ { return none }
+    }
+  }
+
+  // This turns away a ball or a switch that doesn't exist, or is listed twice.
+  snapshot = Snapshot { scene: @scene, yard, laps: @laps }
+  if Kept.of(snapshot, @is_paused) == self { snapshot } else { none }
+}
