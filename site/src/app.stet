@@ -37,7 +37,8 @@ task find_gpu {
 
 // The whole window swirls, so someone who has asked for less motion gets to press Play first.
 task respect_reduced_motion {
-  if window.match_media("(prefers-reduced-motion: reduce)").matches { session.play_or_pause() }
+  wants_less = window.match_media("(prefers-reduced-motion: reduce)").matches
+  if wants_less and session.is_playing { session.play_or_pause() }
 }
 
 // A layout is shown whole when it arrives, whether it's chosen or Undo brings it back.

@@ -1,6 +1,6 @@
 // What the browser keeps from one visit to the next.
-import test_tabs { BrowserTab, css, wait }
-import ./looking { balls_shown, boxes, drag_over, open_scene, summary }
+import test_tabs { BrowserTab, css, open_blank_tab, wait }
+import ./looking { balls_shown, boxes, drag_over, open_page, open_scene, summary }
 import ./world { World }
 
 with test_tabs
@@ -29,4 +29,99 @@ test "a reload brings back the layout, the switches, the balls and the lap, stil
   expect summary(tab)
     == "eight | 5 5 balls in 72 boxes | 0 balls in 56 boxes | 5 on the track, 195 in the tray | Lap 2"
   expect tab.is_visible("Play") and balls_shown(tab, world) == boxes(20, 24)
+}
+
+test "what can't be read, or breaks a rule, opens as a first visit does" {
+  set_time_limit(5m)
+  tab = open_page()
+  first_visit = summary(tab)
+  expect first_visit.starts_with("junction") and first_visit.contains("109 on the track, 91 in")
+
+  tab.store(:local, "world", one_ring_with(29))
+  reload(tab)
+  expect summary(tab)
+    == "overtaking | 29 29 balls in 60 boxes | 29 on the track, 171 in the tray | Lap 7"
+  for text in [
+    one_ring_with(30),
+    "nothing at all",
+    one_ring_with(3).replace("overtaking", "maze"),
+  ] {
+    tab.store(:local, "world", text)
+    reload(tab)
+    expect summary(tab) == first_visit and tab.is_visible("Pause")
+  }
+}
+
+fn one_ring_with(count: Int) -> Text {
+  balls = boxes(1, count).map(place => "{place}").join(",")
+  `{"scene":"overtaking","thrown":[],"laps":7,"is_paused":true,"balls":[` + balls + "]}"
+}
+
+test "a world that was playing plays on from its latest lap, with no steps to undo" {
+  set_time_limit(5m)
+  tab = open_scene(:overtaking)
+  tab.set_frame_rate(20)
+  tab.click("Play")
+  wait(2600ms)
+  before = summary(tab)
+  expect before.ends_with("Lap 4")
+  reload(tab)
+  expect summary(tab) == before and tab.is_disabled("Undo")
+  wait(800ms)
+  expect tab.texts(css(".laps")) == ["Lap 5"]
+}
+
+test "someone who has asked for less motion comes back paused, whether or not they were" {
+  set_time_limit(5m)
+  tab = open_scene(:overtaking)
+  tab.set_reduced_motion(true)
+  for _ in 0..2 {
+    reload(tab)
+    expect tab.value("Layout") == "overtaking" and tab.is_visible("Play")
+    tab.click("Play")
+  }
+}
+
+test "of two tabs the last to change is kept, and neither disturbs the other" {
+  set_time_limit(5m)
+  first = open_scene(:overtaking)
+  second = open_page()
+  expect summary(second) == summary(first)
+  second.type("Layout", "Figure of eight")
+  first.click("Clear the track")
+  wait(50ms)
+  (cleared, eight) = (summary(first), summary(second))
+  expect cleared == "overtaking | 0 balls in 60 boxes | 0 on the track, 200 in the tray | Lap 0"
+  expect eight.starts_with("eight | 8 6 5 4 3 2 1 29 balls")
+
+  // Time passing isn't a change, and nor is being hidden or reloaded.
+  second.hide()
+  wait(300ms)
+  second.show()
+  reload(second)
+  expect summary(second) == cleared
+
+  second.type("Layout", "Figure of eight")
+  wait(50ms)
+  expect summary(first) == cleared and first.is_enabled("Undo")
+  reload(first)
+  expect summary(first) == eight
+}
+
+test "if the browser won't keep anything, all else still works" {
+  set_time_limit(5m)
+  tab = open_blank_tab()
+  tab.add_gpu()
+  tab.set_gpu_drawing(false)
+  tab.set_storage_full(true)
+  tab.visit("/")
+  wait(50ms)
+  tab.type("Layout", "One ring")
+  tab.click("Clear the track")
+  wait(700ms)
+  expect summary(tab)
+    == "overtaking | 0 balls in 60 boxes | 0 on the track, 200 in the tray | Lap 1"
+  tab.click("Undo")
+  expect tab.texts(css(".run")) == ["7", "4", "2", "1"] and tab.count(css(".toast")) == 0
+  expect tab.stored_keys(:local).is_empty()
 }

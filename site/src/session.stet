@@ -1,8 +1,10 @@
 // The world that's on the page, and how the person has asked for it to run.
+import json
 import shading { Vec2 }
 import widgets/toasts
 import ./edits { Edit }
 import ./focus { Focus }
+import ./kept { Kept }
 import ./scenes { Scene }
 import ./signaller { Signaller }
 import ./steps { Steps }
@@ -24,8 +26,19 @@ const hurrying_speed: F32 = 16
 // When the carriers are shown, the fastest passes this many boxes in the usual time of a lap.
 const carrier_pace: F32 = 7
 
-pub var world = World(:junction)
-var playback = Playback.playing
+const storage_key = "world"
+
+// What the browser had kept is read just once, so another tab can't disturb this one.
+var opening = read_kept()
+
+pub var world = if @opening is some((snapshot, _)) { World.at(snapshot) } else { World(:junction) }
+
+var playback: Playback = if @opening is some((snapshot, true)) {
+  :stopping(snapshot.laps)
+} else {
+  :playing
+}
+
 pub var shows_carriers = false
 
 // Each four notches double the speed.
@@ -54,6 +67,24 @@ pub live has_signaller = @world.signaller is not none
 pub live is_playing = @playback == :playing
 pub live can_undo = @steps.can_undo()
 pub live can_redo = @steps.can_redo()
+
+live to_keep = Kept.of(Snapshot { scene: @scene, yard: @yard, laps: @laps }, not @is_playing)
+
+// The world that was kept, and whether it was paused.
+fn read_kept() -> (Snapshot, Bool)? {
+  found = try json.try_decode<Kept>(try Storage.get(:local, storage_key))
+  (try found.snapshot(), found.is_paused)
+}
+
+// Only a change is written, so of two tabs the last to change is kept. A browser may refuse, and
+// the world goes on all the same.
+task keep_world {
+  loop {
+    last = @to_keep
+    await until @to_keep != last
+    _ = Storage.set(:local, storage_key, json.encode(@to_keep))
+  }
+}
 
 pub fn set_tempo(notch: Int) { @tempo = notch }
 

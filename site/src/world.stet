@@ -43,6 +43,8 @@ const alarm_seconds: F32 = 2.5
 
 pub fn World.new(scene: Scene) -> World { opening(scene, History()) }
 
+pub fn World.at(snapshot: Snapshot) -> World { starting_from(snapshot, History()) }
+
 // Changes to another scene. The history is handed on, so that its serials don't repeat.
 pub fn World.open(edit self, scene: Scene) {
   self = World { ..opening(scene, @history), signaller: @signaller }
