@@ -1,7 +1,8 @@
 // The form in which the browser keeps a world. It may have been changed by hand, so it has no rings
 // and no tray. Those are built again by the yard's own edits, which refuse what breaks a rule.
 import json { Json }
-import ./rules/yard { Yard }
+import ./rules/ring { balls_in }
+import ./rules/yard { Yard, supply }
 import ./scenes { Scene }
 import ./switches
 import ./world { Snapshot }
@@ -15,17 +16,32 @@ pub data Kept { scene: Scene, thrown: List<Int>, balls: List<Int>, laps: Int, is
 pub Kept is Json { is_saved = true }
 
 pub fn Kept.of(snapshot: Snapshot, is_paused: Bool) -> Kept {
+  claim result.scene == snapshot.scene
+    and result.laps == snapshot.laps
+    and result.is_paused == is_paused
+  claim result.balls.size == supply - snapshot.yard.tray
+
   (layout, yard) = (snapshot.scene.layout(), snapshot.yard)
   thrown = List
     .filled_by(layout.switches.size, number => number)
     .filter(number => switches.is_thrown(yard, layout.switches[number]))
-  cells = yard.rings.flat_map(ring => ring.cells)
-  balls = cells.filter(cell => cell.has_ball).map(cell => cell.place).sorted()
+  var balls = List<Int>()
+  for number, ring in yard.rings {
+    invariant balls.size == yard.rings[..number].sum(earlier => balls_in(earlier.cells))
+
+    balls.append(ring.cells.filter(cell => cell.has_ball).map(cell => cell.place))
+  }
+
+  balls.sort()
   Kept { scene: snapshot.scene, thrown, balls, laps: snapshot.laps, is_paused }
 }
 
 // It's none if this isn't how any world would be kept.
 pub fn Kept.snapshot(self) -> Snapshot? {
+  claim if result is some(found) {
+    found.scene == @scene and found.laps == @laps and found.yard.tray + @balls.size == supply
+  }
+
   if not (0 <= @laps <= most_laps) { return none }
   layout = @scene.layout()
   var yard = Yard(layout.wheels.map(wheel => wheel.size))

@@ -95,6 +95,8 @@ pub fn hold(is_held: Bool) { @is_held = is_held }
 pub fn request(change: Edit, drag: Int? = none) { @requests.push(Request { change, drag }) }
 
 pub fn open(chosen: Scene) {
+  claim has_noted(@steps, old @steps, old @world, @world)
+
   (@requests, @focus) = ([], Focus {})
   before = @world.snapshot()
   @world.open(chosen)
@@ -111,6 +113,11 @@ pub fn undo() -> Bool {
     } else {
       not result and identical(@world, old @world)
     }
+  }
+
+  // Redo will return to the world as it is, if no lap is under way.
+  claim if result and old @requests.is_empty() and old @world.phase == 0 {
+    @steps.undone.last() is some(undone) and is_at(old @world, undone.left)
   }
 
   make_edits_now()
@@ -135,12 +142,21 @@ pub fn redo() -> Bool {
   true
 }
 
+spec fn is_at(world: World, snapshot: Snapshot) -> Bool {
+  world.scene == snapshot.scene and world.yard == snapshot.yard and world.laps == snapshot.laps
+}
+
 spec fn is_paused_at(world: World, playback: Playback, snapshot: Snapshot) -> Bool {
-  world.scene == snapshot.scene
-    and world.yard == snapshot.yard
-    and world.laps == snapshot.laps
-    and world.phase == 0
-    and playback == :stopping(snapshot.laps)
+  is_at(world, snapshot) and world.phase == 0 and playback == :stopping(snapshot.laps)
+}
+
+// If the world has changed, Undo would take it back to how it was. If not, there's no new step.
+spec fn has_noted(steps: Steps, earlier: Steps, was: World, now: World) -> Bool {
+  if now.scene == was.scene and now.yard == was.yard and now.laps == was.laps {
+    identical(steps, earlier)
+  } else {
+    steps.done.last() is some(before) and is_at(was, before) and steps.undone.is_empty()
+  }
 }
 
 fn go_to(snapshot: Snapshot) {
@@ -183,6 +199,9 @@ pub fn tick(seconds: F32) {
     @world.yard.rings.map(ring => ring.lengths) == old @world.yard.rings.map(ring => ring.lengths)
   }
 
+  // Laps and the signaller's throws aren't steps, and drop nothing that could be redone.
+  claim if old @requests.is_empty() { identical(@steps, old @steps) }
+
   // Only an edit moves carriers that have been paused.
   claim if old @playback == :frozen and old @requests.is_empty() {
     @world.laps == old @world.laps and identical(@world.phase, old @world.phase)
@@ -213,13 +232,24 @@ fn laps_per_second() -> F32 {
 }
 
 fn make_edits() {
-  claim if old @requests.is_empty() { identical(@world.yard, old @world.yard) }
-
-  for asked in @requests.take() {
-    before = @world.snapshot()
-    _ = @world.make(asked.change) catch refusal { @notice = edits.explain(refusal) }
-    @steps.record(before, @world.snapshot(), drag: asked.drag)
+  claim if old @requests.is_empty() {
+    identical(@world.yard, old @world.yard) and identical(@steps, old @steps)
   }
+
+  for asked in @requests.take() { make_edit(asked) }
+}
+
+fn make_edit(asked: Request) {
+  // A drag's later edits are part of the step that its first one began.
+  claim if asked.drag is not none and asked.drag == old @steps.drag {
+    @steps.done == old @steps.done
+  } else {
+    has_noted(@steps, old @steps, old @world, @world)
+  }
+
+  before = @world.snapshot()
+  _ = @world.make(asked.change) catch refusal { @notice = edits.explain(refusal) }
+  @steps.record(before, @world.snapshot(), drag: asked.drag)
 }
 
 fn make_edits_now() {
