@@ -78,8 +78,8 @@ main > header .hint { color: #ffe2a0; }
   main > header p:not(.hint) { display: none; }
   .toolbar { gap: 5px; }
   .toolbar .group { gap: 0; padding: 2px; }
-  .toolbar button { min-width: 0; min-height: 34px; padding-inline: 6px; font-size: 14px; }
-  .toolbar button.icon { width: 33px; padding: 0; }
+  .toolbar button { min-width: 0; min-height: 34px; padding-inline: 4px; font-size: 14px; }
+  .toolbar button.icon { width: 29px; padding: 0; }
   .toolbar select { max-width: 7.4rem; min-height: 34px; }
   .toolbar input[type=range] { width: 5rem; }
   .laps { min-width: 4rem; }

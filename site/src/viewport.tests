@@ -48,4 +48,9 @@ test "on a phone the layout stands on end, and the controls fit" {
   for box in tab.bounding_boxes(css(".toolbar .group")) {
     expect box.x >= 0.0 and box.x + box.width <= 390.0 and box.y + box.height <= 800.0
   }
+
+  // They take two rows, or one if it's held sideways.
+  expect tab.bounding_box(css(".toolbar")).height < 100.0
+  tab.resize(800, 390)
+  expect tab.bounding_box(css(".toolbar")).height < 50.0
 }
