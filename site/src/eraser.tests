@@ -5,7 +5,7 @@ import test_tabs { BrowserTab, css, wait }
 import ./brush
 import ./draw/carriers
 import ./draw/trains
-import ./looking { balls_shown, boxes, drag_over, open_scene, pixel_of }
+import ./looking { balls_shown, boxes, drag_over, open_scene, pixel_of, point_at_box }
 import ./world { World }
 
 with test_tabs
@@ -67,6 +67,40 @@ test "the eraser takes a bead that's waiting for a paused carrier" {
   expect tab.texts(css(".laps")) == ["Lap 1"] and tab.texts(css(".run")) == ["6"]
   tab.click("Carriers")
   expect balls_shown(tab, world) == boxes(18, 23)
+}
+
+test "in mid-lap, the rest of a drag, painting and K all go by the box that they're on" {
+  set_time_limit(5m)
+  (tab, world) = open_run_of_seven()
+  tab.click("Carriers")
+  tab.click("Play")
+  wait(300ms)
+  tab.click("Pause")
+
+  // The lap takes the run to 17 to 23, and the bead in box 16 to 17.
+  point_at_box(tab, world, 16)
+  tab.press("k")
+  wait(150ms)
+  expect tab.texts(css(".run")) == ["7"]
+
+  // The next takes it to 24 to 30, so a ball in 23 joins its back.
+  tab.click("Play")
+  wait(300ms)
+  tab.click("Pause")
+  tab.click("Paint")
+  drag_over(tab, world, 23, 23)
+  wait(100ms)
+  expect tab.texts(css(".run")) == ["8"]
+
+  // The third takes it to 31 to 38. The drag clears 31 and 32, and the bead that it began on lands
+  // in 33.
+  tab.click("Play")
+  wait(300ms)
+  tab.click("Pause")
+  tab.click("Erase")
+  drag_over(tab, world, 28, 32)
+  wait(100ms)
+  expect tab.texts(css(".run, .laps")) == ["5", "Lap 3"]
 }
 
 fn beads_drawn(world: World, has_carriers: Bool) -> List<Vec2> {
