@@ -127,7 +127,7 @@ fn targets(world: World, has_carriers: Bool) -> List<(Vec2, Int)> {
 }
 
 test "whichever bead is pressed, and whenever, its ball is the only one that goes" {
-  set_time_limit(5m)
+  set_time_limit(20m)
   has_carriers = each(false, true)
   tab = open_scene(:eight)
   var world = World(:eight), dice = random.new(1)

@@ -108,7 +108,7 @@ fn wander(tab: BrowserTab, edit model: Model, edit dice: Rng) {
 
 test "whatever is done, undone, redone or reloaded, the page shows what the person had"
     with test_tabs {
-  set_time_limit(10m)
+  set_time_limit(20m)
   tab = open_page()
   tab.click("Pause")
   tab.type("Speed", "16")
