@@ -8,7 +8,7 @@ test "clearing puts every ball back in the tray" {
 
 // The proof that scattering isn't refused needs this limit on a layout's size.
 test "scattering is never refused, and gives every ring some runs" {
-  scene = Scene.all[each(0..5)]
+  scene = scenes.presets[each(0..5)]
   expect scene.layout().box_count() <= 3 * supply
   var yard = scene.yard()
   for seed in 0..3 {

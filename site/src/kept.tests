@@ -1,10 +1,10 @@
 import random
 import ./rules/ring { Cell }
-import ./scenes { painted_yard }
+import ./scenes { painted_yard, random_wheels }
 
 // Each box, with the place of the one after it. That's all of a track, however its rings are
 // listed.
-fn links_of(yard: Yard) -> List<(Cell, Int)> {
+pub fn links_of(yard: Yard) -> List<(Cell, Int)> {
   var links = List<(Cell, Int)>()
   for ring in yard.rings {
     for at, cell in ring.cells {
@@ -21,6 +21,16 @@ test "any world comes back ball for ball and switch for switch" (
   is_paused: Bool,
 ) {
   set_time_limit(2m)
+  expect_to_come_back(scene, seed, is_paused)
+}
+
+test "so does one on a person's own wheels" (seed: u32) {
+  set_time_limit(2m)
+  var dice = random.new(seed)
+  expect_to_come_back(random_wheels(edit dice), seed, true)
+}
+
+fn expect_to_come_back(scene: Scene, seed: u32, is_paused: Bool) {
   var dice = random.new(seed)
   var yard = painted_yard(scene, edit dice)
   for switch in scene.layout().switches {

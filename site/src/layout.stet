@@ -16,6 +16,9 @@ const bend_reach: F32 = 3
 const knob_distance: F32 = 4.3
 pub const knob_radius: F32 = 0.85
 
+// A knob's middle is at least this far from the middle of a track.
+const knob_clearance: F32 = 1.65
+
 // A wheel's places are numbered from `first_place`, whose box begins at `start_angle`. `turn` is 1
 // if its traffic runs clockwise, and -1 if not.
 pub data Wheel {
@@ -59,7 +62,19 @@ pub fn Switch.center(self) -> Vec2 { @a.point(0).mix(@b.point(0), 0.5) }
 // The way that the traffic runs through it.
 pub fn Switch.heading(self) -> Vec2 { (@a.point(0.5) - @a.point(-0.5)).normalize_or_zero() }
 
-pub fn Switch.knob(self) -> Vec2 { @a.point(knob_distance).mix(@b.point(knob_distance), 0.5) }
+pub fn Switch.knob(self) -> Vec2 {
+  usual = @a.point(knob_distance).mix(@b.point(knob_distance), 0.5)
+  if min(@a.wheel.distance(usual), @b.wheel.distance(usual)) >= knob_clearance { return usual }
+
+  // Beside a very small or a very large wheel, it goes where the wedge is first wide enough.
+  (to_a, to_b) = (@a.wheel.radius + knob_clearance, @b.wheel.radius + knob_clearance)
+  between = @b.wheel.center - @a.wheel.center
+  across = (between.length_squared() + to_a * to_a - to_b * to_b) / (2 * between.length())
+  toward_b = between.normalize_or_zero()
+  @a.wheel.center
+    + toward_b * across
+    + toward_b.perpendicular() * (@a.wheel.turn * (to_a * to_a - across * across).sqrt())
+}
 
 // A wheel to add beside an earlier one, in a direction that's measured clockwise from east.
 pub data Neighbor { size: Int, beside: Int, degrees: Int }
@@ -68,6 +83,39 @@ pub type Layout { pub readonly wheels: List<Wheel>, pub readonly switches: List<
 
 // Every two wheels that end up side by side get a switch.
 pub fn Layout.new(first_size: Int, neighbors: [Neighbor]) -> Layout {
+  wheels = place_wheels(first_size, neighbors)
+  var switches = List<Switch>()
+  for number, wheel in wheels {
+    for other in wheels[..number] {
+      if other.distance(wheel.center) - wheel.radius < gap + 0.01 {
+        switches.push(Switch { a: side_facing(other, wheel), b: side_facing(wheel, other) })
+      }
+    }
+  }
+
+  Layout {
+    wheels,
+    switches: switches.sorted_by(switch => switch.center().x.round().to_int_clamped()),
+  }
+}
+
+// Wheels from left to right. A switch comes just before the left wheel's box 0, and the box that's
+// halfway round the right one, rounding down.
+pub fn Layout.row(sizes: [Int]) -> Layout {
+  require not sizes.is_empty()
+
+  neighbors =
+    List.filled_by(sizes.size - 1, k => Neighbor { size: sizes[k + 1], beside: k, degrees: 0 })
+  wheels = place_wheels(sizes[0], neighbors)
+  switches = List.filled_by(sizes.size - 1, k => Switch {
+    a: Side { wheel: wheels[k], box: 0 },
+    b: Side { wheel: wheels[k + 1], box: sizes[k + 1] / 2 },
+  })
+
+  Layout { wheels, switches }
+}
+
+fn place_wheels(first_size: Int, neighbors: [Neighbor]) -> List<Wheel> {
   var wheels: List<Wheel> = [
     Wheel {
       center: Vec2.zero(),
@@ -89,19 +137,7 @@ pub fn Layout.new(first_size: Int, neighbors: [Neighbor]) -> Layout {
     })
   }
 
-  var switches = List<Switch>()
-  for number, wheel in wheels {
-    for other in wheels[..number] {
-      if other.distance(wheel.center) - wheel.radius < gap + 0.01 {
-        switches.push(Switch { a: side_facing(other, wheel), b: side_facing(wheel, other) })
-      }
-    }
-  }
-
-  Layout {
-    wheels,
-    switches: switches.sorted_by(switch => switch.center().x.round().to_int_clamped()),
-  }
+  wheels
 }
 
 fn side_facing(wheel: Wheel, other: Wheel) -> Side {

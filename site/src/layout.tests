@@ -1,8 +1,9 @@
-import ./scenes { Scene }
+import random
+import ./scenes { Scene, random_wheels }
 
 pub fn is_near(a: Vec2, b: Vec2) -> Bool { (a - b).length() < 0.01 }
 
-expect Scene.all.map(scene => Int(scene.layout().switches.size)) == [8, 0, 1, 17, 18]
+expect scenes.presets.map(scene => Int(scene.layout().switches.size)) == [8, 0, 1, 17, 18]
 
 test "a wheel's boxes begin in the east, and its neighbor turns the other way" {
   layout = Scene.eight.layout()
@@ -14,7 +15,7 @@ test "a wheel's boxes begin in the east, and its neighbor turns the other way" {
 }
 
 test "at each switch the tracks run the same way, and meet between boxes when it's thrown" {
-  layout = Scene.all[each(0..5)].layout()
+  layout = scenes.presets[each(0..5)].layout()
   thrown = layout.switches.map(_ => F32(1))
   for switch in layout.switches {
     expect is_near(
@@ -28,7 +29,7 @@ test "at each switch the tracks run the same way, and meet between boxes when it
 }
 
 test "no knob covers a track or another knob" {
-  layout = Scene.all[each(0..5)].layout()
+  layout = scenes.presets[each(0..5)].layout()
   for number, switch in layout.switches {
     expect layout.wheels.all(wheel => wheel.distance(switch.knob()) > knob_radius + 0.65)
     expect layout.switches[..number].all(other => (other.knob() - switch.knob()).length() > 3)
@@ -46,4 +47,34 @@ test "a transposed layout has each box at the mirror image of where it was" {
   }
 
   expect upright.transposed() == layout
+}
+
+test "a row's switches come before box 0 on the left, and halfway round on the right" {
+  layout = Scene.own([12, 13, 15, 20]).layout()
+  expect layout.switches.map(switch => (switch.a.place(), switch.b.place()))
+    == [(0, 12 + 6), (12, 25 + 7), (25, 40 + 10)]
+  expect layout.wheels.map(wheel => wheel.turn) == [1, -1, 1, -1]
+}
+
+test "a row runs from left to right, with each knob clear of the track and past its switch" (
+  seed: u32,
+) {
+  var dice = random.new(seed)
+  row = random_wheels(edit dice).layout()
+  expect row.switches.size == row.wheels.size - 1
+  for number, switch in row.switches {
+    expect switch.a.wheel == row.wheels[number] and switch.b.wheel == row.wheels[number + 1]
+    expect switch.a.wheel.center.x < switch.b.wheel.center.x
+  }
+
+  thrown = row.switches.map(_ => F32(1))
+  for layout in [row, row.transposed()] {
+    for number, switch in layout.switches {
+      expect layout.wheels.all(wheel => wheel.distance(switch.knob()) > knob_radius + 0.65)
+      expect layout.switches[..number].all(other => (other.knob() - switch.knob()).length() > 3)
+      expect (switch.knob() - switch.center()).dot(switch.heading()) > 1
+      expect is_near(layout.point(switch.a.place(), 0, thrown), switch.center())
+      expect is_near(layout.point(switch.b.place(), 0, thrown), switch.center())
+    }
+  }
 }

@@ -24,8 +24,8 @@ pub fn open_scene(scene: Scene) -> BrowserTab {
   tab.click("Pause")
 
   // Choosing the scene that's already open wouldn't take it back to its start.
-  if scene == :junction { tab.type("Layout", Scene.overtaking.title) }
-  tab.type("Layout", scene.title)
+  if scene == :junction { tab.type("Layout", Scene.overtaking.title()) }
+  tab.type("Layout", scene.title())
   wait(50ms)
   tab
 }

@@ -45,11 +45,28 @@ test "what can't be read, or breaks a rule, opens as a first visit does" {
     one_ring_with(30),
     "nothing at all",
     one_ring_with(3).replace("overtaking", "maze"),
+    one_ring_with(3).replace(`"overtaking"`, `{"own":[601]}`),
   ] {
     tab.store(:local, "world", text)
     reload(tab)
     expect summary(tab) == first_visit and tab.is_visible("Pause")
   }
+}
+
+test "a person's own wheels are kept, and are in the list only while they're in use" {
+  set_time_limit(5m)
+  tab = open_page()
+  presets: List<Text> = ["Junction", "One ring", "Figure of eight", "Quilt", "Rosette"]
+  expect tab.texts(css("option")) == presets
+  tab.store(:local, "world", one_ring_with(3).replace(`"overtaking"`, `{"own":[13]}`))
+  reload(tab)
+  own = "own | 3 3 balls in 13 boxes | 3 on the track, 197 in the tray | Lap 7"
+  expect summary(tab) == own and tab.texts(css("option")) == presets + ["My own"]
+
+  tab.type("Layout", "Junction")
+  expect tab.value("Layout") == "junction" and tab.texts(css("option")) == presets
+  tab.click("Undo")
+  expect summary(tab) == own
 }
 
 fn one_ring_with(count: Int) -> Text {

@@ -4,15 +4,38 @@ import ./layout { Layout, Neighbor }
 import ./rules/yard { Spot, Yard }
 import ./switches
 
-pub table Scene | title: Str {
-  junction      | "Junction"
-  overtaking    | "One ring"
-  eight         | "Figure of eight"
-  quilt         | "Quilt"
-  rosette       | "Rosette"
-}
+pub type Scene = junction | overtaking | eight | quilt | rosette | own(Sizes)
 
 pub Scene is Json
+
+// The sizes of a person's own wheels, from left to right.
+pub type Sizes = List<Int> where are_within_limits(it)
+
+pub const most_wheels = 8
+pub const most_boxes = 600
+
+// A wheel in a row needs room for its switches.
+pub fn fewest_boxes(wheels: Int) -> Int {
+  if wheels == 1 { 3 } else { 12 }
+}
+
+fn are_within_limits(sizes: [Int]) -> Bool {
+  1 <= sizes.size <= most_wheels
+    and sizes.all(size => fewest_boxes(sizes.size) <= size <= most_boxes)
+    and sizes.sum() <= most_boxes
+}
+
+// The ones that can always be chosen.
+pub const presets: List<Scene> = [:junction, :overtaking, :eight, :quilt, :rosette]
+
+pub table Scene.title(self) -> Str {
+  :junction   => "Junction"
+  :overtaking => "One ring"
+  :eight      => "Figure of eight"
+  :quilt      => "Quilt"
+  :rosette    => "Rosette"
+  :own(_)     => "My own"
+}
 
 pub fn Scene.layout(self) -> Layout {
   match self {
@@ -21,6 +44,7 @@ pub fn Scene.layout(self) -> Layout {
     :eight => Layout(72, [Neighbor { size: 56, beside: 0, degrees: 0 }])
     :quilt => quilt()
     :rosette => rosette()
+    :own(sizes) => Layout.row(sizes)
   }
 }
 
@@ -66,6 +90,7 @@ fn Scene.runs(self) -> List<List<Int>> {
     :eight => [[8, 5, 3, 1], [6, 4, 2]]
     :quilt => [[5, 2, 1], [4, 3], [6, 2], [3, 2, 1], [7, 1]]
     :rosette => [[8, 4, 1], [3, 2, 1], [5, 2], [6, 3], [4, 2, 1], [7, 1]]
+    :own(_) => [[]]
   }
 }
 
@@ -75,7 +100,7 @@ fn Scene.thrown(self) -> List<Int> {
     :junction => [0, 7]
     :eight => [0]
     :quilt => [3, 8, 13]
-    :overtaking | :rosette => []
+    :overtaking | :rosette | :own(_) => []
   }
 }
 

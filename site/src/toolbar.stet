@@ -3,7 +3,7 @@ import icons { Drawing, Icon }
 import ./chimes
 import ./commands { Command }
 import ./pointer
-import ./scenes { Scene }
+import ./scenes
 import ./session
 
 pub view Toolbar() {
@@ -16,8 +16,18 @@ pub view Toolbar() {
 }
 
 view ScenePicker() {
-  <select aria-label="Layout" value={session.scene} on.change={session.open(value)}>
-    for scene in Scene.all { <option value={scene.name}>{scene.title}</option> }
+  live choices = scenes.presets + if session.scene is :own(_) { [session.scene] } else { [] }
+
+  <select
+    aria-label="Layout"
+    value={session.scene.name}
+    on.change={
+      if scenes.presets.first_where(scene => scene.name == value) is some(chosen) {
+        session.open(chosen)
+      }
+    }
+  >
+    for scene in @choices key scene.name { <option value={scene.name}>{scene.title()}</option> }
   </select>
 }
 

@@ -76,7 +76,7 @@ fn wander(tab: BrowserTab, edit model: Model, edit dice: Rng) {
     }
     3 | 4 => {
       scene = if model.now.scene == :eight { Scene.overtaking } else { :eight }
-      tab.type("Layout", scene.title)
+      tab.type("Layout", scene.title())
       model.go_to(Sight { scene, world: World(scene) })
     }
     5 => {
@@ -115,7 +115,7 @@ test "whatever is done, undone, redone or reloaded, the page shows what the pers
   wait(100ms)
   var model = Model { now: Sight { scene: :junction, world: World(:junction) } }
   model.now.world.run(1)
-  tab.type("Layout", Scene.eight.title)
+  tab.type("Layout", Scene.eight.title())
   model.go_to(Sight { scene: :eight, world: World(:eight) })
   wait(50ms)
 

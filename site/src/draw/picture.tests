@@ -1,7 +1,7 @@
 import random
 import ../edits { Edit }
 import ../ink
-import ../scenes { Scene }
+import ../scenes { Scene, random_wheels }
 import ../signaller { Signaller }
 
 // Throws a switch, and paints or erases a solid or dotted stretch until that's refused.
@@ -25,6 +25,16 @@ test "however the track is crowded and spliced, all of a frame can be worked out
   seed: u32,
 ) {
   set_time_limit(2m)
+  work_out_frames(scene, seed)
+}
+
+test "the same goes for a person's own wheels" (seed: u32) {
+  set_time_limit(2m)
+  var dice = random.new(seed)
+  work_out_frames(random_wheels(edit dice), seed)
+}
+
+fn work_out_frames(scene: Scene, seed: u32) {
   var world = World(scene), dice = random.new(seed)
   if dice.chance(0.5) { world.signaller = Signaller(seed) }
   for _ in 0..5 {
