@@ -5,10 +5,7 @@ import ./rules/ring { balls_in }
 import ./rules/yard { Yard, supply }
 import ./scenes { Scene }
 import ./switches
-import ./world { Snapshot }
-
-// That's two thousand years at top speed. A count from far beyond it would overflow.
-const most_laps = 1_000_000_000_000
+import ./world { Snapshot, most_laps }
 
 // `thrown` has the numbers of the switches that are thrown, and `balls` the places that have a
 // ball. Both are in order.
@@ -22,9 +19,7 @@ pub fn Kept.of(snapshot: Snapshot, is_paused: Bool) -> Kept {
   claim result.balls.size == supply - snapshot.yard.tray
 
   (layout, yard) = (snapshot.scene.layout(), snapshot.yard)
-  thrown = List
-    .filled_by(layout.switches.size, number => number)
-    .filter(number => switches.is_thrown(yard, layout.switches[number]))
+  thrown = switches.thrown_in(yard, layout)
   var balls = List<Int>()
   for number, ring in yard.rings {
     invariant balls.size == yard.rings[..number].sum(earlier => balls_in(earlier.cells))
@@ -44,15 +39,9 @@ pub fn Kept.snapshot(self) -> Snapshot? {
 
   if not (0 <= @laps <= most_laps) { return none }
   layout = @scene.layout()
-  var yard = Yard(layout.wheels.map(wheel => wheel.size))
 
   // Each switch is thrown while the track is empty, so that no ring is too full on the way.
-  for number, switch in layout.switches {
-    if @thrown.has(number) {
-      switches.throw(edit yard, switch) catch _ { return none }
-    }
-  }
-
+  var yard = switches.empty_yard(layout, @thrown)
   for place in 0..layout.box_count() {
     if @balls.has(place) {
       yard.paint(yard.spot_of(place), true) catch _ { return none }

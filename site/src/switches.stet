@@ -1,5 +1,5 @@
 // What a switch on the map means for the rings in a yard.
-import ./layout { Switch }
+import ./layout { Layout, Switch }
 import ./rules/ring { Ring }
 import ./rules/yard { Yard, has_same_runs, is_spliced }
 
@@ -37,6 +37,25 @@ pub fn is_thrown(yard: Yard, switch: Switch) -> Bool {
   spot = yard.spot_of(switch.a.place())
   cells = yard.rings[spot.ring].cells
   not switch.a.wheel.has(cells[(spot.at - 1).floor_mod(cells.size)].place)
+}
+
+// The numbers of the switches that are thrown, in order.
+pub fn thrown_in(yard: Yard, layout: Layout) -> List<Int> {
+  List
+    .filled_by(layout.switches.size, number => number)
+    .filter(number => is_thrown(yard, layout.switches[number]))
+}
+
+// A layout's track with no balls on it, and with the switches of these numbers thrown.
+pub fn empty_yard(layout: Layout, thrown: [Int]) -> Yard {
+  var yard = Yard(layout.wheels.map(wheel => wheel.size))
+  for number, switch in layout.switches {
+    if thrown.has(number) {
+      throw(edit yard, switch) catch _ { panic("an empty ring is never too full") }
+    }
+  }
+
+  yard
 }
 
 pub fn would_split(yard: Yard, switch: Switch) -> Bool {

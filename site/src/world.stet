@@ -35,6 +35,9 @@ spec fn lengths_by_ring(yard: Yard) -> [List<Int>] { yard.rings.map(ring => ring
 // What a person can get back. The yard has every ball, the tray and how each switch lies.
 pub data Snapshot { scene: Scene, yard: Yard, laps: Int }
 
+// That's two thousand years at top speed. A count from far beyond it would overflow.
+pub const most_laps = 1_000_000_000_000
+
 // The places of a ring that was refused. Its strength fades from 1 to 0.
 pub data Alarm { places: List<Int> = [], strength: F32 = 0 }
 

@@ -47,6 +47,12 @@ pub fn Ring.lowest_place(self) -> Int {
   @cells.map(cell => cell.place).min() else panic("a ring has at least one box")
 }
 
+// The position of the box that has the lowest place.
+pub fn Ring.first_box(self) -> Size {
+  lowest = @lowest_place()
+  @cells.find_where(cell => cell.place == lowest) else panic("some box has the lowest place")
+}
+
 // How many balls the carrier has on board as it comes to a box.
 pub fn Ring.load_at(self, at: Size) -> Int {
   require at < @cells.size

@@ -1,0 +1,227 @@
+// A world as text: three headings, and then a line of 0s and 1s for each ring.
+import unicode
+import ./rules/ring { Cell, boxes_in }
+import ./rules/carrier { count_balls, is_under_half }
+import ./rules/yard { Yard, supply }
+import ./scenes { Scene, Sizes, fewest_boxes, most_boxes, most_wheels }
+import ./switches
+import ./world { Snapshot, most_laps }
+
+// Why a text can't be loaded. Lines count from 1, and blank ones count too.
+pub data Problem { reason: Text, line: Int? = none }
+
+pub fn Problem.explain(self) -> Text {
+  if @line is some(line) { "Line {line}: {@reason}" } else { @reason }
+}
+
+type Heading = layout | thrown | lap
+
+// What follows a heading's colon.
+data Entry { line: Int, words: List<Text> }
+
+// A ring's line.
+data Row { line: Int, boxes: List<Bool> }
+
+// Two worlds have the same text just when they have the same layout, switches, balls and lap.
+pub fn write(snapshot: Snapshot) -> Text {
+  (scene, yard) = (snapshot.scene, snapshot.yard)
+  layout = if scene is :own(sizes) { spaced(sizes) } else { "{scene.title()}" }
+  numbers = switches.thrown_in(yard, scene.layout()).map(number => number + 1)
+  thrown = if numbers.is_empty() { "none" } else { spaced(numbers) }
+  rows = yard.in_order().map(cells => digits_of(boxes_in(cells)))
+  "layout: {layout}\nthrown: {thrown}\nlap: {snapshot.laps}\n{rows.join("\n")}"
+}
+
+fn spaced(numbers: [Int]) -> Text { numbers.map(number => "{number}").join(" ") }
+
+fn digits_of(boxes: [Bool]) -> Text {
+  var digits = ""
+  for has_ball in boxes {
+    digits.push(if has_ball { '1' } else { '0' })
+  }
+
+  digits
+}
+
+pub fn parse(text: Str) -> Snapshot {
+  (entries, rows) = split_up(text)
+  if rows.is_empty() {
+    fail Problem { reason: "There's no ring. Write a line of 0s and 1s for each one." }
+  }
+
+  scene = if entries.get(:layout) is some(entry) { scene_in(entry) } else { wheels_for(rows) }
+  layout = scene.layout()
+  thrown = if entries.get(:thrown) is some(entry) {
+    switches_in(entry, layout.switches.size)
+  } else {
+    []
+  }
+
+  laps = if entries.get(:lap) is some(entry) { laps_in(entry) } else { 0 }
+  Snapshot { scene, yard: fill(switches.empty_yard(layout, thrown).in_order(), rows), laps }
+}
+
+fn split_up(text: Str) -> (Map<Heading, Entry>, List<Row>) {
+  var entries = Map<Heading, Entry>(), rows = List<Row>()
+  for index, written in text.lines() {
+    (line, plain) = (index + 1, with_plain_spaces(written))
+    if plain.is_blank() { continue }
+    (name, some(rest)) = plain.cut(':') else {
+      rows.push(Row { line, boxes: boxes_of(plain, line) })
+      continue
+    }
+
+    heading = Heading.from_name(name.trim().lower_ascii())
+      else fail Problem { line, reason: "The only headings are layout, thrown and lap." }
+    if entries.has(heading) {
+      fail Problem { line, reason: "The heading \"{heading.name}\" is given twice." }
+    }
+
+    if not rows.is_empty() {
+      fail Problem { line, reason: "Headings come before the rings." }
+    }
+
+    entries[heading] = Entry { line, words: rest.words().list().map(word => word.lower_ascii()) }
+  }
+
+  (entries, rows)
+}
+
+// A pattern that's copied from a book may be set with thin spaces, or ones that don't break.
+fn with_plain_spaces(written: Str) -> Text {
+  var plain = ""
+  for c in written.chars {
+    plain.push_char(if unicode.trim("{c}").is_empty() { ' ' } else { c })
+  }
+
+  plain
+}
+
+fn boxes_of(written: Str, line: Int) -> List<Bool> {
+  var boxes = List<Bool>()
+  for c in written.chars {
+    match c {
+      '1' => boxes.push(true)
+      '0' | '.' => boxes.push(false)
+      ' ' => {}
+      else => fail Problem {
+        line,
+        reason: "\"{c}\" isn't a box. Write 1 for a ball, and 0 or a dot for an empty box.",
+      }
+    }
+  }
+
+  boxes
+}
+
+fn scene_in(entry: Entry) -> Scene {
+  name = entry.words.join(" ")
+  if scenes.presets.first_where(scene => scene.title().lower_ascii() == name) is some(scene) {
+    return scene
+  }
+
+  if name.is_empty() or not name.bytes.all(c => c.is_digit() or c == ' ') {
+    titles = scenes.presets.map(scene => scene.title()).join(", ")
+    fail Problem {
+      line: entry.line,
+      reason: "There's no such layout. Write your wheels' sizes, or one of {titles}.",
+    }
+  }
+
+  beyond = Problem { line: entry.line, reason: limits_for(entry.words.size) }
+  var sizes = List<Int>()
+  for word in entry.words { sizes.push(word.to_int() else fail beyond) }
+  :own(Sizes.of(sizes) else fail beyond)
+}
+
+fn wheels_for(rows: [Row]) -> Scene {
+  if Sizes.of(rows.map(row => Int(row.boxes.size))) is some(sizes) { return :own(sizes) }
+  odd_one: read Row? =
+    rows.first_where(row => not (fewest_boxes(rows.size) <= row.boxes.size <= most_boxes))
+  fail Problem { line: odd_one?.line, reason: limits_for(rows.size) }
+}
+
+fn limits_for(wheels: Int) -> Text {
+  if wheels == 1 {
+    return "A lone wheel has {fewest_boxes(1)} to {most_boxes} boxes."
+  }
+
+  "A row has 2 to {most_wheels} wheels, with at least {fewest_boxes(wheels)} boxes each and at most {most_boxes} in all."
+}
+
+// The text counts switches from 1, and the result from 0.
+fn switches_in(entry: Entry, count: Int) -> List<Int> {
+  line = entry.line
+  if entry.words == ["none"] { return [] }
+  if entry.words.is_empty() {
+    fail Problem { line, reason: "Write the thrown switches' numbers, or none." }
+  }
+
+  var thrown = List<Int>()
+  for word in entry.words {
+    number = number_in(word, 1, count) else fail Problem {
+      line,
+      reason: "There's no switch \"{word.first_chars(20)}\". This layout has {count.with_noun("switch", "switches")}.",
+    }
+
+    if thrown.has(number - 1) {
+      fail Problem { line, reason: "Switch {number} is given twice." }
+    }
+
+    thrown.push(number - 1)
+  }
+
+  thrown
+}
+
+fn laps_in(entry: Entry) -> Int {
+  number_in(entry.words.join(" "), 0, most_laps) else fail Problem {
+    line: entry.line,
+    reason: "The lap has to be from 0 to {most_laps}, in digits alone.",
+  }
+}
+
+fn number_in(word: Str, least: Int, most: Int) -> Int? {
+  number = try Int.of(try word.parse_digits(10))
+  if least <= number <= most { number } else { none }
+}
+
+// Puts each row's balls on its ring of the track.
+fn fill(track: [List<Cell>], rows: [Row]) -> Yard {
+  if rows.size != track.size {
+    fail Problem {
+      line: rows.get(track.size)?.line,
+      reason: "With these switches the track has {track.size.with_noun("ring", "rings")}, but the text has {rows.size.with_noun("ring's line", "rings' lines")}.",
+    }
+  }
+
+  var rings = List<List<Cell>>()
+  for number, row in rows {
+    (line, boxes, cells) = (row.line, row.boxes, track[number])
+    if boxes.size != cells.size {
+      fail Problem {
+        line,
+        reason: "This ring has {cells.size} boxes, but its line has {boxes.size}.",
+      }
+    }
+
+    if not is_under_half(boxes) {
+      fail Problem {
+        line,
+        reason: "That's {count_balls(boxes)} balls in {boxes.size} boxes. A ring has to stay under half full.",
+      }
+    }
+
+    rings.push(List.filled_by(cells.size, at => Cell {
+      place: cells[at].place,
+      has_ball: boxes[at],
+    }))
+  }
+
+  balls = rows.sum(row => count_balls(row.boxes))
+  if balls > supply {
+    fail Problem { reason: "That's {balls} balls, and there are only {supply}." }
+  }
+
+  Yard.of(rings)
+}
