@@ -55,10 +55,12 @@ main > header .hint { color: #ffe2a0; }
 .run.long { min-width: 26px; color: #fff; box-shadow: inset 0 0 0 1.5px #fff; }
 .tally { margin: 6px 8px 0; font-size: 0.86rem; }
 
-.help { width: min(40rem, 100vw - 2rem); max-width: none; background: #12142b; user-select: text; }
-.help h2 { font-family: var(--font-heading); font-size: 1.5rem; font-weight: 500; color: #fff4dc; outline: none; }
+.help, .typing { width: min(40rem, 100vw - 2rem); max-width: none; background: #12142b; user-select: text; }
+.help h2, .typing h2 { font-family: var(--font-heading); font-size: 1.5rem; font-weight: 500; color: #fff4dc; outline: none; }
 .help p { color: inherit; }
 .help .shortcuts { columns: 2; column-gap: 2rem; }
+.typing textarea { width: 100%; min-height: 8rem; max-height: 40vh; font-family: ui-monospace, monospace; word-break: break-all; }
+.typing .alert { overflow-wrap: anywhere; }
 
 .toasts { --toasts-inset: auto 18px 76px auto; }
 

@@ -15,6 +15,7 @@ import ./session
 import ./speaker { Speaker, WebAudio }
 import ./switch_buttons { SwitchButtons }
 import ./toolbar { Toolbar }
+import ./typing { TextDialog }
 import ./viewport
 
 with Speaker = WebAudio {}
@@ -115,6 +116,7 @@ view Page() {
       <Toolbar/>
     }
     if commands.shows_help { <Help/> }
+    if typing.is_open { <TextDialog/> }
     <Tooltips/>
     <ToastList/>
   </main>

@@ -4,6 +4,7 @@ import ./chimes
 import ./keyboard
 import ./pointer
 import ./session
+import ./typing
 
 pub table Command | label: Str                        | keys: Str {
   play            | "Play or pause"                   | "p"
@@ -18,6 +19,7 @@ pub table Command | label: Str                        | keys: Str {
   clear           | "Clear the track"                 | "x"
   undo            | "Undo"                            | "z"
   redo            | "Redo"                            | "y"
+  text            | "Text"                            | "t"
   carriers        | "Carriers"                        | "c"
   signaller       | "Signaller"                       | "s"
   chimes          | "Chimes"                          | "m"
@@ -45,6 +47,7 @@ pub fn run(command: Command) {
     // A drag that's under way was aimed at the track that has just gone.
     :undo => if session.undo() { pointer.let_go() }
     :redo => if session.redo() { pointer.let_go() }
+    :text => typing.open()
     :carriers => session.toggle_carriers()
     :signaller => session.toggle_signaller()
     :chimes => chimes.toggle()
@@ -52,8 +55,8 @@ pub fn run(command: Command) {
   }
 }
 
-// Nothing on the page takes typing. The list of layouts counts as a field, but there the R that
-// scatters would choose Rosette.
+// The only field that takes typing is in a dialog, which keeps its keys to itself. The list of
+// layouts counts as a field, but there the R that scatters would choose Rosette.
 pub fn press(event: KeyEvent) {
   if @listener.press(KeyEvent { ..event, in_text_field: false }, @with_keys) is some(command) {
     run(command)

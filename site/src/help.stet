@@ -27,6 +27,9 @@ pub view Help() {
       <li>"Crowd a small wheel and try to split it off. A ring has to stay under half full."</li>
       <li>"Undo takes back your latest change and the laps since, and Redo returns to them."</li>
       <li>
+        "Open Text to type in a pattern of 0s and 1s, copy the track out, or send it as a link."
+      </li>
+      <li>
         "Scroll or pinch to zoom, and drag the background to move. Or tab to the picture, and use +, - and the arrows."
       </li>
     </ul>

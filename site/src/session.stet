@@ -5,6 +5,7 @@ import widgets/toasts
 import ./edits { Edit }
 import ./focus { Focus }
 import ./kept { Kept }
+import ./notation
 import ./scenes { Scene }
 import ./signaller { Signaller }
 import ./steps { Steps }
@@ -68,7 +69,8 @@ pub live is_playing = @playback == :playing
 pub live can_undo = @steps.can_undo()
 pub live can_redo = @steps.can_redo()
 
-live to_keep = Kept.of(Snapshot { scene: @scene, yard: @yard, laps: @laps }, not @is_playing)
+pub live snapshot = Snapshot { scene: @scene, yard: @yard, laps: @laps }
+live to_keep = Kept.of(@snapshot, not @is_playing)
 
 // The world that was kept, and whether it was paused.
 fn read_kept() -> (Snapshot, Bool)? {
@@ -102,6 +104,29 @@ pub fn open(chosen: Scene) {
   @world.open(chosen)
   @steps.record(before, @world.snapshot())
   if not @is_playing { @playback = :stopping(0) }
+}
+
+// Finishes the lap and any edit that's waiting for it, and pauses. A lap that One lap has asked for
+// counts, even if no frame has shown it yet.
+pub fn come_to_rest() {
+  if @playback is :stopping(last) and @world.phase == 0 and @requests.is_empty() {
+    @world.run(1, limit: last)
+  }
+
+  make_edits_now()
+  @world.hurry(1)
+  @playback = :stopping(@world.laps)
+}
+
+pub fn load(text: Str) {
+  loaded = notation.parse(text)
+  come_to_rest()
+
+  // The same world may have its rings in another order, and that's no change.
+  is_same = notation.write(loaded) == notation.write(@snapshot)
+  before = @world.snapshot()
+  go_to(if is_same { before } else { loaded })
+  @steps.record(before, @world.snapshot())
 }
 
 // Returns whether there was a step to undo. An edit that's still waiting is made first, so that

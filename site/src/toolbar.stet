@@ -63,6 +63,7 @@ view Tools() {
   <Button command={:clear} icon={icons.trash_2}/>
   <Button command={:undo} icon={icons.undo_2} disabled={not session.can_undo}/>
   <Button command={:redo} icon={icons.redo_2} disabled={not session.can_redo}/>
+  <Button command={:text} icon={icons.binary}/>
 }
 
 view Extras() {

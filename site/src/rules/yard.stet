@@ -31,13 +31,18 @@ pub fn Yard.new(sizes: [Int]) -> Yard {
 pub fn Yard.of(rings: [List<Cell>]) -> Yard {
   require rings.all(cells => can_be_ring(cells)), rings.sum(cells => balls_in(cells)) <= supply
 
-  Yard { rings: rings.map(cells => Ring(cells)), tray: supply - rings.sum(cells => balls_in(cells)) }
+  Yard {
+    rings: rings.map(cells => Ring(cells)),
+    tray: supply - rings.sum(cells => balls_in(cells)),
+  }
 }
 
 // Each ring's cells from its first box on, with the rings in the order of those boxes. Unlike
 // `rings`, it doesn't depend on which splices were made on the way here.
 pub fn Yard.in_order(self) -> List<List<Cell>> {
-  @rings.map(ring => ring.cells[ring.first_box()..] + ring.cells[..ring.first_box()]).sorted_by(cells => cells[0].place)
+  @rings
+    .map(ring => ring.cells[ring.first_box()..] + ring.cells[..ring.first_box()])
+    .sorted_by(cells => cells[0].place)
 }
 
 pub fn Yard.has(self, spot: Spot) -> Bool {
