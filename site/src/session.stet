@@ -9,7 +9,7 @@ import ./notation
 import ./scenes { Scene }
 import ./signaller { Signaller }
 import ./steps { Steps }
-import ./world { Snapshot, World }
+import ./world { Snapshot, World, most_laps }
 
 // `stopping` holds the count of laps at which the world comes to rest. Carriers can be `frozen` in
 // the middle of a lap, but trains always finish theirs, so that every ball is in a box.
@@ -62,8 +62,11 @@ pub var focus = Focus {}
 pub live scene = @world.scene
 pub live layout = @world.layout
 pub live yard = @world.yard
-pub live laps = @world.laps
 pub live has_signaller = @world.signaller is not none
+
+// A text can begin at the last lap that may be loaded. The trains run on from there, but the count
+// stays, so that whatever the page writes or keeps can be read back.
+pub live laps = min(@world.laps, most_laps)
 
 pub live is_playing = @playback == :playing
 pub live can_undo = @steps.can_undo()

@@ -200,3 +200,15 @@ test "Text ends a drag, and a smaller track loads without the brush that was on 
   for key in ["k", "k"] { tab.press(key) }
   expect text_shown(tab).ends_with(" / 10000")
 }
+
+test "the count stops at a million million, so what's written there loads and is kept" {
+  set_time_limit(5m)
+  tab = open_one_ring()
+  load_text(tab, "lap: 1000000000000 / 10000")
+  press_and_wait(tab, "One lap")
+  last = "layout: 5 / thrown: none / lap: 1000000000000 / 01000"
+  expect text_shown(tab) == last and tab.texts(css(".laps")) == ["Lap 1,000,000,000,000"]
+  load_text(tab, last)
+  reload(tab)
+  expect text_shown(tab) == last
+}
