@@ -1,27 +1,69 @@
-// The field in which a world is shown as text, and another can be typed.
+// The field in which a world is shown as text, and another can be typed, copied or sent as a link.
+import browser
+import router
 import widgets/dialog { Dialog }
+import widgets/toasts
+import ./links
 import ./notation
 import ./pointer
 import ./session
+
+type Message = done(Text) | refused(Text)
 
 pub var is_open = false
 var text = ""
 
 // What came of the latest button, until the text is changed.
-var complaint: Text? = none
+var message: Message? = none
 
 pub fn open() {
   pointer.let_go()
   session.come_to_rest()
-  (@is_open, @text, @complaint) = (true, notation.write(session.snapshot), none)
+  (@is_open, @text, @message) = (true, notation.write(session.snapshot), none)
 }
 
 fn load() {
   session.load(@text) catch problem {
-    @complaint = problem.explain()
+    @message = :refused(problem.explain())
     return
   }
 
+  @is_open = false
+}
+
+fn copy_link() {
+  snapshot = notation.parse(@text) catch problem {
+    @message = :refused(problem.explain())
+    return
+  }
+
+  copy_out("link", "{window.origin}{bare_address()}#{links.fragment_for(snapshot)}")
+}
+
+action copy_out(noun: Text, contents: Text) {
+  restart if running
+
+  @message = if await Clipboard.write(contents) {
+    :done("The {noun} is copied.")
+  } else {
+    :refused("This browser wouldn't copy the {noun}.")
+  }
+}
+
+fn bare_address() -> Text { router.url.cut('#').0 }
+
+// A link is taken out of the address once it's been read, or a reload would load it again.
+task follow_link {
+  run while router.fragment() != ""
+
+  linked = links.text_in(router.fragment())
+  if Href.on_this_site(bare_address()) is some(bare) { router.replace(bare) }
+  session.load(linked) catch problem {
+    toasts.show("This link can't be loaded. {problem.reason}", kind: :warning, duration: 10s)
+    return
+  }
+
+  pointer.let_go()
   @is_open = false
 }
 
@@ -39,10 +81,15 @@ pub view TextDialog() {
       autocorrect="off"
       spellcheck="false"
       value={edit @text}
-      on.input={@complaint = none}
+      on.input={@message = none}
     ></textarea>
-    if @complaint is some(complaint) { <p class="alert danger" role="alert">{complaint}</p> }
+    if @message is some(:refused(why)) { <p class="alert danger" role="alert">{why}</p> }
+    <p class="muted" role="status">
+      if @message is some(:done(what)) { {what} }
+    </p>
     <footer>
+      <button on.click={copy_out("text", @text)}>"Copy text"</button>
+      <button on.click={copy_link()}>"Copy link"</button>
       <button on.click={@is_open = false}>"Close"</button>
       <button class="primary" on.click={load()}>"Load"</button>
     </footer>

@@ -1,0 +1,117 @@
+import random
+import test_tabs { BrowserTab, css, open_blank_tab, wait }
+import ./looking { summary }
+import ./notation { Problem, lines, one_ring, parse, random_snapshot, two_wheels, write }
+import ./reloading { reload }
+import ./typing { enter, open_one_ring, text_shown }
+
+test "a link loads back as the same world, and not at all once it's cut short" (seed: u32) {
+  set_time_limit(2m)
+  var dice = random.new(seed)
+  snapshot = random_snapshot(edit dice)
+  fragment = fragment_for(snapshot)
+  expect write(parse(text_in(fragment))) == write(snapshot)
+  expect fragment.percent_encode().replace("%3A", ":").replace("%2B", "+").replace("%2F", "/")
+    == fragment
+  for lost in [1, 5, dice.between(1, fragment.size)] {
+    expect parse(text_in(fragment[..fragment.size - lost])) fails Problem { .. }
+  }
+}
+
+const address = "/#layout:12+13/thrown:1/lap:0/1110000000001100000100000"
+
+test "Copy text copies the field as it stands, and Copy link refuses what Load would"
+    with test_tabs {
+  set_time_limit(5m)
+  tab = open_one_ring()
+  tab.click("Text")
+  tab.click("Copy text")
+  expect tab.copied() == lines(one_ring) and tab.is_visible("The text is copied.")
+
+  enter(tab, "LAP: 2 / 10x.. ")
+  tab.click("Copy text")
+  tab.click("Copy link")
+  expect tab.copied() == "LAP: 2\n10x.. " and tab.has_text(css(".typing .alert"), "Line 2")
+
+  enter(tab, two_wheels)
+  tab.click("Copy link")
+  link = tab.copied() else panic("nothing was copied")
+  expect link.starts_with("http") and link.ends_with(address) and link.count("/") == 6
+  expect tab.is_visible("The link is copied.") and tab.count(css(".typing .alert")) == 0
+  tab.click("Close")
+  expect text_shown(tab) == one_ring and tab.address() == "/"
+}
+
+fn open_elsewhere(link: Str, kept: Str? = none) -> BrowserTab {
+  tab = open_blank_tab(browser: "friend")
+  tab.add_gpu()
+  tab.set_gpu_drawing(false)
+  tab.store(:local, "world", kept)
+  tab.visit(link)
+  wait(400ms)
+  tab
+}
+
+// As the page kept it before it had wheels of a person's own.
+const quilt = `{"scene":"quilt","thrown":[3],"balls":[4,5,470],"laps":5,"is_paused":true}`
+
+fn is_that_quilt(tab: BrowserTab) -> Bool {
+  summary(tab).starts_with("quilt | 2 2 balls in 40 boxes")
+    and summary(tab).contains("0 balls in 80 boxes")
+    and summary(tab).ends_with("3 on the track, 197 in the tray | Lap 5")
+}
+
+test "a link loads over what was kept, as a step, and a reload brings back the work since"
+    with test_tabs {
+  set_time_limit(5m)
+  tab = open_elsewhere(address, kept: quilt)
+  linked = "own | 3 2 1 6 balls in 25 boxes | 6 on the track, 194 in the tray"
+  expect summary(tab) == "{linked} | Lap 0" and tab.is_visible("Play")
+  tab.click("Undo")
+  expect is_that_quilt(tab) and tab.is_disabled("Undo")
+  tab.click("Redo")
+  tab.click("One lap")
+  wait(400ms)
+  reload(tab)
+  expect summary(tab) == "{linked} | Lap 1" and tab.count(css(".toast")) == 0
+}
+
+test "on a first visit a link pauses the world, and is kept at once" with test_tabs {
+  set_time_limit(5m)
+  tab = open_elsewhere(address)
+  expect tab.is_visible("Play") and tab.is_enabled("Undo") and tab.address() == "/"
+  reload(tab)
+  expect text_shown(tab) == two_wheels
+}
+
+test "a link that has lost its end gets a notice, and the page opens as usual" with test_tabs {
+  set_time_limit(5m)
+  tab = open_elsewhere(address[..address.size - 5], kept: quilt)
+  expect is_that_quilt(tab) and tab.is_disabled("Undo")
+  expect tab.has_text(css(".toast"), "This link can't be loaded")
+  reload(tab)
+  expect is_that_quilt(tab) and tab.count(css(".toast")) == 0
+}
+
+test "so does a garbled one, which leaves a first visit playing" with test_tabs {
+  set_time_limit(5m)
+  tab = open_elsewhere("/#layout%3A%FF%2")
+  expect tab.value("Layout") == "junction" and tab.is_visible("Pause")
+  expect tab.has_text(css(".toast"), "This link can't be loaded")
+}
+
+test "a link that's pasted into an open page loads too, however often" with test_tabs {
+  set_time_limit(5m)
+  tab = open_one_ring()
+  tab.click("Erase")
+  for _ in 0..2 {
+    tab.visit(address)
+    wait(50ms)
+    expect text_shown(tab) == two_wheels
+    tab.click("Undo")
+    expect text_shown(tab) == one_ring
+  }
+
+  // The tool isn't kept, so this is still the same visit.
+  expect tab.attribute("Erase", "aria-pressed") == "true"
+}
