@@ -68,7 +68,8 @@ main > header .hint { color: #ffe2a0; }
 @media (max-width: 820px) and (orientation: portrait) {
   main { grid-template: "title" auto "stage" minmax(0, 1fr) "ledger" auto "toolbar" auto / minmax(0, 1fr); gap: 6px; padding: 8px; }
   .ledger { max-height: none; padding: 3px; }
-  .ledger h2, .tally { display: none; }
+  .ledger h2 { display: none; }
+  .tally { margin-block: 0 1px; }
   .ledger ul { display: flex; }
   .ledger li { flex: none; padding-block: 2px; }
   .lengths { flex-wrap: nowrap; min-height: 19px; }
@@ -83,6 +84,6 @@ main > header .hint { color: #ffe2a0; }
   .toolbar button { min-width: 0; min-height: 34px; padding-inline: 4px; font-size: 14px; }
   .toolbar button.icon { width: 29px; padding: 0; }
   .toolbar select { max-width: 7.4rem; min-height: 34px; }
-  .toolbar input[type=range] { width: 5rem; }
+  .toolbar input[type=range] { width: 4.25rem; }
   .laps { min-width: 4rem; }
 }

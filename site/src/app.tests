@@ -1,5 +1,5 @@
 import shading { Vec2 }
-import test_tabs { css, open_blank_tab, open_tab, wait }
+import test_tabs { BrowserTab, css, open_blank_tab, open_tab, wait }
 import ./draw/bands { lap_width }
 import ./looking {
   brightness, color_at, drag_over, draw_frame, length_shown, open_page, open_scene,
@@ -255,4 +255,32 @@ test "it survives someone who presses everything" {
   tab = open_page()
   tab.set_frame_rate(10)
   tab.run_random_steps(40)
+}
+
+// Whether the bar before the first box of a wheel shows, and the arrows that follow it.
+fn marks_at(tab: BrowserTab, world: World, wheel: Int) -> List<Bool> {
+  first = world.layout.wheels[wheel].first_place
+  points = [world.layout.point(first, 0, world.throws)]
+    + [1, 2].map(boxes => world.layout.point(first + boxes, 0.25, world.throws))
+  points.map(point => brightness(color_at(tab, world.layout, point)) > 190)
+}
+
+test "an empty, paused track shows each ring's first box and direction" {
+  set_time_limit(5m)
+  tab = open_scene(:eight)
+  var world = World(:eight)
+  tab.click("Clear the track")
+  world.make(:clear)
+  for is_split in [true, false] {
+    tab.click("Switch 1")
+    world.make(:throw(0))
+    world.animate(1)
+    wait(400ms)
+    draw_frame(tab)
+    expect marks_at(tab, world, 0) == [true, true, true]
+    expect marks_at(tab, world, 1) == [is_split, is_split, is_split]
+  }
+
+  // Both begin in the east, where down is clockwise.
+  expect world.middle_of(2).y > 0 and world.middle_of(72 + 2).y < 0
 }

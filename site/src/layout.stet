@@ -30,19 +30,22 @@ pub data Wheel {
   start_angle: F32 = 0,
 }
 
-fn radius_for(size: Int) -> F32 { F32(size) / F32(tau) }
+// A wheel of under seven boxes has them spread out, or it would have no hole in the middle.
+fn radius_for(size: Int) -> F32 { max(F32(size) / F32(tau), 1) }
+
+fn Wheel.box_angle(self) -> F32 { F32(tau) / F32(@size) }
 
 pub fn Wheel.has(self, place: Int) -> Bool { @first_place <= place < @first_place + @size }
 
 // The point that's `along` boxes round from the start of the wheel's first box.
 pub fn Wheel.point(self, along: F32) -> Vec2 {
-  @center + direction(@start_angle + @turn * along / @radius) * @radius
+  @center + direction(@start_angle + @turn * along * @box_angle()) * @radius
 }
 
 // How far round the wheel a point is, from 0 to the wheel's size.
 pub fn Wheel.along(self, point: Vec2) -> F32 {
   offset = point - @center
-  shading.modulo(@turn * (offset.y.atan2(offset.x) - @start_angle) * @radius, F32(tau) * @radius)
+  shading.modulo(@turn * (offset.y.atan2(offset.x) - @start_angle) / @box_angle(), F32(@size))
 }
 
 // How far a point is outside the wheel. It's negative inside.

@@ -78,3 +78,9 @@ test "a row runs from left to right, with each knob clear of the track and past 
     }
   }
 }
+
+test "even the smallest wheel has a hole, and its boxes go once round it" {
+  wheel = Scene.own([each(3..9)]).layout().wheels[0]
+  expect wheel.radius >= 1 and is_near(wheel.point(F32(wheel.size)), wheel.point(0))
+  expect (wheel.along(wheel.point(2.5)) - 2.5).abs() < 0.01
+}

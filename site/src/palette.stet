@@ -36,5 +36,6 @@ pub const dusk: Rgb = srgb(0x181a3c)
 pub const track_bed: Rgb = srgb(0x0c0e1c)
 pub const rail: Rgb = srgb(0x8b86a3)
 pub const empty_box: Rgb = srgb(0x3a3c58)
+pub const start_mark: Rgb = srgb(0xe4e0ff)
 pub const brass: Rgb = srgb(0xffe2a0)
 pub const alarm: Rgb = srgb(0xff2a1e)

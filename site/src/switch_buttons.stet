@@ -33,9 +33,9 @@ view SwitchButton(number: Int, switch: Switch) {
     aria-pressed={switches.is_thrown(session.yard, switch)}
     data-tip={
       if switches.would_split(session.yard, switch) {
-        "Split this ring"
+        "Switch {number + 1}: split this ring"
       } else {
-        "Join these rings"
+        "Switch {number + 1}: join these rings"
       }
     }
     style.left="{@at.x}px"

@@ -80,11 +80,11 @@ test "each knob throws its own switch, and shows that it has" {
   }
 }
 
-test "a knob's tip says whether it would join or split" {
+test "a knob's tip gives its number, and says whether it would join or split" {
   set_time_limit(5m)
   tab = open_scene(:junction)
-  expect tab.attribute("Switch 1", "data-tip") == "Split this ring"
-  expect tab.attribute("Switch 3", "data-tip") == "Join these rings"
+  expect tab.attribute("Switch 1", "data-tip") == "Switch 1: split this ring"
+  expect tab.attribute("Switch 3", "data-tip") == "Switch 3: join these rings"
 }
 
 test "pointing at a knob picks out the rings on both sides of it" {
@@ -103,7 +103,7 @@ test "a knob that's pressed in mid-lap does what its tip said, even with the sig
   tab.click("Signaller")
   tab.click("Play")
   wait(200ms)
-  expect tab.attribute("Switch 1", "data-tip") == "Split this ring"
+  expect tab.attribute("Switch 1", "data-tip") == "Switch 1: split this ring"
   tab.click("Switch 1")
   wait(200ms)
   expect tab.count(css(".ledger li")) == 2

@@ -8,7 +8,7 @@ import ./session
 
 pub view Toolbar() {
   <footer class="toolbar">
-    <div class="panel group"><ScenePicker/></div>
+    <div class="panel group"><ScenePicker/><Button command={:text} icon={icons.binary}/></div>
     <div class="panel group"><Transport/></div>
     <div class="panel group"><Tools/></div>
     <div class="panel group"><Extras/></div>
@@ -63,7 +63,6 @@ view Tools() {
   <Button command={:clear} icon={icons.trash_2}/>
   <Button command={:undo} icon={icons.undo_2} disabled={not session.can_undo}/>
   <Button command={:redo} icon={icons.redo_2} disabled={not session.can_redo}/>
-  <Button command={:text} icon={icons.binary}/>
 }
 
 view Extras() {

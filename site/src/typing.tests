@@ -212,3 +212,25 @@ test "the count stops at a million million, so what's written there loads and is
   reload(tab)
   expect text_shown(tab) == last
 }
+
+test "on a phone the tray's count shows, and Text can be opened, edited and loaded" {
+  set_time_limit(5m)
+  tab = open_scene(:eight)
+  tab.resize(390, 844)
+  press_and_wait(tab, "Clear the track")
+  expect tab.is_visible("0 on the track, 200 in the tray") and fits_phone(tab, css(".tally"))
+
+  tab.click("Text")
+  for target in ["Track", "Load", "Copy text", "Copy link", "Close"] {
+    expect fits_phone(tab, target)
+  }
+
+  tab.type("Track", "11000")
+  tab.click("Load")
+  expect tab.is_visible("2 on the track, 198 in the tray")
+}
+
+fn fits_phone(tab: BrowserTab, target: Str) -> Bool {
+  box = tab.bounding_box(target)
+  box.x >= 0.0 and box.y >= 0.0 and box.x + box.width <= 390.0 and box.y + box.height <= 844.0
+}

@@ -216,6 +216,7 @@ pub fn World.point(self, ring: Ring, along: F32) -> Vec2 {
 
 // Points along a stretch of a ring, which are close enough together to look like a curve.
 pub fn World.path(self, ring: Ring, from: F32, to: F32) -> List<Vec2> {
-  pieces = ((to - from) * 3).ceil().to_int_clamped(1, 10_000)
+  pieces_per_box = max(48 / F32(ring.cells.size), 3)
+  pieces = ((to - from) * pieces_per_box).ceil().to_int_clamped(1, 10_000)
   List.filled_by(pieces + 1, k => @point(ring, mix(from, to, F32(k) / F32(pieces))))
 }

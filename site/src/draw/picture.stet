@@ -48,13 +48,14 @@ pub fn Picture.draw(edit self, canvas: HTMLCanvasElement, world: World, look: Lo
     (trains.couplings_of(world), trains.beads_of(world), trains.flashes_of(world))
   }
 
+  marks = track.start_marks_of(world, F32(canvas.client_height) / look.view.size.y)
   frame = Frame.new(canvas)
   pixel_size = look.view.size.y / F32(frame.height)
   frame.render_to_screen(palette.night, (edit pass) => {
     pass.camera = look.view
     @paper.draw(edit pass, world, pixel_size)
     strokes.draw(edit pass, @scenery, :alpha, pixel_size)
-    strokes.draw(edit pass, gpu.Buffer.of(vehicles), :alpha, pixel_size)
+    strokes.draw(edit pass, gpu.Buffer.of(marks + vehicles), :alpha, pixel_size)
     strokes.draw(edit pass, gpu.Buffer.of(flashes + track.alarm_of(world)), :add, pixel_size)
     beads.draw(edit pass, balls, pixel_size)
   })

@@ -49,6 +49,7 @@ fn work_out_frames(scene: Scene, seed: u32) {
       + trains.flashes_of(world)
       + carriers.strokes_of(world)
       + track.strokes_of(world, Focus {})
+      + track.start_marks_of(world, 2)
       + track.alarm_of(world)
     expect drawn.all(stroke => stroke.from.length() < 1000 and stroke.to.length() < 1000)
     expect ink.print(world.history.current(), world.layout).size

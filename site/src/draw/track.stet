@@ -1,11 +1,14 @@
 // The track: a dark bed between two rails, with a dot for each box.
+import shading { Vec2 }
 import ../focus { Focus }
 import ../palette
+import ../rules/ring { Ring }
 import ../world { World }
 import ./strokes { Stroke, dot }
 
 pub const half_width: F32 = 0.62
 const rail_width: F32 = 0.075
+const least_mark_pixels: F32 = 8
 
 // The rails are what shows of a wider stroke under the bed, so tracks merge cleanly where they
 // cross.
@@ -31,6 +34,41 @@ pub fn strokes_of(world: World, focus: Focus) -> List<Stroke> {
   }
 
   rails + bed + boxes
+}
+
+// A bar crosses the track just before each ring's first box, and two arrows after it point the way.
+// `scale` is a box's length in pixels, since on a large wheel they're enlarged to stay in sight.
+pub fn start_marks_of(world: World, scale: F32) -> List<Stroke> {
+  var marks = List<Stroke>()
+  for ring in world.yard.rings {
+    room = F32(world.layout.wheel_of(ring.lowest_place()).size) / 12
+    size = max(min(least_mark_pixels / scale, room), 1)
+    first = F32(ring.first_box())
+    (start, onward) = heading_from(world, ring, first)
+    bar = onward.perpendicular() * (0.75 * size)
+    add_mark(edit marks, [start + bar, start - bar], size)
+    for boxes in [1, 2] {
+      (at, ahead) = heading_from(world, ring, first + F32(boxes) * size)
+      (tip, back, aside) = (ahead * 0.25, ahead * -0.2, ahead.perpendicular() * 0.52)
+      add_mark(
+        edit marks,
+        [back + aside, tip, back - aside].map(offset => at + offset * size),
+        size,
+      )
+    }
+  }
+
+  marks
+}
+
+fn add_mark(edit marks: List<Stroke>, path: [Vec2], size: F32) {
+  strokes.add_line(edit marks, path, 0.09 * size, palette.start_mark.opaque())
+}
+
+// A point on a ring, and the way that the track runs on from it.
+fn heading_from(world: World, ring: Ring, along: F32) -> (Vec2, Vec2) {
+  at = world.point(ring, along)
+  (at, (world.point(ring, along + 0.05) - at).normalize_or_zero())
 }
 
 // The ring that an edit would have overfilled glows red for a moment.

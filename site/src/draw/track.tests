@@ -26,3 +26,21 @@ test "the glow of a refusal fades away" {
   world.animate(1)
   expect alarm_of(world).is_empty()
 }
+
+test "each ring has one bar, just before its first box, and arrows that point its way" {
+  var world = World(each(Scene.junction, Scene.quilt, Scene.own([3]), Scene.own([12, 13, 40])))
+  if each(false, true) { world.fit_to(shading.vec2(390, 844)) }
+  marks = start_marks_of(world, 20)
+  expect marks.size == 5 * world.yard.rings.size
+  for number, ring in world.yard.rings {
+    (bar, arm, first) = (marks[5 * number], marks[5 * number + 1], ring.lowest_place())
+    expect is_near(bar.from.mix(bar.to, 0.5), world.layout.point(first, 0, world.throws))
+    expect (arm.to - world.middle_of(first + 1)).length()
+      < (arm.to - world.middle_of(first)).length()
+  }
+}
+
+test "on the largest wheel, the marks are still some pixels across" {
+  bar = start_marks_of(World(:own([600])), 1.5)[0]
+  expect (bar.to - bar.from).length() * 1.5 > 10
+}
