@@ -1,7 +1,8 @@
 import random
 import ./draw/carriers
 import ./draw/trains
-import ./scenes { Scene }
+import ./layout { knob_radius }
+import ./scenes { Scene, random_wheels }
 
 test "the brush finds the box under the pointer, and nothing away from the track" {
   world = World(:junction)
@@ -94,5 +95,22 @@ test "every bead's landing is the box where it's drawn as the lap ends" (scene: 
   world.run(F32(laps % 16) + 0.9999)
   for bead in trains.beads_of(world) + carriers.beads_of(world) {
     expect box_near(world, bead.at, 0.1) == bead.landing
+  }
+}
+
+test "each box of a person's own wheels can be pressed, clear of every knob's button" (seed: u32) {
+  set_time_limit(2m)
+  var dice = random.new(seed)
+  var world = World(random_wheels(edit dice))
+  for number in 0..world.layout.switches.size {
+    if dice.chance(0.6) { world.make(:throw(number)) }
+  }
+
+  world.animate(1)
+  for place in 0..world.layout.box_count() {
+    middle = world.middle_of(place)
+    to_knob = world.layout.switches.map(switch => (switch.knob() - middle).length()).min() else 99
+    expect to_knob > knob_radius * 1.5
+    if to_knob < 4 or place < 3 { expect box_near(world, middle, 1.1) == place }
   }
 }

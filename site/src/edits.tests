@@ -17,6 +17,14 @@ test "scattering is never refused, and gives every ring some runs" {
   }
 }
 
+test "the same goes for a person's own wheels" (seed: u32) {
+  var dice = random.new(seed)
+  scene = scenes.random_wheels(edit dice)
+  var yard = scene.yard()
+  apply(edit yard, scene.layout(), :scatter(seed))
+  expect yard.rings.all(ring => 0 < 3 * balls_in(ring.cells) <= ring.cells.size)
+}
+
 test "a scattering that empties the tray part of the way through changes nothing" {
   var yard = Yard([400, 400])
   yard.paint(yard.spot_of(799), true)

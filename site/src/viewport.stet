@@ -8,15 +8,25 @@ import ./layout { Layout }
 const least_zoom = 0.5
 const most_zoom = 8.0
 
+// A track too large for that zooms on, until a box is this many pixels long.
+const least_closest_box = 24.0
+
 pub var camera = Camera {}
 
 // How the person has moved and zoomed the view, after it was fitted to the stage.
 var placement = Placement {}
 
+// A box's length in pixels, before any zoom.
+var fitted_scale = least_closest_box
+
 pub live is_moved = @placement != Placement {}
 
 pub fn follow(motion: Motion) {
-  @placement.follow(motion, min_scale: least_zoom, max_scale: most_zoom)
+  @placement.follow(
+    motion,
+    min_scale: least_zoom,
+    max_scale: max(most_zoom, least_closest_box / @fitted_scale),
+  )
 }
 
 // The arrows move the view, and + and - zoom it.
@@ -39,6 +49,7 @@ pub fn stage() -> (Vec2, Vec2) {
 pub fn fit(layout: Layout) {
   (top_left, size) = stage()
   fitted = Camera.fitting(layout, top_left, size)
+  @fitted_scale = F64(fitted.scale)
   (shift, zoom) = (vec2(F32(@placement.x), F32(@placement.y)), F32(@placement.scale))
   moved = Camera { origin: shift + fitted.origin * zoom, scale: fitted.scale * zoom }
   if moved != @camera { @camera = moved }

@@ -1,5 +1,8 @@
 import test_tabs { BrowserTab, css, wait }
+import ./layout { knob_radius }
 import ./looking { color_at, draw_frame, length_shown, open_scene }
+import ./notation { zeros }
+import ./typing { load_text, text_shown }
 import ./world { World }
 
 with test_tabs
@@ -53,4 +56,29 @@ test "on a phone the layout stands on end, and the controls fit" {
   expect tab.bounding_box(css(".toolbar")).height < 100.0
   tab.resize(800, 390)
   expect tab.bounding_box(css(".toolbar")).height < 50.0
+}
+
+test "on a small phone, the largest row zooms until the boxes beside its knob can be pressed" {
+  set_time_limit(5m)
+  tab = open_scene(:overtaking)
+  tab.resize(568, 320)
+  load_text(tab, "{zeros(12)} / {zeros(588)}")
+  for _ in 0..30 { tab.scroll_by("Switch 1", 0.0, -300.0) }
+  wait(50ms)
+  knob = tab.bounding_box("Switch 1")
+  expect (knob.width - least_closest_box * F64(knob_radius) * 3.0).abs() < 1.0
+
+  world = World(:own([12, 588]))
+  for place in [2, 12 + 294 + 2] {
+    offset = (world.middle_of(place) - world.layout.switches[0].knob()) * F32(least_closest_box)
+    tab.point_at(
+      css("main"),
+      knob.x + knob.width / 2.0 + F64(offset.x),
+      knob.y + knob.height / 2.0 + F64(offset.y),
+    )
+    tab.pointer_down()
+    tab.pointer_up()
+  }
+
+  expect text_shown(tab).ends_with("none / lap: 0 / 001{zeros(9)} / {zeros(296)}1{zeros(291)}")
 }
