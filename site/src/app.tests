@@ -45,6 +45,9 @@ test "each ball has the color of its run's length, and glides to its next box" {
     seen = color_at(tab, start.layout, start.point(ring, F32(at) + 0.5))
     if ring.runs.first_where(run => run.has(at)) is some(run) {
       expect length_shown(seen) == run.size
+    } else if at == 0 {
+      // The first box is marked in white.
+      expect min(seen.r, min(seen.g, seen.b)) > 200
     } else if not ring.runs.any(
       run => (at - run[0]).floor_mod(60) < (run[run.size - 1] - run[0]).floor_mod(60)
     ) {

@@ -18,7 +18,7 @@ pub view Help() {
       "The spirals are the past. They spread from the track, inward and outward, and a zigzag shows where a run was knocked back as a longer one passed through it."
     </p>
     <p>
-      "A white bar comes just before each ring's first box, and the arrows after it point the way."
+      "Each ring's first box has a white dot, just past a bar, and the arrows after it point the way."
     </p>
     <h3>"Things to try"</h3>
     <ul>

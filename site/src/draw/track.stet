@@ -36,8 +36,9 @@ pub fn strokes_of(world: World, focus: Focus) -> List<Stroke> {
   rails + bed + boxes
 }
 
-// A bar crosses the track just before each ring's first box, and two arrows after it point the way.
-// `scale` is a box's length in pixels, since on a large wheel they're enlarged to stay in sight.
+// Each ring's first box has a white dot, with a bar just before it and two arrows that point the
+// way. `scale` is a box's length in pixels, since on a large wheel they're enlarged to stay in
+// sight.
 pub fn start_marks_of(world: World, scale: F32) -> List<Stroke> {
   var marks = List<Stroke>()
   for ring in world.yard.rings {
@@ -45,7 +46,7 @@ pub fn start_marks_of(world: World, scale: F32) -> List<Stroke> {
     size = max(min(least_mark_pixels / scale, room), 1)
     first = F32(ring.first_box())
     (start, onward) = heading_from(world, ring, first)
-    bar = onward.perpendicular() * (0.75 * size)
+    bar = onward.perpendicular() * (0.52 * size)
     add_mark(edit marks, [start + bar, start - bar], size)
     for boxes in [1, 2] {
       (at, ahead) = heading_from(world, ring, first + F32(boxes) * size)
@@ -56,6 +57,8 @@ pub fn start_marks_of(world: World, scale: F32) -> List<Stroke> {
         size,
       )
     }
+
+    marks.push(dot(world.point(ring, first + 0.5), 0.15 * size, palette.start_mark.opaque()))
   }
 
   marks

@@ -27,13 +27,14 @@ test "the glow of a refusal fades away" {
   expect alarm_of(world).is_empty()
 }
 
-test "each ring has one bar, just before its first box, and arrows that point its way" {
+test "each ring has a dot in its first box, a bar just before it, and arrows that point its way" {
   var world = World(each(Scene.junction, Scene.quilt, Scene.own([3]), Scene.own([12, 13, 40])))
   if each(false, true) { world.fit_to(shading.vec2(390, 844)) }
   marks = start_marks_of(world, 20)
-  expect marks.size == 5 * world.yard.rings.size
+  expect marks.size == 6 * world.yard.rings.size
   for number, ring in world.yard.rings {
-    (bar, arm, first) = (marks[5 * number], marks[5 * number + 1], ring.lowest_place())
+    (bar, arm, first) = (marks[6 * number], marks[6 * number + 1], ring.lowest_place())
+    expect is_near(marks[6 * number + 5].from, world.middle_of(first))
     expect is_near(bar.from.mix(bar.to, 0.5), world.layout.point(first, 0, world.throws))
     expect (arm.to - world.middle_of(first + 1)).length()
       < (arm.to - world.middle_of(first)).length()
@@ -42,5 +43,5 @@ test "each ring has one bar, just before its first box, and arrows that point it
 
 test "on the largest wheel, the marks are still some pixels across" {
   bar = start_marks_of(World(:own([600])), 1.5)[0]
-  expect (bar.to - bar.from).length() * 1.5 > 10
+  expect (bar.to - bar.from).length() * 1.5 > 8
 }
