@@ -5,7 +5,8 @@ import ./edits { Edit }
 import ./looking { balls_shown, drag_over, open_page, point_at_box, summary }
 import ./reloading { reload }
 import ./scenes { Scene }
-import ./world { World }
+import ./typing { enter, load_text }
+import ./world { Snapshot, World }
 
 data Sight { scene: Scene, world: World }
 
@@ -14,7 +15,7 @@ data Model { now: Sight, steps: List<Step> = [], done: Int = 0 }
 data Step { before: Sight, undone_from: Sight? = none }
 
 fn Model.go_to(edit self, take next: Sight) {
-  if next.scene == @now.scene and next.world.yard == @now.world.yard { return }
+  if next.world.snapshot() == @now.world.snapshot() { return }
   @steps.truncate(@done)
   @steps.push(Step { before: @now })
   @done += 1
@@ -60,7 +61,7 @@ fn wander(tab: BrowserTab, edit model: Model, edit dice: Rng) {
   world = copy model.now.world
   (first, has_ball) = (dice.between(5, 50), dice.chance(0.6))
   tab.press(if has_ball { "b" } else { "e" })
-  match dice.below(15) {
+  match dice.below(18) {
     0 | 1 => {
       drag_over(tab, world, first, first + 5)
       model.make(List.filled_by(6, k => Edit.paint(first + k, has_ball)))
@@ -97,6 +98,22 @@ fn wander(tab: BrowserTab, edit model: Model, edit dice: Rng) {
       tab.type("Speed", "16")
       model = Model { now: model.now }
     }
+    12 => {
+      load_text(tab, "lap: {first} / {"0".repeat(first)}11{".".repeat(62 - first)}")
+      var loaded = World(:own([64]))
+      for place in [first, first + 1] { loaded.make(:paint(place, true)) }
+      loaded.restore(Snapshot { ..loaded.snapshot(), laps: first })
+      model.go_to(Sight { scene: loaded.scene, world: loaded })
+    }
+    // Neither a refusal nor the world's own text changes anything.
+    13 => {
+      tab.press("t")
+      written = tab.value("Track")
+      for text in ["{written}1", written] {
+        enter(tab, text)
+        tab.click("Load")
+      }
+    }
     else => {
       tab.press("y")
       model.redo()
@@ -106,7 +123,7 @@ fn wander(tab: BrowserTab, edit model: Model, edit dice: Rng) {
   wait(50ms)
 }
 
-test "whatever is done, undone, redone or reloaded, the page shows what the person had"
+test "whatever is done, loaded, undone, redone or reloaded, the page shows what the person had"
     with test_tabs {
   set_time_limit(20m)
   tab = open_page()
