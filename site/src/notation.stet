@@ -1,6 +1,6 @@
 // A world as text: three headings, and then a line of 0s and 1s for each ring.
 import unicode
-import ./rules/ring { Cell, boxes_in }
+import ./rules/ring { Cell, balls_in, boxes_in, can_be_ring }
 import ./rules/carrier { count_balls, is_under_half }
 import ./rules/yard { Yard, supply }
 import ./scenes { Scene, Sizes, fewest_boxes, most_boxes, most_wheels }
@@ -22,7 +22,6 @@ data Entry { line: Int, words: List<Text> }
 // A ring's line.
 data Row { line: Int, boxes: List<Bool> }
 
-// Two worlds have the same text just when they have the same layout, switches, balls and lap.
 pub fn write(snapshot: Snapshot) -> Text {
   (scene, yard) = (snapshot.scene, snapshot.yard)
   layout = if scene is :own(sizes) { spaced(sizes) } else { "{scene.title()}" }
@@ -35,6 +34,8 @@ pub fn write(snapshot: Snapshot) -> Text {
 fn spaced(numbers: [Int]) -> Text { numbers.map(number => "{number}").join(" ") }
 
 fn digits_of(boxes: [Bool]) -> Text {
+  claim boxes_written(result) == boxes
+
   var digits = ""
   for has_ball in boxes {
     digits.push(if has_ball { '1' } else { '0' })
@@ -44,6 +45,13 @@ fn digits_of(boxes: [Bool]) -> Text {
 }
 
 pub fn parse(text: Str) -> Snapshot {
+  // Each line is a ring, box for box. The yard's own claims then account for every ball.
+  claim if succeeds {
+    result.yard.rings.map(ring => boxes_in(ring.cells)) == rings_written(text.lines())
+  }
+
+  claim if succeeds { 0 <= result.laps <= 1_000_000_000_000 }
+
   (entries, rows) = split_up(text)
   if rows.is_empty() {
     fail Problem { reason: "There's no ring. Write a line of 0s and 1s for each one." }
@@ -61,17 +69,34 @@ pub fn parse(text: Str) -> Snapshot {
   Snapshot { scene, yard: fill(switches.empty_yard(layout, thrown).in_order(), rows), laps }
 }
 
+// The boxes of each line that has any, and isn't a heading.
+spec fn rings_written(lines: [Str]) -> [[Bool]] {
+  lines
+    .filter(line => not line.has(':') and not boxes_written(line).is_empty())
+    .map(line => boxes_written(line))
+}
+
+spec fn boxes_written(line: Str) -> [Bool] {
+  line.bytes.filter(c => c == '0' or c == '1' or c == '.').map(c => c == '1')
+}
+
 fn split_up(text: Str) -> (Map<Heading, Entry>, List<Row>) {
+  claim if succeeds {
+    result.1.map(row => row.boxes) == rings_written(text.lines())
+  }
+
   var entries = Map<Heading, Entry>(), rows = List<Row>()
   for index, written in text.lines() {
-    (line, plain) = (index + 1, with_plain_spaces(written))
-    if plain.is_blank() { continue }
-    (name, some(rest)) = plain.cut(':') else {
-      rows.push(Row { line, boxes: boxes_of(plain, line) })
+    invariant rows.map(row => row.boxes) == rings_written(text.lines()[..index])
+
+    line = index + 1
+    (name, some(rest)) = written.cut(':') else {
+      boxes = boxes_of(written, line)
+      if not boxes.is_empty() { rows.push(Row { line, boxes }) }
       continue
     }
 
-    heading = Heading.from_name(name.trim().lower_ascii())
+    heading = Heading.from_name(words_in(name).join(" "))
       else fail Problem { line, reason: "The only headings are layout, thrown and lap." }
     if entries.has(heading) {
       fail Problem { line, reason: "The heading \"{heading.name}\" is given twice." }
@@ -81,34 +106,39 @@ fn split_up(text: Str) -> (Map<Heading, Entry>, List<Row>) {
       fail Problem { line, reason: "Headings come before the rings." }
     }
 
-    entries[heading] = Entry { line, words: rest.words().list().map(word => word.lower_ascii()) }
+    entries[heading] = Entry { line, words: words_in(rest) }
   }
 
   (entries, rows)
 }
 
 // A pattern that's copied from a book may be set with thin spaces, or ones that don't break.
-fn with_plain_spaces(written: Str) -> Text {
+fn is_space(c: Char) -> Bool { unicode.trim("{c}").is_empty() }
+
+fn words_in(written: Str) -> List<Text> {
   var plain = ""
   for c in written.chars {
-    plain.push_char(if unicode.trim("{c}").is_empty() { ' ' } else { c })
+    plain.push_char(if is_space(c) { ' ' } else { c.lower_ascii() })
   }
 
-  plain
+  plain.words().list().map(word => copy word)
 }
 
 fn boxes_of(written: Str, line: Int) -> List<Bool> {
-  var boxes = List<Bool>()
+  claim if succeeds { result == boxes_written(written) }
+
   for c in written.chars {
-    match c {
-      '1' => boxes.push(true)
-      '0' | '.' => boxes.push(false)
-      ' ' => {}
-      else => fail Problem {
+    if c is not '1' | '0' | '.' and not is_space(c) {
+      fail Problem {
         line,
         reason: "\"{c}\" isn't a box. Write 1 for a ball, and 0 or a dot for an empty box.",
       }
     }
+  }
+
+  var boxes = List<Bool>()
+  for c in written.bytes {
+    if c is '1' | '0' | '.' { boxes.push(c == '1') }
   }
 
   boxes
@@ -188,6 +218,13 @@ fn number_in(word: Str, least: Int, most: Int) -> Int? {
 
 // Puts each row's balls on its ring of the track.
 fn fill(track: [List<Cell>], rows: [Row]) -> Yard {
+  claim succeeds == can_fill(track, rows)
+  claim if succeeds {
+    result.rings.map(ring => boxes_in(ring.cells)) == rows.map(row => row.boxes)
+  }
+
+  claim if succeeds { has_places(result.rings.map(ring => ring.cells), track) }
+
   if rows.size != track.size {
     fail Problem {
       line: rows.get(track.size)?.line,
@@ -197,6 +234,12 @@ fn fill(track: [List<Cell>], rows: [Row]) -> Yard {
 
   var rings = List<List<Cell>>()
   for number, row in rows {
+    invariant rings.map(filled => boxes_in(filled)) == rows[..number].map(done => done.boxes)
+    invariant has_places(rings, track[..number])
+    invariant every filled in rings { can_be_ring(filled) }
+    invariant rings.sum(filled => balls_in(filled))
+      == rows[..number].sum(done => count_balls(done.boxes))
+
     (line, boxes, cells) = (row.line, row.boxes, track[number])
     if boxes.size != cells.size {
       fail Problem {
@@ -224,4 +267,38 @@ fn fill(track: [List<Cell>], rows: [Row]) -> Yard {
   }
 
   Yard.of(rings)
+}
+
+spec fn can_fill(track: [List<Cell>], rows: [Row]) -> Bool {
+  rows.size == track.size
+    and (every number, row in rows {
+      row.boxes.size == track[number].size and 2 * count_balls(row.boxes) < row.boxes.size
+    })
+    and rows.sum(row => count_balls(row.boxes)) <= 200
+}
+
+spec fn has_places(rings: [List<Cell>], track: [List<Cell>]) -> Bool {
+  rings.size == track.size and every number, cells in rings {
+    cells.size == track[number].size
+      and every at, cell in cells { cell.place == track[number][at].place }
+  }
+}
+
+// The lines that are written for a yard are never refused on its own track, and put each ball back
+// in its box.
+pub proof fn lines_load_back(yard: Yard, track: [List<Cell>], rows: [Row]) {
+  require has_places(yard.in_order(), track)
+  require rows.map(row => row.boxes) == yard.in_order().map(cells => boxes_in(cells))
+  claim can_fill(track, rows)
+  claim if fill(track, rows) returns loaded {
+    loaded.rings.map(ring => ring.cells) == yard.in_order()
+  }
+
+  rings = yard.in_order()
+  prove every number, row in rows { row.boxes == boxes_in(rings[number]) }
+  prove rows.map(row => count_balls(row.boxes)) == rings.map(cells => balls_in(cells))
+  if fill(track, rows) returns loaded {
+    prove every number, ring in loaded.rings { boxes_in(ring.cells) == boxes_in(rings[number]) }
+    prove every number, ring in loaded.rings { ring.cells == rings[number] }
+  }
 }

@@ -122,14 +122,46 @@ pub fn come_to_rest() {
 }
 
 pub fn load(text: Str) {
+  claim fails == (notation.parse(text) fails)
+  claim if fails {
+    identical(@world, old @world) and identical(@steps, old @steps)
+  }
+
+  claim if fails { @playback == old @playback and @requests == old @requests }
+  claim if notation.parse(text) returns wanted { shows_afresh(@world, @playback, wanted) }
+
   loaded = notation.parse(text)
   come_to_rest()
+  change_to(loaded)
+}
 
-  // The same world may have its rings in another order, and that's no change.
-  is_same = notation.write(loaded) == notation.write(@snapshot)
+fn change_to(wanted: Snapshot) {
+  proved require wanted.laps <= most_laps
+  claim shows_afresh(@world, @playback, wanted)
+  claim has_noted(@steps, old @steps, old @world, @world)
+  claim if shows(old @world, wanted) { identical(@steps, old @steps) }
+
+  // The same world may list its rings in another order, and that's no change.
   before = @world.snapshot()
-  go_to(if is_same { before } else { loaded })
+  is_same = before.scene == wanted.scene
+    and min(before.laps, most_laps) == wanted.laps
+    and before.yard.in_order() == wanted.yard.in_order()
+  go_to(if is_same { before } else { wanted })
   @steps.record(before, @world.snapshot())
+}
+
+spec fn shows(world: World, snapshot: Snapshot) -> Bool {
+  world.scene == snapshot.scene
+    and min(world.laps, most_laps) == snapshot.laps
+    and world.yard.in_order() == snapshot.yard.in_order()
+}
+
+// It's paused there, and the bands have no past.
+spec fn shows_afresh(world: World, playback: Playback, snapshot: Snapshot) -> Bool {
+  shows(world, snapshot)
+    and world.phase == 0
+    and playback == :stopping(world.laps)
+    and world.history.laps.size == 1
 }
 
 // Returns whether there was a step to undo. An edit that's still waiting is made first, so that

@@ -49,8 +49,18 @@ pub fn Ring.lowest_place(self) -> Int {
 
 // The position of the box that has the lowest place.
 pub fn Ring.first_box(self) -> Size {
+  claim result < @cells.size and every cell in @cells { @cells[result].place <= cell.place }
+
   lowest = @lowest_place()
   @cells.find_where(cell => cell.place == lowest) else panic("some box has the lowest place")
+}
+
+pub fn Ring.from_first_box(self) -> List<Cell> {
+  claim result == opened_at(@cells, @first_box())
+  claim result.size == @cells.size and balls_in(result) == balls_in(@cells)
+
+  first = @first_box()
+  @cells[first..] + @cells[..first]
 }
 
 // How many balls the carrier has on board as it comes to a box.

@@ -29,7 +29,9 @@ pub fn Yard.new(sizes: [Int]) -> Yard {
 
 // Rings of these cells, whose balls come from a full tray.
 pub fn Yard.of(rings: [List<Cell>]) -> Yard {
-  require rings.all(cells => can_be_ring(cells)), rings.sum(cells => balls_in(cells)) <= supply
+  proved require every cells in rings { can_be_ring(cells) }
+  proved require rings.sum(cells => balls_in(cells)) <= supply
+  claim result.rings.map(ring => ring.cells) == rings
 
   Yard {
     rings: rings.map(cells => Ring(cells)),
@@ -40,9 +42,12 @@ pub fn Yard.of(rings: [List<Cell>]) -> Yard {
 // Each ring's cells from its first box on, with the rings in the order of those boxes. Unlike
 // `rings`, it doesn't depend on which splices were made on the way here.
 pub fn Yard.in_order(self) -> List<List<Cell>> {
-  @rings
-    .map(ring => ring.cells[ring.first_box()..] + ring.cells[..ring.first_box()])
-    .sorted_by(cells => cells[0].place)
+  claim is_permutation(result, @rings.map(ring => ring.from_first_box()))
+  claim every k in 1..result.size { result[k - 1][0].place <= result[k][0].place }
+  claim every cells in result { can_be_ring(cells) }
+  claim result.sum(cells => balls_in(cells)) == supply - @tray
+
+  @rings.map(ring => ring.from_first_box()).sorted_by(cells => cells[0].place)
 }
 
 pub fn Yard.has(self, spot: Spot) -> Bool {
