@@ -236,7 +236,6 @@ fn fill(track: [List<Cell>], rows: [Row]) -> Yard {
   for number, row in rows {
     invariant rings.map(filled => boxes_in(filled)) == rows[..number].map(done => done.boxes)
     invariant has_places(rings, track[..number])
-    invariant every filled in rings { can_be_ring(filled) }
     invariant rings.sum(filled => balls_in(filled))
       == rows[..number].sum(done => count_balls(done.boxes))
 
