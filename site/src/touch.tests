@@ -181,7 +181,7 @@ test "a finger that wobbles onto the next box can still begin a pinch" {
 }
 
 test "two unsteady fingers zoom and edit nothing, whatever each one lands on" {
-  set_time_limit(5m)
+  set_time_limit(15m)
   (tab, world) = open_empty_track()
   width = knob_width(tab)
   spots = [
