@@ -171,6 +171,8 @@ fn Side.transposed(self) -> Side { Side { ..self, wheel: @wheel.transposed() } }
 
 pub fn Layout.box_count(self) -> Int { @wheels.sum(wheel => wheel.size) }
 
+pub fn Layout.first_places(self) -> List<Int> { @wheels.map(wheel => wheel.first_place) }
+
 pub fn Layout.wheel_of(self, place: Int) -> Wheel {
   @wheels.first_where(wheel => wheel.has(place)) else panic("there's no box at place {place}")
 }

@@ -228,6 +228,64 @@ spec fn is_joined(now: [Ring], before: [Ring], a: Spot, b: Spot) -> Bool {
     }
 }
 
+// Gives each wheel a ring of its own. `firsts` has the wheels' first places. It's done at once,
+// since one splice at a time could pass through a ring that's too full, though no wheel is.
+pub fn Yard.part(edit self, firsts: [Int]) {
+  claim fails == old @must_refuse_parting(firsts)
+  claim if fails { identical(self, old self) } else { is_parted(@rings, old @rings, firsts) }
+  claim has_same_cells(@rings, old @rings) and @tray == old @tray
+
+  // A wheel that's already a ring of its own keeps its boxes in their order, and so its runs.
+  claim every ring in old @rings { not stays_on_one_wheel(ring, firsts) or @rings.has(ring) }
+
+  // If they all are, nothing changes, so it isn't a step.
+  claim if old @rings.all(ring => stays_on_one_wheel(ring, firsts)) { identical(self, old self) }
+
+  var rings = @rings.filter(ring => stays_on_one_wheel(ring, firsts))
+  loose =
+    @rings.filter(ring => not stays_on_one_wheel(ring, firsts)).flat_map(ring => ring.cells)
+  for wheel in 0..=firsts.size {
+    cells = loose.filter(cell => wheel_of(cell, firsts) == wheel).sorted_by(cell => cell.place)
+    if cells.is_empty() { continue }
+    if not can_be_ring(cells) { fail Refusal.too_full(cells) }
+    rings.push(Ring(cells))
+  }
+
+  @rings = rings
+}
+
+// Some wheel that's in a joined ring is half full or more.
+pub spec fn Yard.must_refuse_parting(self, firsts: [Int]) -> Bool {
+  any wheel in 0..=firsts.size {
+    cells = joined_cells(@rings, firsts, wheel)
+    not cells.is_empty() and is_half_full(cells)
+  }
+}
+
+// No ball has moved, and no ring leaves its wheel. A new ring has all of its wheel's boxes that
+// were in joined rings, in order.
+pub spec fn is_parted(now: [Ring], before: [Ring], firsts: [Int]) -> Bool {
+  has_same_cells(now, before) and every ring in now {
+    stays_on_one_wheel(ring, firsts) and (before.has(ring) or ring.cells
+      == joined_cells(before, firsts, wheel_of(ring.cells[0], firsts)).sorted_by(cell => cell.place))
+  }
+}
+
+spec fn joined_cells(rings: [Ring], firsts: [Int], wheel: Int) -> [Cell] {
+  rings
+    .filter(ring => not stays_on_one_wheel(ring, firsts))
+    .flat_map(ring => ring.cells)
+    .filter(cell => wheel_of(cell, firsts) == wheel)
+}
+
+// Wheels count from 1.
+fn wheel_of(cell: Cell, firsts: [Int]) -> Int { firsts.count(first => first <= cell.place) }
+
+// That's so of a wheel that has no thrown switch, and of no other ring.
+pub fn stays_on_one_wheel(ring: Ring, firsts: [Int]) -> Bool {
+  ring.cells.all(cell => wheel_of(cell, firsts) == wheel_of(ring.cells[0], firsts))
+}
+
 spec fn is_half_full(cells: [Cell]) -> Bool { 2 * balls_in(cells) >= cells.size }
 
 // No box is added or removed, and each ball is in the box where it was.
