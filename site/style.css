@@ -54,6 +54,7 @@ main > header .hint { color: #ffe2a0; }
 .run { min-width: 19px; padding-inline: 3px; border-radius: 10px; color: #0c0e1c; font-size: 12px; font-weight: 700; line-height: 19px; text-align: center; }
 .run.long { min-width: 26px; color: #fff; box-shadow: inset 0 0 0 1.5px #fff; }
 .tally { margin: 6px 8px 0; font-size: 0.86rem; }
+.straighten { position: absolute; inset: 7px 10px auto auto; min-height: 26px; height: 26px; padding-block: 0; }
 
 .help, .typing { width: min(40rem, 100vw - 2rem); max-width: none; background: #12142b; user-select: text; }
 .help h2, .typing h2 { font-family: var(--font-heading); font-size: 1.5rem; font-weight: 500; color: #fff4dc; outline: none; }
@@ -70,6 +71,7 @@ main > header .hint { color: #ffe2a0; }
   .ledger { max-height: none; padding: 3px; }
   .ledger h2 { display: none; }
   .tally { margin-block: 0 1px; }
+  .straighten { inset: auto 0 0 auto; padding-inline: 14px; border-radius: 11px 0; }
   .ledger ul { display: flex; }
   .ledger li { flex: none; padding-block: 2px; }
   .lengths { flex-wrap: nowrap; min-height: 19px; }

@@ -15,6 +15,7 @@ pub table Command | label: Str                        | keys: Str {
   brush_back      | "Move the brush back"             | "j"
   brush_on        | "Move the brush on"               | "l"
   next_ring       | "Move the brush to the next ring" | "i"
+  straighten      | "Straighten"                      | "u"
   scatter         | "Scatter new runs"                | "r"
   clear           | "Clear the track"                 | "x"
   undo            | "Undo"                            | "z"
@@ -42,6 +43,7 @@ pub fn run(command: Command) {
     :brush_back => keyboard.move_brush(-1)
     :brush_on => keyboard.move_brush(1)
     :next_ring => keyboard.visit_next_ring()
+    :straighten => if session.can_straighten { session.request(:straighten) }
     :scatter => session.request(:scatter(Random.below(1_000_000)))
     :clear => session.request(:clear)
     // A drag that's under way was aimed at the track that has just gone.

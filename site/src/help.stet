@@ -27,6 +27,9 @@ pub view Help() {
         "Pause, and paint two pairs of balls with one box between them. They aren't two runs of two."
       </li>
       <li>"Throw a switch while a run is crossing it, and see what becomes of the pieces."</li>
+      <li>
+        "Let the signaller work for a while. Then Straighten every switch, and see which runs each wheel has."
+      </li>
       <li>"Crowd a small wheel and try to split it off. A ring has to stay under half full."</li>
       <li>"Undo takes back your latest change and the laps since, and Redo returns to them."</li>
       <li>

@@ -1,4 +1,5 @@
 // The list of rings, with the run lengths that were found on each after the latest lap.
+import ./commands { Command }
 import ./focus { Focus }
 import ./layout { Layout }
 import ./palette
@@ -23,6 +24,16 @@ pub view Ledger() {
 
   <aside class="ledger panel" aria-label="Runs found on each ring">
     <h2>"Runs found"</h2>
+    // It's here because a phone's toolbar is full, and another row would take room from the track.
+    <button
+      class="straighten small"
+      disabled={not session.can_straighten}
+      data-tip="Set every switch straight, so that each wheel is a ring"
+      data-tip-keys={Command.straighten.keys}
+      on.click={commands.run(:straighten)}
+    >
+      {Command.straighten.label}
+    </button>
     <ul tabindex="0">
       for entry in @entries { <Row entry={entry}/> }
     </ul>

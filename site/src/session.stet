@@ -9,6 +9,7 @@ import ./notation
 import ./scenes { Scene }
 import ./signaller { Signaller }
 import ./steps { Steps }
+import ./switches
 import ./world { Snapshot, World, most_laps }
 
 // `stopping` holds the count of laps at which the world comes to rest. Carriers can be `frozen` in
@@ -69,6 +70,7 @@ pub live has_signaller = @world.signaller is not none
 pub live laps = min(@world.laps, most_laps)
 
 pub live is_playing = @playback == :playing
+pub live can_straighten = not switches.thrown_in(@yard, @layout).is_empty()
 pub live can_undo = @steps.can_undo()
 pub live can_redo = @steps.can_redo()
 

@@ -230,7 +230,7 @@ test "on a phone the tray's count shows, and Text can be opened, edited and load
   expect tab.is_visible("2 on the track, 198 in the tray")
 }
 
-fn fits_phone(tab: BrowserTab, target: Str) -> Bool {
+pub fn fits_phone(tab: BrowserTab, target: Str) -> Bool {
   box = tab.bounding_box(target)
   box.x >= 0.0 and box.y >= 0.0 and box.x + box.width <= 390.0 and box.y + box.height <= 844.0
 }

@@ -61,7 +61,7 @@ fn wander(tab: BrowserTab, edit model: Model, edit dice: Rng) {
   world = copy model.now.world
   (first, has_ball) = (dice.between(5, 50), dice.chance(0.6))
   tab.press(if has_ball { "b" } else { "e" })
-  match dice.below(18) {
+  match dice.below(20) {
     0 | 1 => {
       drag_over(tab, world, first, first + 5)
       model.make(List.filled_by(6, k => Edit.paint(first + k, has_ball)))
@@ -113,6 +113,10 @@ fn wander(tab: BrowserTab, edit model: Model, edit dice: Rng) {
         enter(tab, text)
         tab.click("Load")
       }
+    }
+    14 | 15 => {
+      tab.press("u")
+      model.make([:straighten])
     }
     else => {
       tab.press("y")

@@ -242,8 +242,7 @@ pub fn Yard.part(edit self, firsts: [Int]) {
   claim if old @rings.all(ring => stays_on_one_wheel(ring, firsts)) { identical(self, old self) }
 
   var rings = @rings.filter(ring => stays_on_one_wheel(ring, firsts))
-  loose =
-    @rings.filter(ring => not stays_on_one_wheel(ring, firsts)).flat_map(ring => ring.cells)
+  loose = @rings.filter(ring => not stays_on_one_wheel(ring, firsts)).flat_map(ring => ring.cells)
   for wheel in 0..=firsts.size {
     cells = loose.filter(cell => wheel_of(cell, firsts) == wheel).sorted_by(cell => cell.place)
     if cells.is_empty() { continue }
@@ -266,8 +265,10 @@ pub spec fn Yard.must_refuse_parting(self, firsts: [Int]) -> Bool {
 // were in joined rings, in order.
 pub spec fn is_parted(now: [Ring], before: [Ring], firsts: [Int]) -> Bool {
   has_same_cells(now, before) and every ring in now {
-    stays_on_one_wheel(ring, firsts) and (before.has(ring) or ring.cells
-      == joined_cells(before, firsts, wheel_of(ring.cells[0], firsts)).sorted_by(cell => cell.place))
+    stays_on_one_wheel(ring, firsts)
+      and (before.has(ring)
+        or ring.cells == joined_cells(before, firsts, wheel_of(ring.cells[0], firsts))
+          .sorted_by(cell => cell.place))
   }
 }
 
