@@ -60,8 +60,18 @@ main > header .hint { color: #ffe2a0; }
 .help h2, .typing h2 { font-family: var(--font-heading); font-size: 1.5rem; font-weight: 500; color: #fff4dc; outline: none; }
 .help p { color: inherit; }
 .help .shortcuts { columns: 2; column-gap: 2rem; }
-.typing textarea { width: 100%; min-height: 8rem; max-height: 40vh; font-family: ui-monospace, monospace; word-break: break-all; }
 .typing .alert { overflow-wrap: anywhere; }
+
+/* The field and the copy of its lines need the same font, width and wrapping. */
+.numbered { --gutter: 4ch; display: grid; grid-template: 1fr / minmax(0, 1fr); min-height: 8rem; max-height: 40vh; overflow: hidden auto; resize: vertical; border: 1px solid #ffffff38; border-radius: 6px; background: #0c0e20; font-family: ui-monospace, monospace; line-height: 1.4; }
+.numbered:focus-within { outline: 2px solid #f0c674; outline-offset: -1px; }
+.numbered > * { grid-area: 1 / 1; margin: 0; padding: 6px 8px 6px var(--gutter); font: inherit; white-space: pre-wrap; word-break: break-all; overflow-wrap: break-word; }
+.numbered textarea { position: relative; width: 100%; height: auto; min-height: 0; max-height: none; overflow: hidden; resize: none; border: none; outline: none; box-shadow: none; background: none; }
+.lines { user-select: none; }
+.lines div { position: relative; min-height: 1lh; margin-inline: calc(-1 * var(--gutter)) -8px; padding-inline: var(--gutter) 8px; }
+.lines div:nth-child(even) { background: #ffffff14; }
+.lines b { position: absolute; right: calc(100% - var(--gutter) + 1ch); color: #f0c674; font-weight: 400; white-space: nowrap; }
+.lines span { visibility: hidden; }
 
 .toasts { --toasts-inset: auto 18px 76px auto; }
 

@@ -73,16 +73,7 @@ pub view TextDialog() {
     <p class="muted">
       "Each ring has a line, with 1 for a ball and 0 for an empty box. Write those lines alone to make wheels of your own."
     </p>
-    <textarea
-      aria-label="Track"
-      autofocus
-      autocapitalize="off"
-      autocomplete="off"
-      autocorrect="off"
-      spellcheck="false"
-      value={edit @text}
-      on.input={@message = none}
-    ></textarea>
+    <NumberedField/>
     if @message is some(:refused(why)) { <p class="alert danger" role="alert">{why}</p> }
     <p class="muted" role="status">
       if @message is some(:done(what)) { {what} }
@@ -94,4 +85,26 @@ pub view TextDialog() {
       <button class="primary" on.click={load()}>"Load"</button>
     </footer>
   </Dialog>
+}
+
+// The field lies over an unseen copy of its lines, which wrap as its own do. So each number stays
+// beside the row where its line begins, and the two scroll as one.
+view NumberedField() {
+  <div class="numbered">
+    <div class="lines" aria-hidden="true">
+      for index, line in @text.split('\n').list() key index {
+        <div><b>{index + 1}</b><span>{line}</span></div>
+      }
+    </div>
+    <textarea
+      aria-label="Track"
+      autofocus
+      autocapitalize="off"
+      autocomplete="off"
+      autocorrect="off"
+      spellcheck="false"
+      value={edit @text}
+      on.input={@message = none}
+    ></textarea>
+  </div>
 }

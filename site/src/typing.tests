@@ -234,3 +234,57 @@ pub fn fits_phone(tab: BrowserTab, target: Str) -> Bool {
   box = tab.bounding_box(target)
   box.x >= 0.0 and box.y >= 0.0 and box.x + box.width <= 390.0 and box.y + box.height <= 844.0
 }
+
+// Presses the field just beside a line's number, and types there.
+fn type_beside(tab: BrowserTab, number: Int, key: Str) {
+  field = tab.bounding_box(css(".numbered"))
+  label = tab.bounding_box(css(".lines b", text: "{number}"))
+  middle = label.y + label.height / 2.0 - field.y
+  expect 0.0 < middle < field.height
+  tab.point_at(css(".numbered"), label.x + label.width + 2.0 - field.x, middle)
+  tab.pointer_down()
+  tab.pointer_up()
+  tab.press(key)
+}
+
+test "on a phone each line's number is beside its start, after scrolling or typing too" {
+  set_time_limit(5m)
+  tab = open_scene(:junction)
+  tab.resize(390, 844)
+  tab.click("Text")
+  written = tab.value("Track")
+  expect written == notation.write(World(:junction).snapshot())
+  expect tab.texts(css(".lines b")) == ["1", "2", "3", "4", "5", "6", "7", "8"]
+  expect fits_phone(tab, css(".numbered")) and not tab.overflows_horizontally(css(".numbered"))
+  tab.click("Copy text")
+  expect tab.copied() == written
+
+  for number in 1..=8 { type_beside(tab, number, "x") }
+  marked = written.lines().map(line => "x{line}").join("\n")
+  expect tab.value("Track") == marked
+
+  for key in ["ctrl+end", "enter", "1"] { tab.press(key) }
+  type_beside(tab, 9, "0")
+  expect tab.value("Track") == "{marked}\n01"
+
+  scrolled = tab.bounding_box(css(".lines b", text: "4")).y
+  tab.finger_down(css(".numbered"), 150.0, 50.0)
+  tab.finger_move(css(".numbered"), 150.0, 250.0)
+  tab.finger_up()
+  expect tab.bounding_box(css(".lines b", text: "4")).y > scrolled + 20.0
+  type_beside(tab, 4, "y")
+  expect tab.value("Track").lines()[3].starts_with("yx0")
+}
+
+test "a message's line has that number in the field, after blank lines, dots and spaces" {
+  set_time_limit(5m)
+  tab = open_one_ring()
+  tab.click("Text")
+  above = "lap: 2 /  / {".".repeat(130)} / {"1... .. ".repeat(20)} / "
+  enter(tab, "{above} / 0000 / ")
+  expect tab.count(css(".lines b")) == 7
+  type_beside(tab, 6, "x")
+  tab.click("Load")
+  expect tab.value("Track") == lines("{above} / x0000 / ")
+  expect tab.has_text(css(".typing .alert"), "Line 6: \"x\" isn't a box.")
+}
