@@ -241,42 +241,93 @@ pub fn Yard.part(edit self, firsts: [Int]) {
   // If they all are, nothing changes, so it isn't a step.
   claim if old @rings.all(ring => stays_on_one_wheel(ring, firsts)) { identical(self, old self) }
 
-  var rings = @rings.filter(ring => stays_on_one_wheel(ring, firsts))
   loose = @rings.filter(ring => not stays_on_one_wheel(ring, firsts)).flat_map(ring => ring.cells)
-  for wheel in 0..=firsts.size {
+  prove loose == joined_cells(@rings, firsts)
+  proof are_apart_or_joined(@rings, firsts)
+  @rings = @rings.filter(ring => stays_on_one_wheel(ring, firsts)) + wheels_from(loose, firsts)
+}
+
+// A ring for each wheel that has any of these cells.
+fn wheels_from(loose: [Cell], firsts: [Int]) -> List<Ring> {
+  claim fails == has_crowded_wheel(loose, firsts)
+  claim if succeeds and loose.is_empty() { result.is_empty() }
+  claim if succeeds {
+    every ring in result {
+      stays_on_one_wheel(ring, firsts) and is_wheel_from(ring, loose, firsts)
+    }
+  }
+
+  claim if succeeds { result.sum(ring => balls_in(ring.cells)) == balls_in(loose) }
+  claim if succeeds {
+    every cell: Cell {
+      result.sum(ring => copies_in(cell, ring.cells)) == copies_in(cell, loose)
+    }
+  }
+
+  var rings = List<Ring>()
+  for wheel in 0..firsts.size + 1 {
+    invariant if loose.is_empty() { rings.is_empty() }
+    invariant every ring in rings { stays_on_one_wheel(ring, firsts) }
+    invariant every ring in rings { is_wheel_from(ring, loose, firsts) }
+    invariant every done in 0..wheel { not is_crowded(on_wheel(done, loose, firsts)) }
+    invariant rings.sum(ring => balls_in(ring.cells))
+      == loose.count(cell => cell.has_ball and wheel_of(cell, firsts) < wheel)
+    invariant every cell: Cell {
+      rings.sum(ring => copies_in(cell, ring.cells))
+        == if wheel_of(cell, firsts) < wheel { copies_in(cell, loose) } else { 0 }
+    }
+
     cells = loose.filter(cell => wheel_of(cell, firsts) == wheel).sorted_by(cell => cell.place)
+    prove every cell: Cell {
+      copies_in(cell, cells)
+        == if wheel_of(cell, firsts) == wheel { copies_in(cell, loose) } else { 0 }
+    }
+
+    prove balls_in(cells) == loose.count(cell => cell.has_ball and wheel_of(cell, firsts) == wheel)
+    prove loose.count(cell => cell.has_ball and wheel_of(cell, firsts) < wheel + 1)
+      == loose.count(cell => cell.has_ball and wheel_of(cell, firsts) < wheel) + balls_in(cells)
+    prove is_crowded(on_wheel(wheel, loose, firsts)) == is_crowded(cells)
     if cells.is_empty() { continue }
     if not can_be_ring(cells) { fail Refusal.too_full(cells) }
     rings.push(Ring(cells))
   }
 
-  @rings = rings
+  rings
 }
 
 // Some wheel that's in a joined ring is half full or more.
 pub spec fn Yard.must_refuse_parting(self, firsts: [Int]) -> Bool {
-  any wheel in 0..=firsts.size {
-    cells = joined_cells(@rings, firsts, wheel)
-    not cells.is_empty() and is_half_full(cells)
-  }
+  has_crowded_wheel(joined_cells(@rings, firsts), firsts)
 }
 
-// No ball has moved, and no ring leaves its wheel. A new ring has all of its wheel's boxes that
-// were in joined rings, in order.
+spec fn has_crowded_wheel(cells: [Cell], firsts: [Int]) -> Bool {
+  any wheel in 0..=firsts.size { is_crowded(on_wheel(wheel, cells, firsts)) }
+}
+
+spec fn is_crowded(cells: [Cell]) -> Bool {
+  2 * cells.count(cell => cell.has_ball) >= cells.size > 0
+}
+
+// No ball has moved, and no ring leaves its wheel. A new ring is made from those that did.
 pub spec fn is_parted(now: [Ring], before: [Ring], firsts: [Int]) -> Bool {
   has_same_cells(now, before) and every ring in now {
     stays_on_one_wheel(ring, firsts)
-      and (before.has(ring)
-        or ring.cells == joined_cells(before, firsts, wheel_of(ring.cells[0], firsts))
-          .sorted_by(cell => cell.place))
+      and (before.has(ring) or is_wheel_from(ring, joined_cells(before, firsts), firsts))
   }
 }
 
-spec fn joined_cells(rings: [Ring], firsts: [Int], wheel: Int) -> [Cell] {
-  rings
-    .filter(ring => not stays_on_one_wheel(ring, firsts))
-    .flat_map(ring => ring.cells)
-    .filter(cell => wheel_of(cell, firsts) == wheel)
+// It has all of these cells that are on its wheel, in order, and no others.
+spec fn is_wheel_from(ring: Ring, cells: [Cell], firsts: [Int]) -> Bool {
+  is_permutation(ring.cells, on_wheel(wheel_of(ring.cells[0], firsts), cells, firsts))
+    and every at in 1..ring.cells.size { ring.cells[at - 1].place <= ring.cells[at].place }
+}
+
+spec fn joined_cells(rings: [Ring], firsts: [Int]) -> [Cell] {
+  rings.filter(ring => not stays_on_one_wheel(ring, firsts)).flat_map(ring => ring.cells)
+}
+
+spec fn on_wheel(wheel: Int, cells: [Cell], firsts: [Int]) -> [Cell] {
+  cells.filter(cell => wheel_of(cell, firsts) == wheel)
 }
 
 // Wheels count from 1.
@@ -342,4 +393,18 @@ proof fn join_keeps_runs(now: [Ring], before: [Ring], a: Spot, b: Spot) {
   cuts.runs_are_shared_out(whole, 0, before[a.ring], a.at, before[b.ring], b.at)
   replaced = before.with_item_at(a.ring, whole)
   prove now == replaced[..b.ring] + replaced[b.ring + 1..]
+}
+
+// Each box and each ball is either in a ring that stays on one wheel, or in a joined one.
+proof fn are_apart_or_joined(rings: [Ring], firsts: [Int]) {
+  spec apart = rings.filter(ring => stays_on_one_wheel(ring, firsts))
+  spec joined = joined_cells(rings, firsts)
+  claim apart.sum(ring => balls_in(ring.cells)) + joined.count(cell => cell.has_ball)
+    == rings.sum(ring => balls_in(ring.cells))
+  claim every cell: Cell {
+    apart.sum(ring => copies_in(cell, ring.cells)) + copies_in(cell, joined)
+      == rings.sum(ring => copies_in(cell, ring.cells))
+  }
+
+  if rings.size > 0 { are_apart_or_joined(rings[..rings.size - 1], firsts) }
 }
