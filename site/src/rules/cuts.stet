@@ -152,8 +152,10 @@ proof fn forgets_quiet_start(first: [Bool], second: [Bool]) {
   prove every seats in 0..=first.size + second.size {
     (seats <= largest_full(first + second)) == (seats <= largest_full(second))
   } by {
-    // Every small carrier is empty after the first piece, so it does the second as if alone.
+    // Every small carrier is empty after the first piece.
     energy.holds_less(seats, 0, 0, first)
+
+    // So it does the second as if alone.
     energy.goes_on(seats, 0, first, second)
     grouping.is_full_up_to_largest(seats, first + second)
     grouping.is_full_up_to_largest(seats, second)
@@ -171,6 +173,8 @@ proof fn has_run_to_join(line: [Bool], names: [Int]) {
   grouping.is_full_up_to_largest(full, line)
   if full > 0 {
     grouping.is_full_up_to_largest(full + 1, line)
+
+    // One more seat holds no fewer balls, and at most one more.
     grouping.more_seats_hold_more(full, full + 1, line)
     has_run_for_last_seat(full, line, names)
   }
