@@ -7,13 +7,15 @@ import ./palette
 import ./scenes { Scene }
 import ./world { World }
 
+pub fn open_page() -> BrowserTab { open_at("/") }
+
 // Drawing is slow without a real GPU, so it's only on while a test looks.
-pub fn open_page() -> BrowserTab {
+pub fn open_at(address: Str) -> BrowserTab {
   tab = open_blank_tab()
   tab.add_gpu()
   tab.resize(1000, 640)
   tab.set_gpu_drawing(false)
-  tab.visit("/")
+  tab.visit(address)
   wait(50ms)
   tab
 }

@@ -38,7 +38,7 @@ pub fn text_shown(tab: BrowserTab) -> Text {
   shown.replace("\n", " / ")
 }
 
-fn press_and_wait(tab: BrowserTab, label: Str) {
+pub fn press_and_wait(tab: BrowserTab, label: Str) {
   tab.click(label)
   wait(400ms)
 }
