@@ -1,8 +1,9 @@
 // Several tabs of one browser, some of which have opened a link.
-import test_tabs { BrowserTab, wait }
+import random { Rng }
+import test_tabs { BrowserTab, open_tab, wait }
 import ./looking { open_at, open_page, summary }
 import ./reloading { reload }
-import ./typing { load_text, press_and_wait }
+import ./typing { enter, load_text, press_and_wait }
 
 with test_tabs
 
@@ -40,4 +41,106 @@ test "a step in a link's tab makes it the last to change, but my own tab keeps m
     == "own | 0 balls in 25 boxes | 0 on the track, 200 in the tray | Lap 0"
   reload(first)
   expect summary(first) == mine
+}
+
+// One wheel, with a ball that set out from box 0 at lap 0, or with none.
+data Track { size: Int, lap: Int = 0, has_ball: Bool = true }
+
+fn Track.text(self) -> Text {
+  line = List.filled_by(@size, at => if @has_ball and at == @lap % @size { "1" } else { "0" })
+  "layout: {@size} / thrown: none / lap: {@lap} / {line.join("")}"
+}
+
+// A plain model of a tab. It `counts` unless it has opened a link, and taken no step since.
+data Visit { tab: BrowserTab, track: Track, before_steps: List<Track> = [], counts: Bool = true }
+
+fn Visit.take_step(edit self, take track: Track) {
+  if track == @track { return }
+  @before_steps.push(@track)
+  (@track, @counts) = (track, true)
+}
+
+fn Visit.follow_link(edit self, take track: Track) {
+  @take_step(track)
+  @counts = false
+}
+
+// These tabs have no GPU, which makes them quick. So they have no buttons or frames either, but
+// the keys work, and Text finishes whatever is waiting.
+fn track_in(tab: BrowserTab) -> Text {
+  wait(10ms)
+  tab.press("t")
+  shown = tab.value("Track")
+  tab.click("Close")
+  shown.replace("\n", " / ")
+}
+
+fn load_track(tab: BrowserTab, track: Track) {
+  tab.press("t")
+  enter(tab, track.text())
+  tab.click("Load")
+}
+
+fn link_to(track: Track) -> Text { "/#{track.text().replace(" ", "")}" }
+
+// Does one thing in a tab, and to its model.
+fn Visit.wander(edit self, edit dice: Rng) {
+  other = Track { size: dice.between(3, 7) }
+  match dice.below(9) {
+    0 => {
+      load_track(@tab, other)
+      @take_step(other)
+    }
+    1 => {
+      @tab.press("x")
+      @take_step(Track { ..@track, has_ball: false })
+    }
+    2 | 3 => {
+      @tab.press("n")
+      @track.lap += 1
+    }
+    4 => {
+      @tab.press("z")
+      if @before_steps.pop() is some(before) { @track = before }
+    }
+    5 => {
+      @tab.visit(link_to(other))
+      @follow_link(other)
+    }
+    // A link that can't be loaded changes nothing.
+    6 => @tab.visit("/#11")
+    else => {
+      @tab.reload()
+      @before_steps.clear()
+    }
+  }
+}
+
+test "whatever the tabs do, each keeps its own track, and a new one has the last that counts" {
+  set_time_limit(5m)
+  var dice = random.new(each(1..=6)), latest = Track { size: 9 }
+  var visits: List<Visit> = [Visit { tab: open_tab("/"), track: latest }]
+  load_track(visits[0].tab, latest)
+  visits[0].tab.reload()
+  for _ in 0..60 {
+    number = dice.below(visits.size)
+    if dice.chance(0.25) {
+      if visits.size == 3 { visits.remove(number).tab.close() }
+      (has_link, other) = (dice.chance(0.5), Track { size: dice.between(3, 7) })
+      var opened = Visit {
+        tab: open_tab(if has_link { link_to(other) } else { "/" }),
+        track: latest,
+      }
+
+      if has_link { opened.follow_link(other) }
+      expect track_in(opened.tab) == opened.track.text()
+      visits.push(opened)
+    } else {
+      edit visit = visits[number]
+      before = copy visit.track
+      visit.wander(edit dice)
+      expect track_in(visit.tab) == visit.track.text()
+      if visit.counts and visit.track != before { latest = visit.track }
+    }
+  }
 }
