@@ -12,6 +12,11 @@ import ./world { Snapshot, most_laps }
 pub data Kept { scene: Scene, thrown: List<Int>, balls: List<Int>, laps: Int, is_paused: Bool }
 pub Kept is Json { is_saved = true }
 
+// What a tab keeps for its own reloads. It `is_looking` from when it opens a link until the next
+// step.
+pub data TabKept { kept: Kept, is_looking: Bool = false }
+pub TabKept is Json { is_saved = true }
+
 pub fn Kept.of(snapshot: Snapshot, is_paused: Bool) -> Kept {
   claim result.scene == snapshot.scene
     and result.laps == snapshot.laps

@@ -10,6 +10,13 @@ pub fn reload(tab: BrowserTab) {
   wait(50ms)
 }
 
+// Opens the page again as a new tab would, with this text as the last world to change.
+fn reopen_with(tab: BrowserTab, kept: Str) {
+  tab.store(:session, "tab", none)
+  tab.store(:local, "world", kept)
+  reload(tab)
+}
+
 test "a reload brings back the layout, the switches, the balls and the lap, still paused" {
   set_time_limit(5m)
   tab = open_scene(:eight)
@@ -37,8 +44,7 @@ test "what can't be read, or breaks a rule, opens as a first visit does" {
   first_visit = summary(tab)
   expect first_visit.starts_with("junction") and first_visit.contains("109 on the track, 91 in")
 
-  tab.store(:local, "world", one_ring_with(29))
-  reload(tab)
+  reopen_with(tab, one_ring_with(29))
   expect summary(tab)
     == "overtaking | 29 29 balls in 60 boxes | 29 on the track, 171 in the tray | Lap 7"
   for text in [
@@ -47,9 +53,20 @@ test "what can't be read, or breaks a rule, opens as a first visit does" {
     one_ring_with(3).replace("overtaking", "maze"),
     one_ring_with(3).replace(`"overtaking"`, `{"own":[601]}`),
   ] {
-    tab.store(:local, "world", text)
-    reload(tab)
+    reopen_with(tab, text)
     expect summary(tab) == first_visit and tab.is_visible("Pause")
+  }
+}
+
+test "a tab's own copy is held to the same rules, and gives way to the last world to change" {
+  set_time_limit(5m)
+  tab = open_page()
+  cases: List<(Text, Text)> = [(one_ring_with(29), "29"), (one_ring_with(30), "3"), ("cut", "3")]
+  for (text, run) in cases {
+    tab.store(:session, "tab", `{"is_looking":false,"kept":` + text + "}")
+    tab.store(:local, "world", one_ring_with(3))
+    reload(tab)
+    expect tab.texts(css(".run")) == [run]
   }
 }
 
@@ -58,8 +75,7 @@ test "a person's own wheels are kept, and are in the list only while they're in 
   tab = open_page()
   presets: List<Text> = ["Junction", "One ring", "Figure of eight", "Quilt", "Rosette"]
   expect tab.texts(css("option")) == presets
-  tab.store(:local, "world", one_ring_with(3).replace(`"overtaking"`, `{"own":[13]}`))
-  reload(tab)
+  reopen_with(tab, one_ring_with(3).replace(`"overtaking"`, `{"own":[13]}`))
   own = "own | 3 3 balls in 13 boxes | 3 on the track, 197 in the tray | Lap 7"
   expect summary(tab) == own and tab.texts(css("option")) == presets + ["My own"]
 
@@ -99,7 +115,7 @@ test "someone who has asked for less motion comes back paused, whether or not th
   }
 }
 
-test "of two tabs the last to change is kept, and neither disturbs the other" {
+test "a new tab has the last world to change, and neither of two tabs disturbs the other" {
   set_time_limit(5m)
   first = open_scene(:overtaking)
   second = open_page()
@@ -116,13 +132,18 @@ test "of two tabs the last to change is kept, and neither disturbs the other" {
   wait(300ms)
   second.show()
   reload(second)
-  expect summary(second) == cleared
+  expect summary(second) == eight
+  third = open_page()
+  expect summary(third) == cleared
 
-  second.type("Layout", "Figure of eight")
+  // The third has changed nothing, and still keeps what it opened with.
+  second.click("Clear the track")
   wait(50ms)
   expect summary(first) == cleared and first.is_enabled("Undo")
-  reload(first)
-  expect summary(first) == eight
+  for tab in [first, third] {
+    reload(tab)
+    expect summary(tab) == cleared
+  }
 }
 
 test "if the browser won't keep anything, all else still works" {
@@ -140,5 +161,5 @@ test "if the browser won't keep anything, all else still works" {
     == "overtaking | 0 balls in 60 boxes | 0 on the track, 200 in the tray | Lap 1"
   tab.click("Undo")
   expect tab.texts(css(".run")) == ["7", "4", "2", "1"] and tab.count(css(".toast")) == 0
-  expect tab.stored_keys(:local).is_empty()
+  expect tab.stored_keys(:local).is_empty() and tab.stored_keys(:session).is_empty()
 }

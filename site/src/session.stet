@@ -4,7 +4,7 @@ import shading { Vec2 }
 import widgets/toasts
 import ./edits { Edit }
 import ./focus { Focus }
-import ./kept { Kept }
+import ./kept { Kept, TabKept }
 import ./notation
 import ./scenes { Scene }
 import ./signaller { Signaller }
@@ -28,14 +28,16 @@ const hurrying_speed: F32 = 16
 // When the carriers are shown, the fastest passes this many boxes in the usual time of a lap.
 const carrier_pace: F32 = 7
 
-const storage_key = "world"
+// Each tab has its own world under one key, and the last to change is under the other.
+const tab_key = "tab"
+const latest_key = "world"
 
 // What the browser had kept is read just once, so another tab can't disturb this one.
-var opening = read_kept()
+var opening = read_own() else read_latest()
 
 pub var world = if @opening is some((snapshot, _)) { World.at(snapshot) } else { World(:junction) }
 
-var playback: Playback = if @opening is some((snapshot, true)) {
+var playback: Playback = if @opening is some((snapshot, found)) and found.kept.is_paused {
   :stopping(snapshot.laps)
 } else {
   :playing
@@ -50,6 +52,9 @@ pub var tempo = 3
 var requests: List<Request> = []
 
 var steps = Steps()
+
+// Whether this tab has opened a link, and had no step since.
+var is_looking = @opening is some((_, found)) and found.is_looking
 
 // The world stands still under a brush.
 var is_held = false
@@ -75,21 +80,26 @@ pub live can_undo = @steps.can_undo()
 pub live can_redo = @steps.can_redo()
 
 pub live snapshot = Snapshot { scene: @scene, yard: @yard, laps: @laps }
-live to_keep = Kept.of(@snapshot, not @is_playing)
+live to_keep = TabKept { kept: Kept.of(@snapshot, not @is_playing), is_looking: @is_looking }
 
-// The world that was kept, and whether it was paused.
-fn read_kept() -> (Snapshot, Bool)? {
-  found = try json.try_decode<Kept>(try Storage.get(:local, storage_key))
-  (try found.snapshot(), found.is_paused)
+fn read_own() -> (Snapshot, TabKept)? {
+  found = try json.try_decode<TabKept>(try Storage.get(:session, tab_key))
+  (try found.kept.snapshot(), found)
 }
 
-// Only a change is written, so of two tabs the last to change is kept. A browser may refuse, and
-// the world goes on all the same.
+fn read_latest() -> (Snapshot, TabKept)? {
+  kept = try json.try_decode<Kept>(try Storage.get(:local, latest_key))
+  (try kept.snapshot(), TabKept { kept })
+}
+
+// A tab keeps its own world from the start, but only a change makes that the latest. A browser may
+// refuse either, and the world goes on all the same.
 task keep_world {
   loop {
     last = @to_keep
+    _ = Storage.set(:session, tab_key, json.encode(last))
     await until @to_keep != last
-    _ = Storage.set(:local, storage_key, json.encode(@to_keep))
+    if not @is_looking { _ = Storage.set(:local, latest_key, json.encode(@to_keep.kept)) }
   }
 }
 
@@ -107,7 +117,7 @@ pub fn open(chosen: Scene) {
   (@requests, @focus) = ([], Focus {})
   before = @world.snapshot()
   @world.open(chosen)
-  @steps.record(before, @world.snapshot())
+  note_step(before)
   if not @is_playing { @playback = :stopping(0) }
 }
 
@@ -137,6 +147,11 @@ pub fn load(text: Str) {
   change_to(loaded)
 }
 
+pub fn open_link(text: Str) {
+  load(text)
+  @is_looking = true
+}
+
 fn change_to(wanted: Snapshot) {
   proved require wanted.laps <= most_laps
   claim shows_afresh(@world, @playback, wanted)
@@ -149,7 +164,13 @@ fn change_to(wanted: Snapshot) {
     and min(before.laps, most_laps) == wanted.laps
     and before.yard.in_order() == wanted.yard.in_order()
   go_to(if is_same { before } else { wanted })
-  @steps.record(before, @world.snapshot())
+  note_step(before)
+}
+
+// It's no step if the world is still as it was.
+fn note_step(take before: Snapshot, drag: Int? = none) {
+  if @world.snapshot() != before { @is_looking = false }
+  @steps.record(before, @world.snapshot(), drag: drag)
 }
 
 spec fn shows(world: World, snapshot: Snapshot) -> Bool {
@@ -311,7 +332,7 @@ fn make_edit(asked: Request) {
 
   before = @world.snapshot()
   _ = @world.make(asked.change) catch refusal { @notice = edits.explain(refusal) }
-  @steps.record(before, @world.snapshot(), drag: asked.drag)
+  note_step(before, drag: asked.drag)
 }
 
 fn make_edits_now() {

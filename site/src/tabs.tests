@@ -43,6 +43,20 @@ test "a step in a link's tab makes it the last to change, but my own tab keeps m
   expect summary(first) == mine
 }
 
+test "a link that plays with the signaller on, or is undone and redone, still doesn't count" {
+  set_time_limit(10m)
+  first = open_my_track()
+  first.close()
+  second = open_at(link)
+  second.set_frame_rate(20)
+  for label in ["Undo", "Redo", "Signaller", "Play"] { second.click(label) }
+  wait(3s)
+  expect second.attribute("Switch 1", "aria-pressed") == "false"
+  reload(second)
+  wait(1s)
+  expect second.is_visible("Pause") and summary(open_page()) == mine
+}
+
 // One wheel, with a ball that set out from box 0 at lap 0, or with none.
 data Track { size: Int, lap: Int = 0, has_ball: Bool = true }
 

@@ -58,7 +58,7 @@ task follow_link {
 
   linked = links.text_in(router.fragment())
   if Href.on_this_site(bare_address()) is some(bare) { router.replace(bare) }
-  session.load(linked) catch problem {
+  session.open_link(linked) catch problem {
     toasts.show("This link can't be loaded. {problem.reason}", kind: :warning, duration: 10s)
     return
   }
