@@ -13,8 +13,8 @@ pub data Kept { scene: Scene, thrown: List<Int>, balls: List<Int>, laps: Int, is
 pub Kept is Json { is_saved = true }
 
 // What a tab keeps for its own reloads. It `is_looking` from when it opens a link until the next
-// step.
-pub data TabKept { kept: Kept, is_looking: Bool = false }
+// step. Meanwhile, `covered` is the track that it had before the link, unless it was a new tab.
+pub data TabKept { kept: Kept, is_looking: Bool = false, covered: Kept? = none }
 pub TabKept is Json { is_saved = true }
 
 pub fn Kept.of(snapshot: Snapshot, is_paused: Bool) -> Kept {

@@ -34,6 +34,7 @@ const latest_key = "world"
 
 // What the browser had kept is read just once, so another tab can't disturb this one.
 var opening = read_own() else read_latest()
+var was_new_tab = read_own() is none
 
 pub var world = if @opening is some((snapshot, _)) { World.at(snapshot) } else { World(:junction) }
 
@@ -51,10 +52,11 @@ pub var tempo = 3
 // Edits wait here until the lap that's under way has ended.
 var requests: List<Request> = []
 
-var steps = Steps()
+var steps = first_steps()
 
-// Whether this tab has opened a link, and had no step since.
+// These two are as in a TabKept.
 var is_looking = @opening is some((_, found)) and found.is_looking
+var covered = if @opening is some((_, found)) { found.covered } else { none }
 
 // The world stands still under a brush.
 var is_held = false
@@ -80,7 +82,7 @@ pub live can_undo = @steps.can_undo()
 pub live can_redo = @steps.can_redo()
 
 pub live snapshot = Snapshot { scene: @scene, yard: @yard, laps: @laps }
-live to_keep = TabKept { kept: Kept.of(@snapshot, not @is_playing), is_looking: @is_looking }
+live to_keep = TabKept { kept: Kept.of(@snapshot, not @is_playing), is_looking: @is_looking, covered: @covered }
 
 fn read_own() -> (Snapshot, TabKept)? {
   found = try json.try_decode<TabKept>(try Storage.get(:session, tab_key))
@@ -90,6 +92,16 @@ fn read_own() -> (Snapshot, TabKept)? {
 fn read_latest() -> (Snapshot, TabKept)? {
   kept = try json.try_decode<Kept>(try Storage.get(:local, latest_key))
   (try kept.snapshot(), TabKept { kept })
+}
+
+// A reload drops the steps. But if a link covers a track that a new tab wouldn't open with, Undo is
+// the only way back to it.
+fn first_steps() -> Steps {
+  var first = Steps()
+  (shown, found) = @opening else return first
+  before = found.covered?.snapshot() else return first
+  if read_latest()?.0 != before { first.record(before, shown) }
+  first
 }
 
 // A tab keeps its own world from the start, but only a change makes that the latest. A browser may
@@ -147,9 +159,11 @@ pub fn load(text: Str) {
   change_to(loaded)
 }
 
-pub fn open_link(text: Str) {
+// A new tab that's opened at a link has had no track of its own.
+pub fn open_link(text: Str, came_with_page: Bool) {
+  own = if @is_looking or (@was_new_tab and came_with_page) { @covered } else { @to_keep.kept }
   load(text)
-  @is_looking = true
+  (@is_looking, @covered) = (true, own)
 }
 
 fn change_to(wanted: Snapshot) {
@@ -169,7 +183,7 @@ fn change_to(wanted: Snapshot) {
 
 // It's no step if the world is still as it was.
 fn note_step(take before: Snapshot, drag: Int? = none) {
-  if @world.snapshot() != before { @is_looking = false }
+  if @world.snapshot() != before { (@is_looking, @covered) = (false, none) }
   @steps.record(before, @world.snapshot(), drag: drag)
 }
 

@@ -66,7 +66,14 @@ fn Track.text(self) -> Text {
 }
 
 // A plain model of a tab. It `counts` unless it has opened a link, and taken no step since.
-data Visit { tab: BrowserTab, track: Track, before_steps: List<Track> = [], counts: Bool = true }
+// `own` is the track that it last had while it counted, if it ever did.
+data Visit {
+  tab: BrowserTab,
+  track: Track,
+  before_steps: List<Track> = [],
+  counts: Bool = true,
+  own: Track? = none,
+}
 
 fn Visit.take_step(edit self, take track: Track) {
   if track == @track { return }
@@ -98,7 +105,8 @@ fn load_track(tab: BrowserTab, track: Track) {
 fn link_to(track: Track) -> Text { "/#{track.text().replace(" ", "")}" }
 
 // Does one thing in a tab, and to its model.
-fn Visit.wander(edit self, edit dice: Rng) {
+fn Visit.wander(edit self, edit dice: Rng, latest: Track) {
+  if @counts { @own = @track }
   other = Track { size: dice.between(3, 7) }
   match dice.below(9) {
     0 => {
@@ -126,8 +134,26 @@ fn Visit.wander(edit self, edit dice: Rng) {
     else => {
       @tab.reload()
       @before_steps.clear()
+      if not @counts and @own is some(own) and own != latest and own != @track {
+        @before_steps.push(own)
+      }
     }
   }
+}
+
+test "after a reload, Undo still takes back a link over a track that no new tab would have" {
+  set_time_limit(5m)
+  (own, linked_track, newer) = (Track { size: 9 }, Track { size: 5 }, Track { size: 7 })
+  has_newer = each(false, true)
+  tab = open_tab("/")
+  load_track(tab, own)
+  for size in [4, 5] { tab.visit(link_to(Track { size })) }
+  if has_newer { load_track(open_tab("/"), newer) }
+  for _ in 0..2 { tab.reload() }
+  expect track_in(tab) == linked_track.text()
+  tab.press("z")
+  expect track_in(tab) == (if has_newer { own } else { linked_track }).text()
+  expect track_in(open_tab("/")) == (if has_newer { newer } else { own }).text()
 }
 
 test "whatever the tabs do, each keeps its own track, and a new one has the last that counts" {
@@ -152,7 +178,7 @@ test "whatever the tabs do, each keeps its own track, and a new one has the last
     } else {
       edit visit = visits[number]
       before = copy visit.track
-      visit.wander(edit dice)
+      visit.wander(edit dice, latest)
       expect track_in(visit.tab) == visit.track.text()
       if visit.counts and visit.track != before { latest = visit.track }
     }

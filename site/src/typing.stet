@@ -56,9 +56,9 @@ fn bare_address() -> Text { router.url.cut('#').0 }
 task follow_link {
   run while router.fragment() != ""
 
-  linked = links.text_in(router.fragment())
+  (linked, came_with_page) = (links.text_in(router.fragment()), router.arrival == :loaded)
   if Href.on_this_site(bare_address()) is some(bare) { router.replace(bare) }
-  session.open_link(linked) catch problem {
+  session.open_link(linked, came_with_page) catch problem {
     toasts.show("This link can't be loaded. {problem.reason}", kind: :warning, duration: 10s)
     return
   }
