@@ -1,6 +1,8 @@
 // What becomes of typing in Text that hasn't been loaded.
-import test_tabs { BrowserTab, css, wait }
+import random
+import test_tabs { BrowserTab, css, open_tab }
 import ./notation { lines, one_ring }
+import ./tabs { Track, link_to }
 import ./typing { enter, open_one_ring, press_and_wait }
 
 with test_tabs
@@ -36,4 +38,56 @@ test "Escape and a press outside keep what was typed, until Close drops it" {
   press_and_wait(tab, "One lap")
   tab.click("Text")
   expect tab.value("Track").contains("lap: 1") and not says_unloaded(tab)
+}
+
+// `track` is what it would load, or none if it would be refused.
+data Typed { text: Text, track: Track? = none }
+
+test "however Text is left, only Close or a Load that succeeds drops my typing" {
+  set_time_limit(5m)
+  var dice = random.new(each(1..=3)), track = Track { size: 9 }, typed: Typed? = none
+  tab = open_tab(link_to(track))
+  for _ in 0..40 {
+    tab.press("t")
+    expect tab.value("Track") == lines(typed?.text else track.text())
+    expect says_unloaded(tab) == (typed is not none and typed?.track != track)
+
+    other = Track { size: dice.between(3, 7) }
+    if dice.chance(0.5) {
+      entered = match dice.below(5) {
+        0 => Typed { text: "" }
+        1 => Typed { text: "11" }
+        2 => Typed { text: track.text(), track }
+        else => Typed { text: other.text(), track: other }
+      }
+
+      enter(tab, entered.text)
+      typed = entered
+    }
+
+    // A field that has just the world's own text keeps nothing.
+    if typed?.track == track { typed = none }
+    match dice.below(6) {
+      0 => {
+        tab.click("Close")
+        typed = none
+      }
+      1 | 2 => {
+        tab.click("Load")
+        if typed?.track is some(loaded) { (track, typed) = (copy loaded, none) }
+        if typed is not none { tab.press("escape") }
+      }
+      3 => {
+        tab.visit(link_to(other))
+        track = copy other
+      }
+      else => tab.press("escape")
+    }
+
+    expect not tab.is_visible("Track")
+    if dice.chance(0.3) {
+      tab.press("n")
+      track.lap += 1
+    }
+  }
 }

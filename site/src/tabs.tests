@@ -58,9 +58,9 @@ test "a link that plays with the signaller on, or is undone and redone, still do
 }
 
 // One wheel, with a ball that set out from box 0 at lap 0, or with none.
-data Track { size: Int, lap: Int = 0, has_ball: Bool = true }
+pub data Track { size: Int, lap: Int = 0, has_ball: Bool = true }
 
-fn Track.text(self) -> Text {
+pub fn Track.text(self) -> Text {
   line = List.filled_by(@size, at => if @has_ball and at == @lap % @size { "1" } else { "0" })
   "layout: {@size} / thrown: none / lap: {@lap} / {line.join("")}"
 }
@@ -102,7 +102,7 @@ fn load_track(tab: BrowserTab, track: Track) {
   tab.click("Load")
 }
 
-fn link_to(track: Track) -> Text { "/#{track.text().replace(" ", "")}" }
+pub fn link_to(track: Track) -> Text { "/#{track.text().replace(" ", "")}" }
 
 // Does one thing in a tab, and to its model.
 fn Visit.wander(edit self, edit dice: Rng, latest: Track) {
