@@ -60,6 +60,7 @@ main > header .hint { color: #ffe2a0; }
 .help h2, .typing h2 { font-family: var(--font-heading); font-size: 1.5rem; font-weight: 500; color: #fff4dc; outline: none; }
 .help p { color: inherit; }
 .help .shortcuts { columns: 2; column-gap: 2rem; }
+.typing .unloaded { color: #ffe2a0; }
 .typing .alert { overflow-wrap: anywhere; }
 
 /* The field and the copy of its lines need the same font, width and wrapping. */

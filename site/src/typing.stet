@@ -13,14 +13,23 @@ type Message = done(Text) | refused(Text)
 pub var is_open = false
 var text = ""
 
+// The world's own text, as of when the field was last opened. Any other is the person's typing, and
+// stays in the field until it's loaded or dropped.
+var world_text = ""
+var opened_with_typing = false
+
 // What came of the latest button, until the text is changed.
 var message: Message? = none
 
 pub fn open() {
   pointer.let_go()
   session.come_to_rest()
-  (@is_open, @text, @message) = (true, notation.write(session.snapshot), none)
+  now = notation.write(session.snapshot)
+  if @text == @world_text { @text = now }
+  (@is_open, @world_text, @opened_with_typing, @message) = (true, now, @text != now, none)
 }
+
+fn drop_and_close() { (@is_open, @text) = (false, @world_text) }
 
 fn load() {
   session.load(@text) catch problem {
@@ -28,7 +37,7 @@ fn load() {
     return
   }
 
-  @is_open = false
+  drop_and_close()
 }
 
 fn copy_link() {
@@ -73,6 +82,9 @@ pub view TextDialog() {
     <p class="muted">
       "Each ring has a line, with 1 for a ball and 0 for an empty box. Write those lines alone to make wheels of your own."
     </p>
+    if @opened_with_typing and @text != @world_text {
+      <p class="unloaded" role="status">"This is what you typed before, and it isn't loaded. Close drops it."</p>
+    }
     <NumberedField/>
     if @message is some(:refused(why)) { <p class="alert danger" role="alert">{why}</p> }
     <p class="muted" role="status">
@@ -81,7 +93,7 @@ pub view TextDialog() {
     <footer>
       <button on.click={copy_out("text", @text)}>"Copy text"</button>
       <button on.click={copy_link()}>"Copy link"</button>
-      <button on.click={@is_open = false}>"Close"</button>
+      <button on.click={drop_and_close()}>"Close"</button>
       <button class="primary" on.click={load()}>"Load"</button>
     </footer>
   </Dialog>
