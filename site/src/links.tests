@@ -3,7 +3,7 @@ import test_tabs { BrowserTab, css, open_blank_tab, wait }
 import ./looking { summary }
 import ./notation { Problem, lines, one_ring, parse, random_snapshot, two_wheels, write }
 import ./reloading { reload }
-import ./typing { enter, open_one_ring, text_shown }
+import ./typing { enter, open_one_ring, press_and_wait, text_shown }
 
 test "a link loads back as the same world, and not at all once it's cut short" (seed: u32) {
   set_time_limit(2m)
@@ -114,4 +114,20 @@ test "a link that's pasted into an open page loads too, however often" with test
 
   // The tool isn't kept, so this is still the same visit.
   expect tab.attribute("Erase", "aria-pressed") == "true"
+}
+
+// A test's tab won't visit an address that starts with two slashes, but a browser makes one of
+// this.
+const doubled = "/.//"
+
+test "with a doubled slash, a reload brings back my work, and a second link loads" with test_tabs {
+  set_time_limit(5m)
+  tab = open_elsewhere("{doubled}#1101100000000")
+  expect tab.texts(css(".run")) == ["3", "1"]
+  for label in ["Clear the track", "One lap"] { press_and_wait(tab, label) }
+  reload(tab)
+  expect summary(tab) == "own | 0 balls in 13 boxes | 0 on the track, 200 in the tray | Lap 1"
+  tab.visit("{tab.address()}#1110000000")
+  wait(50ms)
+  expect tab.texts(css(".ledger li")) == ["3 3 balls in 10 boxes"]
 }
