@@ -1,5 +1,5 @@
 import random
-import test_tabs { BrowserTab, css, open_blank_tab, wait }
+import test_tabs { BrowserTab, css, open_blank_tab, open_tab, wait }
 import ./looking { summary }
 import ./notation { Problem, lines, one_ring, parse, random_snapshot, two_wheels, write }
 import ./reloading { reload }
@@ -130,4 +130,25 @@ test "with a doubled slash, a reload brings back my work, and a second link load
   tab.visit("{tab.address()}#1110000000")
   wait(50ms)
   expect tab.texts(css(".ledger li")) == ["3 3 balls in 10 boxes"]
+}
+
+test "at any address of the page's, a link is read just once, and so is one that's copied there"
+    with test_tabs {
+  path = each("/", "/index.html", doubled, "{doubled}/", "{doubled}index.html")
+  query = each("", "?from=//a", `?from=a\b`)
+  tab = open_tab("{path}{query}#10000")
+  for _ in 0..2 {
+    wait(10ms)
+    expect not tab.address().contains("#") and tab.address().contains("?from=") == (query != "")
+    for key in ["n", "t"] { tab.press(key) }
+    tab.reload()
+    tab.press("t")
+    expect tab.value("Track") == lines("layout: 5 / thrown: none / lap: 1 / 01000")
+
+    enter(tab, "10000")
+    tab.click("Copy link")
+    (page, fragment) = (tab.copied() else panic("nothing was copied")).cut('#')
+    expect page.ends_with(tab.address())
+    tab.visit("{tab.address()}#{fragment else ""}")
+  }
 }
