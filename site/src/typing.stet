@@ -59,14 +59,20 @@ action copy_out(noun: Text, contents: Text) {
   }
 }
 
-fn bare_address() -> Text { router.url.cut('#').0 }
+// A browser opens the page at addresses that an Href can't hold, so those are respelled. If that
+// fails, the page is always at the top of its site.
+fn bare_address() -> Href {
+  var bare = router.url.cut('#').0.replace("\\", "%5C")
+  while bare.starts_with("//") { bare.replace_range(0, 1, "") }
+  Href.on_this_site(bare) else "/"
+}
 
 // A link is taken out of the address once it's been read, or a reload would load it again.
 task follow_link {
   run while router.fragment() != ""
 
   (linked, came_with_page) = (links.text_in(router.fragment()), router.arrival == :loaded)
-  if Href.on_this_site(bare_address()) is some(bare) { router.replace(bare) }
+  router.replace(bare_address())
   session.open_link(linked, came_with_page) catch problem {
     toasts.show("This link can't be loaded. {problem.reason}", kind: :warning, duration: 10s)
     return
