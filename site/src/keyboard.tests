@@ -5,7 +5,7 @@ import ./world { World }
 
 with test_tabs
 
-fn press_each(tab: BrowserTab, keys: Str) {
+pub fn press_each(tab: BrowserTab, keys: Str) {
   for key in keys.words() { tab.press(key) }
   wait(50ms)
 }
