@@ -1,4 +1,5 @@
 // The keys' brush, while a mouse lies still and the page shifts under it.
+import random
 import test_tabs { BrowserTab, css, wait }
 import ./keyboard { press_each }
 import ./looking { open_page, open_scene }
@@ -38,4 +39,58 @@ test "a mouse at the edge of a row that painting moves leaves the brush in its b
   tab.point_at(css(".ledger li:nth-child(2)"), 100.0, 1.0)
   type_slowly(tab, "l l l l l l k l k l k l k")
   expect ring_lines(tab) == ["000001111{zeros(63)}", zeros(56)]
+}
+
+// The ring and the box that K paints, as Text gives them.
+fn box_painted(tab: BrowserTab) -> (Int, Int)? {
+  type_slowly(tab, "x k t")
+  rings = tab.value("Track").lines()[3..].map(line => line.find('1'))
+  type_slowly(tab, "escape")
+  ring = try rings.find_where(at => at is not none)
+  (ring, try rings[ring])
+}
+
+// Places where a row, the ledger's edge, a knob, Show all or a dialog can come and go.
+fn resting_places(tab: BrowserTab) -> List<(F64, F64)> {
+  (ledger, stage) = (tab.bounding_box(css(".ledger")), tab.bounding_box(css(".stage")))
+  knob = tab.bounding_box("Switch 3")
+  (knob_x, knob_y) = (knob.x + knob.width / 2.0, knob.y + knob.height / 2.0)
+  [
+    (ledger.x + 100.0, ledger.y + 100.0),
+    (ledger.x + 100.0, ledger.y + ledger.height - 8.0),
+    (ledger.x + 100.0, ledger.y + ledger.height + 8.0),
+    (knob_x, knob_y),
+    (knob_x + 100.0, knob_y),
+    (stage.x + stage.width / 2.0, stage.y + stage.height - 24.0),
+  ]
+}
+
+test "wherever the mouse lies, and whatever shifts under it, only the keys move the brush" {
+  set_time_limit(20m)
+  (tab, sizes) = (open_scene(:junction), [80, 40, 120, 40, 120])
+  tab.click("Clear the track")
+  wait(50ms)
+  var dice = random.new(1)
+  for (x, y) in resting_places(tab) {
+    tab.point_at(css("main"), x, y)
+    tab.focus(css("canvas"))
+    type_slowly(tab, "l")
+    start = box_painted(tab)
+    expect start is not none
+    var (ring, at) = start else return
+    var shifts: List<Text> = ["r", "x", "z", "left right", "? escape"]
+    dice.shuffle(edit shifts)
+    for shift in shifts {
+      type_slowly(tab, shift)
+      key = dice.choice(["i", "j", "l"]) else panic("there are keys to choose from")
+      type_slowly(tab, key)
+      (ring, at) = match key {
+        "i" => ((ring + 1) % sizes.size, 0)
+        "j" => (ring, (at - 1).floor_mod(sizes[ring]))
+        else => (ring, (at + 1) % sizes[ring])
+      }
+    }
+
+    expect box_painted(tab) == (ring, at)
+  }
 }
