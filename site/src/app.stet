@@ -8,6 +8,7 @@ import widgets/tooltips { Tooltips }
 import ./chimes
 import ./commands
 import ./draw/picture { Look, Picture }
+import ./focus { Focus }
 import ./help { Help }
 import ./ledger { Ledger }
 import ./pointer
@@ -81,7 +82,7 @@ fn draw(canvas: HTMLCanvasElement, edit picture: Picture) {
 }
 
 view Page() {
-  <main class="dark" on.keydown={commands.press(event)}>
+  <main class="dark" on.keydown={commands.press(event)} on.pointermove={pointer.follow_mouse(event)} on.pointerleave={pointer.leave_window(event)}>
     <canvas
       role="img"
       aria-label="Runs of colored beads racing round looping tracks"
@@ -93,7 +94,7 @@ view Page() {
       on.pointermove={pointer.move(event)}
       on.pointerup={pointer.lift(event)}
       on.pointercancel={pointer.cancel(event)}
-      on.pointerleave={pointer.hover(none)}
+      on.pointerleave={pointer.cross(event, Focus {})}
       on.wheel={pointer.turn_wheel(event)}
       on.contextmenu={event.prevent_default()}
     ></canvas>

@@ -3,6 +3,7 @@ import ./commands { Command }
 import ./focus { Focus }
 import ./layout { Layout }
 import ./palette
+import ./pointer
 import ./rules/ring { Ring, balls_in }
 import ./session
 
@@ -45,8 +46,8 @@ pub view Ledger() {
 
 view Row(entry: Entry) {
   <li
-    on.pointerenter={session.point_out(Focus { rings: [entry.first_place] })}
-    on.pointerleave={session.point_out(Focus {})}
+    on.pointerenter={pointer.cross(event, Focus { rings: [entry.first_place] })}
+    on.pointerleave={pointer.cross(event, Focus {})}
     class.lit={session.focus.rings.any(place => entry.places.has(place))}
   >
     <Outline layout={session.layout} places={entry.places}/>

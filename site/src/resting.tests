@@ -2,9 +2,10 @@
 import random
 import test_tabs { BrowserTab, css, wait }
 import ./keyboard { press_each }
-import ./looking { open_page, open_scene }
+import ./looking { open_page, open_scene, point_at_box }
 import ./notation { zeros }
 import ./typing { text_shown }
+import ./world { World }
 
 with test_tabs
 
@@ -40,6 +41,37 @@ test "a mouse at the edge of a row that painting moves leaves the brush in its b
   type_slowly(tab, "l l l l l l k l k l k l k")
   expect ring_lines(tab) == ["000001111{zeros(63)}", zeros(56)]
 }
+
+test "a mouse that moves still lights a row's ring or a knob's, and takes the brush or puts it away" {
+  set_time_limit(5m)
+  (tab, world) = (open_scene(:junction), World(:junction))
+  targets: List<(Text, Int)> = [
+    (css(".ledger li:nth-child(3)"), 1),
+    (css(".ledger li:nth-child(2)"), 1),
+    ("Switch 3", 2),
+    ("Play", 0),
+  ]
+  for (target, lit) in targets {
+    type_slowly(tab, "l")
+    expect has_brush(tab)
+    tab.hover(target)
+    expect not has_brush(tab) and tab.count(css(".ledger .lit")) == lit
+  }
+
+  type_slowly(tab, "l")
+  tab.hover(css(".ledger li:nth-child(2)"))
+  expect tab.texts(css(".ledger .lit small")) == ["10 balls in 40 boxes"]
+  type_slowly(tab, "l")
+  point_at_box(tab, world, 20)
+  expect box_painted(tab) == (0, 20)
+
+  // A browser may also report a move that goes nowhere.
+  type_slowly(tab, "l")
+  point_at_box(tab, world, 20)
+  expect box_painted(tab) == (0, 21)
+}
+
+fn has_brush(tab: BrowserTab) -> Bool { tab.count(css("canvas.on-track")) == 1 }
 
 // The ring and the box that K paints, as Text gives them.
 fn box_painted(tab: BrowserTab) -> (Int, Int)? {

@@ -43,7 +43,7 @@ view SwitchButton(number: Int, switch: Switch) {
     style.width="{@width}px"
     on.click={session.request(:throw(number))}
     on.pointerdown={pointer.press_knob(event)}
-    on.pointerenter={session.point_out(Focus { rings: [switch.a.place(), switch.b.place()] })}
-    on.pointerleave={session.point_out(Focus {})}
+    on.pointerenter={pointer.cross(event, Focus { rings: [switch.a.place(), switch.b.place()] })}
+    on.pointerleave={pointer.cross(event, Focus {})}
   ></button>
 }
