@@ -157,3 +157,30 @@ test "whichever bead is pressed, and whenever, its ball is the only one that goe
   expect balls_shown(tab, world)
     == world.yard.rings[0].cells.filter(cell => cell.has_ball).map(cell => cell.place).sorted()
 }
+
+// Plays a fifth of a lap, and presses the front bead of the run of seven, which is then just short
+// of the line between boxes 17 and 18. Returns the pixel.
+fn press_front_bead(tab: BrowserTab, world: World) -> (F64, F64) {
+  tab.type("Speed", "-8")
+  tab.click("Play")
+  wait(800ms)
+  point = world.layout.point(17, 0.97, [])
+  put_down(tab, world, point, :mouse)
+  pixel_of(tab, world.layout, point)
+}
+
+test "a slip over a box's edge takes no second ball, but a longer move is a drag" {
+  set_time_limit(5m)
+  goes_on = each(false, true)
+  (tab, world) = open_run_of_seven()
+  (x, y) = press_front_bead(tab, world)
+  (over_x, over_y) = pixel_of(tab, world.layout, world.layout.point(18, 0.03, []))
+  expect (over_x - x).hypot(over_y - y) < 2.0
+  tab.point_at(css("canvas"), over_x, over_y)
+  if goes_on { point_at_box(tab, world, 19) }
+  pause_and_lift(tab, :mouse)
+  left = if goes_on { [17] + boxes(20, 22) } else { boxes(17, 22) }
+  expect tab.texts(css(".tally, .laps"))
+    == ["{left.size} on the track, {200 - left.size} in the tray", "Lap 1"]
+  expect balls_shown(tab, world) == left
+}
