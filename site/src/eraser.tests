@@ -126,7 +126,15 @@ fn targets(world: World, has_carriers: Bool) -> List<(Vec2, Int)> {
   found
 }
 
-test "whichever bead is pressed, and whenever, its ball is the only one that goes" {
+// Moves the mouse round a point, at just under five pixels from it.
+fn wobble_round(tab: BrowserTab, world: World, point: Vec2) {
+  (x, y) = pixel_of(tab, world.layout, point)
+  for k in 0..7 {
+    tab.point_at(css("canvas"), x + 4.9 * F64(k).cos(), y + 4.9 * F64(k).sin())
+  }
+}
+
+test "whichever bead is pressed, whenever, and however the mouse wobbles, only its ball goes" {
   set_time_limit(20m)
   has_carriers = each(false, true)
   tab = open_scene(:eight)
@@ -147,6 +155,7 @@ test "whichever bead is pressed, and whenever, its ball is the only one that goe
     if is_borrowed { tab.key_down("shift") }
     put_down(tab, world, point, hand)
     if is_borrowed { tab.key_up("shift") }
+    if hand == :mouse { wobble_round(tab, world, point) }
     pause_and_lift(tab, hand)
     world.hurry(1)
     world.make(:paint(landing, false))
