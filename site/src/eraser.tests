@@ -193,3 +193,42 @@ test "a slip over a box's edge takes no second ball, but a longer move is a drag
     == ["{left.size} on the track, {200 - left.size} in the tray", "Lap 1"]
   expect balls_shown(tab, world) == left
 }
+
+// Just there, the track runs to the left, and box 18 begins within a pixel.
+test "five pixels is still a slip, and once it's a drag it stays one" {
+  set_time_limit(5m)
+  cases: List<(List<F64>, Text)> = [([-5.0], "6"), ([-5.5], "4 1"), ([5.5, -2.0], "4 1")]
+  (offsets, lengths) = cases[each(0..cases.size)]
+  (tab, world) = open_run_of_seven()
+  (x, y) = press_front_bead(tab, world)
+  for offset in offsets { tab.point_at(css("canvas"), x + offset, y) }
+  pause_and_lift(tab, :mouse)
+  expect tab.texts(css(".ledger .lengths")) == [lengths]
+}
+
+fn slip_into(tab: BrowserTab, world: World, place: Int) {
+  put_down(tab, world, world.layout.point(place - 1, 0.97, []), :mouse)
+  (x, y) = pixel_of(tab, world.layout, world.layout.point(place, 0.03, []))
+  tab.point_at(css("canvas"), x, y)
+  pause_and_lift(tab, :mouse)
+}
+
+test "a slip still reaches the next box between laps, on bare track, and when painting" {
+  set_time_limit(5m)
+  (tab, world) = open_run_of_seven()
+  slip_into(tab, world, 16)
+  expect tab.texts(css(".run")) == ["5"]
+
+  // The run has hardly left 10 to 14, and will land in 15 to 19.
+  tab.click("Play")
+  wait(100ms)
+  slip_into(tab, world, 19)
+  expect tab.texts(css(".run, .laps")) == ["3", "Lap 1"]
+
+  // Now it's leaving 15 to 17, for 18 to 20.
+  tab.click("Paint")
+  tab.click("Play")
+  wait(100ms)
+  slip_into(tab, world, 17)
+  expect tab.texts(css(".run, .laps")) == ["5", "Lap 2"]
+}

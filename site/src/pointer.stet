@@ -11,8 +11,12 @@ import ./viewport
 
 pub type Tool = paint | erase
 
+// A hand that's following a bead is seldom still.
+const slip_pixels = 5.0
+
 // A drag that's painting or erasing. A finger may be the first of a pinch, so it `is_waiting` to
 // paint its first box until it's lifted or moves to another. Its `number` makes its edits one step.
+// A mouse that erases a bead in mid-lap is `pinned_at` that pixel, until it does more than slip.
 data Drag {
   number: Int,
   pointer_id: Int,
@@ -20,6 +24,7 @@ data Drag {
   first_box: Int,
   brush: Brush,
   is_waiting: Bool,
+  pinned_at: (F64, F64)?,
 }
 
 pub var tool = Tool.paint
@@ -63,7 +68,8 @@ pub fn press(event: PointerEvent) {
   }
 
   has_ball = (@tool == :paint) != (event.shift or event.button == 2)
-  first_box = if has_ball { place } else { box_to_erase(point_of(event), place) }
+  landing = if has_ball { none } else { landing_of_bead(point_of(event), place) }
+  first_box = landing else place
   @drags_begun += 1
   begun = Drag {
     number: @drags_begun,
@@ -72,6 +78,7 @@ pub fn press(event: PointerEvent) {
     first_box,
     brush: Brush { place },
     is_waiting: event.touch,
+    pinned_at: if landing is not none and is_mouse(event) { (event.x, event.y) } else { none },
   }
 
   @drag = begun
@@ -80,11 +87,12 @@ pub fn press(event: PointerEvent) {
 }
 
 // An edit waits for the end of the lap, so a bead's ball has to be erased from where it lands.
-fn box_to_erase(point: Vec2, place: Int) -> Int {
+// It's none on bare track, and between laps.
+fn landing_of_bead(point: Vec2, place: Int) -> Int? {
   world = session.world
-  if world.phase == 0 { return place }
+  if world.phase == 0 { return none }
   drawn = if session.shows_carriers { carriers.beads_of(world) } else { trains.beads_of(world) }
-  brush.bead_under(world, drawn, point, place)?.landing else place
+  brush.bead_under(world, drawn, point, place)?.landing
 }
 
 // A knob's own button hears a click or a tap, but a finger there may also be part of a pinch.
@@ -116,6 +124,8 @@ pub fn move(event: PointerEvent) {
 }
 
 fn extend(take drag: Drag, event: PointerEvent) {
+  if drag.pinned_at is some((x, y)) and (event.x - x).hypot(event.y - y) <= slip_pixels { return }
+  drag.pinned_at = none
   for place in drag.brush.move_to(session.world, point_of(event), reach_of(event)) {
     paint_first_box(drag)
     drag.is_waiting = false
