@@ -82,7 +82,12 @@ fn draw(canvas: HTMLCanvasElement, edit picture: Picture) {
 }
 
 view Page() {
-  <main class="dark" on.keydown={commands.press(event)} on.pointermove={pointer.follow_mouse(event)} on.pointerleave={pointer.leave_window(event)}>
+  <main
+    class="dark"
+    on.keydown={commands.press(event)}
+    on.pointermove={pointer.follow_mouse(event)}
+    on.pointerleave={pointer.leave_window(event)}
+  >
     <canvas
       role="img"
       aria-label="Runs of colored beads racing round looping tracks"

@@ -5,6 +5,7 @@ import ./looking {
   brightness, color_at, drag_over, draw_frame, length_shown, open_page, open_scene,
 }
 import ./motion { Trip }
+import ./passings
 import ./world { World }
 
 with test_tabs
@@ -216,6 +217,27 @@ test "an overtaking makes a flash, which has gone two laps later" {
   }
 
   expect seen[0] > seen[1] + 30
+}
+
+test "Clear puts out every flash, and the bands still show" {
+  set_time_limit(5m)
+  (tab, world) = (open_scene(:eight), World(:eight))
+  flashes = passings.between(world.history, -1.0, 0.0)
+  spoke = List.filled_by(8, k => world.middle_of(0) * (0.4 + F32(k) * 0.05))
+  draw_frame(tab)
+  bands = spoke.map(point => color_at(tab, world.layout, point))
+  expect bands.any(color => brightness(color) > 150) and not flashes.is_empty()
+
+  tab.click("Clear the track")
+  wait(50ms)
+  draw_frame(tab)
+  expect spoke.map(point => color_at(tab, world.layout, point)) == bands
+
+  // The track's bed, between two boxes, is the same wherever nothing shines on it.
+  bare_bed = color_at(tab, world.layout, world.layout.point(18, 0, world.throws))
+  for flash in flashes {
+    expect color_at(tab, world.layout, world.layout.point(flash.place, 0, world.throws)) == bare_bed
+  }
 }
 
 test "the busiest scene runs at top speed, and keeps every ball" {
