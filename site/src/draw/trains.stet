@@ -38,12 +38,15 @@ pub fn couplings_of(world: World) -> List<Stroke> {
   threads
 }
 
-// Each overtaking makes a flash of light, which swells and fades.
+// Each overtaking makes a flash of light, which swells and fades unless an edit puts it out.
 pub fn flashes_of(world: World) -> List<Stroke> {
-  passings.between(world.history, world.time() - flash_laps, world.time()).map(passing => {
-    age = F32((world.time() - passing.time) / flash_laps)
-    color = run_color(passing.long).mix(white, 0.5).with_alpha(0.55 * (1 - age).powi(3))
-    radius = 1.4 + 2 * age.sqrt()
-    strokes.dot(world.middle_of(passing.place), radius, color, blur: radius)
-  })
+  recent = passings.between(world.history, world.time() - flash_laps, world.time())
+  recent
+    .filter(passing => not world.history.is_doused_after(passing.time, passing.place))
+    .map(passing => {
+      age = F32((world.time() - passing.time) / flash_laps)
+      color = run_color(passing.long).mix(white, 0.5).with_alpha(0.55 * (1 - age).powi(3))
+      radius = 1.4 + 2 * age.sqrt()
+      strokes.dot(world.middle_of(passing.place), radius, color, blur: radius)
+    })
 }
