@@ -32,7 +32,7 @@ const carrier_pace: F32 = 7
 const tab_key = "tab"
 const latest_key = "world"
 
-// What the browser had kept is read just once, so another tab can't disturb this one.
+// What the browser had kept is read only as the page opens, so another tab can't disturb this one.
 var opening = read_own() else read_latest()
 var was_new_tab = read_own() is none
 
@@ -54,7 +54,7 @@ var requests: List<Request> = []
 
 var steps = first_steps()
 
-// These two are as in a TabKept.
+// Whether the tab is only looking at a link, and what that covers, as TabKept describes.
 var is_looking = @opening is some((_, found)) and found.is_looking
 var covered = if @opening is some((_, found)) { found.covered } else { none }
 
@@ -82,7 +82,12 @@ pub live can_undo = @steps.can_undo()
 pub live can_redo = @steps.can_redo()
 
 pub live snapshot = Snapshot { scene: @scene, yard: @yard, laps: @laps }
-live to_keep = TabKept { kept: Kept.of(@snapshot, not @is_playing), is_looking: @is_looking, covered: @covered }
+
+live to_keep = TabKept {
+  kept: Kept.of(@snapshot, not @is_playing),
+  is_looking: @is_looking,
+  covered: @covered,
+}
 
 fn read_own() -> (Snapshot, TabKept)? {
   found = try json.try_decode<TabKept>(try Storage.get(:session, tab_key))
@@ -151,7 +156,10 @@ pub fn load(text: Str) {
     identical(@world, old @world) and identical(@steps, old @steps)
   }
 
-  claim if fails { @playback == old @playback and @requests == old @requests }
+  claim if fails {
+    @playback == old @playback and @requests == old @requests and @is_looking == old @is_looking
+  }
+
   claim if notation.parse(text) returns wanted { shows_afresh(@world, @playback, wanted) }
 
   loaded = notation.parse(text)
@@ -161,6 +169,8 @@ pub fn load(text: Str) {
 
 // A new tab that's opened at a link has had no track of its own.
 pub fn open_link(text: Str, came_with_page: Bool) {
+  claim @is_looking == (succeeds or old @is_looking)
+
   own = if @is_looking or (@was_new_tab and came_with_page) { @covered } else { @to_keep.kept }
   load(text)
   (@is_looking, @covered) = (true, own)
@@ -204,6 +214,7 @@ spec fn shows_afresh(world: World, playback: Playback, snapshot: Snapshot) -> Bo
 // Returns whether there was a step to undo. An edit that's still waiting is made first, so that
 // it's the one to go.
 pub fn undo() -> Bool {
+  claim if old @requests.is_empty() { @is_looking == old @is_looking }
   claim if old @requests.is_empty() {
     if old @steps.done.last() is some(before) {
       result and is_paused_at(@world, @playback, before)
@@ -225,6 +236,7 @@ pub fn undo() -> Bool {
 }
 
 pub fn redo() -> Bool {
+  claim if old @requests.is_empty() { @is_looking == old @is_looking }
   claim if old @requests.is_empty() {
     if old @steps.undone.last() is some(undone) {
       result and is_paused_at(@world, @playback, undone.left)
@@ -297,7 +309,9 @@ pub fn tick(seconds: F32) {
   }
 
   // Laps and the signaller's throws aren't steps, and drop nothing that could be redone.
-  claim if old @requests.is_empty() { identical(@steps, old @steps) }
+  claim if old @requests.is_empty() {
+    identical(@steps, old @steps) and @is_looking == old @is_looking
+  }
 
   // Only an edit moves carriers that have been paused.
   claim if old @playback == :frozen and old @requests.is_empty() {
@@ -330,7 +344,9 @@ fn laps_per_second() -> F32 {
 
 fn make_edits() {
   claim if old @requests.is_empty() {
-    identical(@world.yard, old @world.yard) and identical(@steps, old @steps)
+    identical(@world.yard, old @world.yard)
+      and identical(@steps, old @steps)
+      and @is_looking == old @is_looking
   }
 
   for asked in @requests.take() { make_edit(asked) }

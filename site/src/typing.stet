@@ -89,7 +89,9 @@ pub view TextDialog() {
       "Each ring has a line, with 1 for a ball and 0 for an empty box. Write those lines alone to make wheels of your own."
     </p>
     if @opened_with_typing and @text != @world_text {
-      <p class="unloaded" role="status">"This is what you typed before, and it isn't loaded. Close drops it."</p>
+      <p class="unloaded" role="status">
+        "This is what you typed before, and it isn't loaded. Close drops it."
+      </p>
     }
     <NumberedField/>
     if @message is some(:refused(why)) { <p class="alert danger" role="alert">{why}</p> }
