@@ -116,7 +116,9 @@ task keep_world {
     last = @to_keep
     _ = Storage.set(:session, tab_key, json.encode(last))
     await until @to_keep != last
-    if not @is_looking { _ = Storage.set(:local, latest_key, json.encode(@to_keep.kept)) }
+    if not @is_looking {
+      _ = Storage.set(:local, latest_key, json.encode(@to_keep.kept))
+    }
   }
 }
 
