@@ -2,7 +2,8 @@ import random
 import ./draw/carriers
 import ./draw/trains
 import ./layout { knob_radius }
-import ./scenes { Scene, random_wheels }
+import ./scenes { Scene }
+import ./test_helpers/random_tracks { random_wheels }
 
 test "the brush finds the box under the pointer, and nothing away from the track" {
   world = World(:junction)

@@ -1,8 +1,7 @@
 // What becomes of typing in Text that hasn't been loaded.
 import random
 import test_tabs { BrowserTab, css, open_tab }
-import ./notation { lines, one_ring }
-import ./tabs { Track, link_to }
+import ./test_helpers/texts { Track, lines, link_to, one_ring }
 import ./typing { enter, open_one_ring, press_and_wait }
 
 with test_tabs

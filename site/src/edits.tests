@@ -1,7 +1,9 @@
-import ./kept { links_of }
-import ./notation { lines, ones, zeros }
+import ./notation
 import ./rules/ring { Cell }
-import ./scenes { Scene, painted_yard, random_wheels }
+import ./scenes { Scene }
+import ./test_helpers/places { connections_in }
+import ./test_helpers/random_tracks { painted_yard, random_wheels }
+import ./test_helpers/texts { lines, ones, zeros }
 
 test "clearing puts every ball back in the tray" {
   var yard = Scene.junction.yard()
@@ -22,7 +24,7 @@ test "scattering is never refused, and gives every ring some runs" {
 
 test "the same goes for a person's own wheels" (seed: u32) {
   var dice = random.new(seed)
-  scene = scenes.random_wheels(edit dice)
+  scene = random_wheels(edit dice)
   var yard = scene.yard()
   apply(edit yard, scene.layout(), :scatter(seed))
   expect yard.rings.all(ring => 0 < 3 * balls_in(ring.cells) <= ring.cells.size)
@@ -49,8 +51,8 @@ test "each number throws its own switch, and no other" {
 }
 
 // The ticket's words, box by box: each keeps its ball, and leads to the next on its own wheel.
-fn straight_links(yard: Yard, layout: Layout) -> List<(Cell, Int)> {
-  links_of(yard).map(((cell, _)) => {
+fn straight_connections(yard: Yard, layout: Layout) -> List<(Cell, Int)> {
+  connections_in(yard).map(((cell, _)) => {
     wheel = layout.wheel_of(cell.place)
     (cell, if wheel.has(cell.place + 1) { cell.place + 1 } else { wheel.first_place })
   })
@@ -58,7 +60,7 @@ fn straight_links(yard: Yard, layout: Layout) -> List<(Cell, Int)> {
 
 // Returns whether it was refused.
 fn expect_to_straighten(before: Yard, layout: Layout) -> Bool {
-  wanted = straight_links(before, layout)
+  wanted = straight_connections(before, layout)
   crowded = layout.wheels.first_where(
     wheel => 2 * wanted.count(((cell, _)) => cell.has_ball and wheel.has(cell.place)) >= wheel.size
   )
@@ -66,12 +68,12 @@ fn expect_to_straighten(before: Yard, layout: Layout) -> Bool {
   var yard = copy before
   _ = apply(edit yard, layout, :straighten) catch refusal {
     wheel = crowded else panic("it was refused, and no wheel is crowded")
-    expect refusal == :too_full(wanted[wheel.first_place..][..wheel.size].map(link => link.0))
+    expect refusal == :too_full(wanted[wheel.first_place..][..wheel.size].map(((cell, _)) => cell))
     expect yard == before
     return true
   }
 
-  expect crowded is none and links_of(yard) == wanted and yard.tray == before.tray
+  expect crowded is none and connections_in(yard) == wanted and yard.tray == before.tray
   expect switches.thrown_in(yard, layout).is_empty()
   thrown = layout.switches.filter(switch => switches.is_thrown(before, switch))
   for wheel in layout.wheels {

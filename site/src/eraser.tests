@@ -5,7 +5,8 @@ import test_tabs { BrowserTab, css, wait }
 import ./brush
 import ./draw/carriers
 import ./draw/trains
-import ./looking { balls_shown, boxes, drag_over, open_scene, pixel_of, point_at_box }
+import ./looking { balls_shown, drag_over, open_scene, pixel_of, point_at_box }
+import ./test_helpers/places { boxes, places_of_balls }
 import ./world { World }
 
 with test_tabs
@@ -163,8 +164,7 @@ test "whichever bead is pressed, whenever, and however the mouse wobbles, only i
   }
 
   if has_carriers { tab.click("Carriers") }
-  expect balls_shown(tab, world)
-    == world.yard.rings[0].cells.filter(cell => cell.has_ball).map(cell => cell.place).sorted()
+  expect balls_shown(tab, world) == places_of_balls(world.yard)
 }
 
 // Plays a fifth of a lap, and presses the front bead of the run of seven, which is then just short

@@ -1,6 +1,7 @@
 import ./history { History }
 import ./layout { Neighbor }
-import ./rules/yard { Yard, yard_of }
+import ./rules/yard { Yard }
+import ./test_helpers/rings { yard_of }
 
 // One row of a lap, with a mark for each box: # if its middle is inked, and . if it's bare.
 fn row_of(yard: Yard, layout: Layout, row: Int) -> Text {

@@ -1,7 +1,7 @@
 import random
-import ./scenes { Scene, random_wheels }
-
-pub fn is_near(a: Vec2, b: Vec2) -> Bool { (a - b).length() < 0.01 }
+import ./scenes { Scene }
+import ./test_helpers/places { is_near }
+import ./test_helpers/random_tracks { random_wheels }
 
 expect scenes.presets.map(scene => Int(scene.layout().switches.size)) == [8, 0, 1, 17, 18]
 

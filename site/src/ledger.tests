@@ -1,6 +1,6 @@
 import shading
 import test_tabs { BrowserTab, TestColor, css, wait }
-import ./looking { brightness, color_at, drag_over, draw_frame, length_shown, open_scene }
+import ./looking { color_at, drag_over, draw_frame, length_shown, open_scene }
 import ./scenes { Scene }
 import ./world { World }
 

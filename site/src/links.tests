@@ -1,8 +1,10 @@
 import random
 import test_tabs { BrowserTab, css, open_blank_tab, open_tab, wait }
 import ./looking { summary }
-import ./notation { Problem, lines, one_ring, parse, random_snapshot, two_wheels, write }
+import ./notation { Problem, parse, write }
 import ./reloading { reload }
+import ./test_helpers/random_tracks { random_snapshot }
+import ./test_helpers/texts { lines, one_ring, two_wheels }
 import ./typing { enter, open_one_ring, press_and_wait, text_shown }
 
 test "a link loads back as the same world, and not at all once it's cut short" (seed: u32) {

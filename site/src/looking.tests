@@ -100,7 +100,3 @@ pub fn balls_shown(tab: BrowserTab, world: World) -> List<Int> {
     brightness(color_at(tab, world.layout, middle + inward * 0.3)) > 150
   })
 }
-
-pub fn boxes(first: Int, last: Int) -> List<Int> {
-  List.filled_by(last + 1 - first, k => first + k)
-}

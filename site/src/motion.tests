@@ -1,7 +1,6 @@
 import random
-import ./rules/pictures { every_ring, large_ring, picture_of }
-import ./rules/ring { ring_of }
-import ./rules/textbook { pair_off }
+import ./test_helpers/rings { every_ring, large_ring, picture_of, ring_of }
+import ./test_helpers/textbook { pair_off }
 
 fn trips_in(picture: Str) -> List<Trip> { Course.of(ring_of(picture)).trips }
 

@@ -1,24 +1,15 @@
 import random
-import ./kept { links_of }
-import ./scenes { painted_yard, random_wheels }
+import ./test_helpers/places { connections_in, places_of_balls }
+import ./test_helpers/random_tracks { random_snapshot }
+import ./test_helpers/texts { lines, one_ring, ones, two_wheels, with_slashes, zeros }
 import ./world { World }
 
-// As in the ticket, a slash stands for a new line.
-pub fn lines(text: Str) -> Text { text.replace(" / ", "\n") }
-
-pub fn zeros(count: Int) -> Text { "0".repeat(count) }
-
-pub fn ones(count: Int) -> Text { "1".repeat(count) }
-
-fn rewritten(text: Str) -> Text { write(parse(lines(text))).replace("\n", " / ") }
+fn rewritten(text: Str) -> Text { with_slashes(write(parse(lines(text)))) }
 
 fn complaint(text: Str) -> Text {
   _ = parse(lines(text)) catch problem { return problem.explain() }
   "It loads."
 }
-
-pub const one_ring = "layout: One ring / thrown: none / lap: 0 / 000011111100001111100000000000001100000010000000000000000000"
-pub const two_wheels = "layout: 12 13 / thrown: 1 / lap: 0 / 1110000000001100000100000"
 
 expect write(World(:overtaking).snapshot()) == lines(one_ring)
 
@@ -44,8 +35,7 @@ test "a line follows the carrier through each thrown switch" {
   // From the first wheel it goes half round the second, all round the third, and on home.
   joined =
     parse(lines("layout: 12 13 15 / thrown: 1 2 / {zeros(12)}1{zeros(6)}1{zeros(14)}1{zeros(5)}"))
-  expect links_of(joined.yard).filter(link => link.0.has_ball).map(link => link.0.place)
-    == [12, 12 + 6, 25 + 7]
+  expect places_of_balls(joined.yard) == [12, 12 + 6, 25 + 7]
 }
 
 test "dots, capitals, blank lines, spaces and the headings' order don't matter" {
@@ -111,27 +101,13 @@ test "a text that's refused is told what's wrong, and on which line" {
   for (text, reason) in cases { expect complaint(text).first_bytes(reason.size) == reason }
 }
 
-// A painted track, after laps and throws have left its rings in any order and begun anywhere.
-pub fn random_snapshot(edit dice: random.Rng) -> Snapshot {
-  scene = if dice.chance(0.5) { scenes.presets[dice.below(5)] } else { random_wheels(edit dice) }
-  var yard = painted_yard(scene, edit dice)
-  for switch in scene.layout().switches {
-    yard.step()
-    if dice.chance(0.5) {
-      _ = switches.throw(edit yard, switch) catch _ {}
-    }
-  }
-
-  Snapshot { scene, yard, laps: dice.below(Int(10).pow(dice.between(0, 12)) + 1) }
-}
-
 test "whatever is written loads back ball for ball and switch for switch" (seed: u32) {
   set_time_limit(2m)
   var dice = random.new(seed)
   before = random_snapshot(edit dice)
   after = parse(write(before))
   expect (after.scene, after.laps, after.yard.tray) == (before.scene, before.laps, before.yard.tray)
-  expect links_of(after.yard) == links_of(before.yard) and write(after) == write(before)
+  expect connections_in(after.yard) == connections_in(before.yard) and write(after) == write(before)
 }
 
 test "a damaged text is refused, or loads with a ball for each 1 in its rings' lines" (

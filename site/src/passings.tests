@@ -1,4 +1,4 @@
-import ./rules/yard { yard_of }
+import ./test_helpers/rings { yard_of }
 
 fn history_of(picture: Str, laps: Int) -> History {
   var past = History(), yard = yard_of([picture])

@@ -1,6 +1,7 @@
 // What the browser keeps from one visit to the next.
 import test_tabs { BrowserTab, css, open_blank_tab, wait }
-import ./looking { balls_shown, boxes, drag_over, open_page, open_scene, summary }
+import ./looking { balls_shown, drag_over, open_page, open_scene, summary }
+import ./test_helpers/places { boxes }
 import ./world { World }
 
 with test_tabs

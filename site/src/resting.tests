@@ -3,7 +3,7 @@ import random
 import test_tabs { BrowserTab, css, wait }
 import ./keyboard { press_each }
 import ./looking { open_page, open_scene, point_at_box }
-import ./notation { zeros }
+import ./test_helpers/texts { zeros }
 import ./typing { text_shown }
 import ./world { World }
 

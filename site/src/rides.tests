@@ -1,4 +1,4 @@
-import ./rules/ring { ring_of }
+import ./test_helpers/rings { ring_of }
 
 test "the carrier stacks up a run, and sets it down in the boxes beyond" {
   rides = rides_of(Course.of(ring_of("ooo.....")))

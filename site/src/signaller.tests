@@ -1,6 +1,7 @@
 import ./rules/ring { boxes_in }
-import ./rules/textbook { pair_off }
-import ./scenes { Scene, painted_yard }
+import ./scenes { Scene }
+import ./test_helpers/random_tracks { painted_yard }
+import ./test_helpers/textbook { pair_off }
 
 fn all_lengths(yard: Yard) -> List<Int> { yard.rings.flat_map(ring => ring.lengths).sorted() }
 

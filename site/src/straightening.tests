@@ -1,8 +1,9 @@
 // Straighten, on the page.
 import test_tabs { BrowserTab, css, wait }
-import ./looking { boxes, brightness, color_at, draw_frame, open_scene, summary }
-import ./notation { ones, zeros }
+import ./looking { brightness, color_at, draw_frame, open_scene, summary }
 import ./reloading { reload }
+import ./test_helpers/places { boxes }
+import ./test_helpers/texts { ones, zeros }
 import ./typing { fits_phone, load_text, open_one_ring, text_shown }
 import ./world { World }
 

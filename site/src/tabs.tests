@@ -3,6 +3,7 @@ import random { Rng }
 import test_tabs { BrowserTab, open_tab, wait }
 import ./looking { open_at, open_page, summary }
 import ./reloading { reload }
+import ./test_helpers/texts { Track, link_to, with_slashes }
 import ./typing { enter, load_text, press_and_wait }
 
 with test_tabs
@@ -57,14 +58,6 @@ test "a link that plays with the signaller on, or is undone and redone, still do
   expect second.is_visible("Pause") and summary(open_page()) == mine
 }
 
-// One wheel, with a ball that set out from box 0 at lap 0, or with none.
-pub data Track { size: Int, lap: Int = 0, has_ball: Bool = true }
-
-pub fn Track.text(self) -> Text {
-  line = List.filled_by(@size, at => if @has_ball and at == @lap % @size { "1" } else { "0" })
-  "layout: {@size} / thrown: none / lap: {@lap} / {line.join("")}"
-}
-
 // A plain model of a tab. It `counts` unless it has opened a link, and taken no step since.
 // `own` is the track that it last had while it counted, if it ever did.
 data Visit {
@@ -93,7 +86,7 @@ fn track_in(tab: BrowserTab) -> Text {
   tab.press("t")
   shown = tab.value("Track")
   tab.click("Close")
-  shown.replace("\n", " / ")
+  with_slashes(shown)
 }
 
 fn load_track(tab: BrowserTab, track: Track) {
@@ -101,8 +94,6 @@ fn load_track(tab: BrowserTab, track: Track) {
   enter(tab, track.text())
   tab.click("Load")
 }
-
-pub fn link_to(track: Track) -> Text { "/#{track.text().replace(" ", "")}" }
 
 // Does one thing in a tab, and to its model.
 fn Visit.wander(edit self, edit dice: Rng, latest: Track) {

@@ -1,7 +1,8 @@
 import test_tabs { BrowserTab, css, wait }
 import ./looking { balls_shown, drag_over, open_scene, point_at_box, summary }
-import ./notation { lines, one_ring, ones, two_wheels, zeros }
+import ./notation
 import ./reloading { reload }
+import ./test_helpers/texts { lines, one_ring, ones, two_wheels, with_slashes, zeros }
 import ./world { World }
 
 with test_tabs
@@ -35,7 +36,7 @@ pub fn text_shown(tab: BrowserTab) -> Text {
   tab.click("Text")
   shown = tab.value("Track")
   tab.click("Close")
-  shown.replace("\n", " / ")
+  with_slashes(shown)
 }
 
 pub fn press_and_wait(tab: BrowserTab, label: Str) {

@@ -1,9 +1,10 @@
 // Undo and Redo, on the page.
 import test_tabs { BrowserTab, css, wait }
 import ./looking {
-  balls_shown, boxes, brightness, color_at, drag_over, drag_through, draw_frame, open_page,
-  open_scene, pixel_of, point_at_box, summary,
+  balls_shown, brightness, color_at, drag_over, drag_through, draw_frame, open_page, open_scene,
+  pixel_of, point_at_box, summary,
 }
+import ./test_helpers/places { boxes }
 import ./world { World }
 
 with test_tabs

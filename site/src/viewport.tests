@@ -1,7 +1,7 @@
 import test_tabs { BrowserTab, css, wait }
 import ./layout { knob_radius }
 import ./looking { color_at, draw_frame, length_shown, open_scene }
-import ./notation { zeros }
+import ./test_helpers/texts { zeros }
 import ./typing { load_text, text_shown }
 import ./world { World }
 

@@ -1,10 +1,11 @@
 // Random sessions on the page, beside a plain model of what the person has had.
 import random { Rng }
-import test_tabs { BrowserTab, css, wait }
+import test_tabs { BrowserTab, wait }
 import ./edits { Edit }
 import ./looking { balls_shown, drag_over, open_page, point_at_box, summary }
 import ./reloading { reload }
 import ./scenes { Scene }
+import ./test_helpers/places { places_of_balls }
 import ./typing { enter, load_text }
 import ./world { Snapshot, World }
 
@@ -148,7 +149,5 @@ test "whatever is done, loaded, undone, redone or reloaded, the page shows what 
     expect tab.is_enabled("Redo") == (model.done < model.steps.size)
   }
 
-  cells = model.now.world.yard.rings.flat_map(ring => ring.cells)
-  expect balls_shown(tab, model.now.world)
-    == cells.filter(cell => cell.has_ball).map(cell => cell.place).sorted()
+  expect balls_shown(tab, model.now.world) == places_of_balls(model.now.world.yard)
 }

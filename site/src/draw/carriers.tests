@@ -1,5 +1,5 @@
-import ../layout { is_near }
 import ../scenes { Scene }
+import ../test_helpers/places { is_near }
 import ./trains
 
 fn is_like(a: Bead, b: Bead) -> Bool {

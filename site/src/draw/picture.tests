@@ -1,8 +1,9 @@
 import random
 import ../edits { Edit }
 import ../ink
-import ../scenes { Scene, random_wheels }
+import ../scenes { Scene }
 import ../signaller { Signaller }
+import ../test_helpers/random_tracks { random_wheels }
 
 // Throws a switch, and paints or erases a solid or dotted stretch until that's refused.
 fn meddle(edit world: World, edit dice: random.Rng) {

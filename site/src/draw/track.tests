@@ -1,6 +1,6 @@
-import ../layout { is_near }
 import ../rules/yard { Refusal }
 import ../scenes { Scene }
+import ../test_helpers/places { is_near }
 
 test "every box of every ring has its dot, and rails that pass through it" {
   world = World(each(Scene.junction, Scene.rosette))

@@ -1,10 +1,11 @@
 import random
 import ../edits { Edit }
-import ../layout { Layout, is_near }
+import ../layout { Layout }
 import ../passings { Passing }
 import ../rules/ring { Ring }
 import ../rules/yard { Yard }
 import ../scenes { Scene }
+import ../test_helpers/places { is_near }
 
 test "every ball on every ring is a bead of its run's color, and there are no others" {
   world = World(each(Scene.junction, Scene.quilt, Scene.rosette))

@@ -1,4 +1,4 @@
-import ./pictures { boxes_of, every_ring, picture_of }
+import ../test_helpers/rings { boxes_of, every_ring, picture_of }
 
 fn after_lap(picture: Str) -> Text { picture_of(lap(boxes_of(picture))) }
 

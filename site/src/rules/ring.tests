@@ -1,11 +1,4 @@
-import ./pictures { boxes_of, picture_of }
-
-pub fn ring_of(picture: Str) -> Ring {
-  boxes = boxes_of(picture)
-  cells = List.filled_by(boxes.size, place => Cell { place, has_ball: boxes[place] })
-  if not can_be_ring(cells) { panic("that ring is too full") }
-  Ring(cells)
-}
+import ../test_helpers/rings { picture_of, ring_of }
 
 test "a ring keeps its run lengths through every collision, and comes back to where it began" {
   start = ring_of("oooo..oo.o.........")

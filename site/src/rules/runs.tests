@@ -1,6 +1,6 @@
 import random
-import ./pictures { boxes_of, every_ring, large_ring }
-import ./textbook { pair_off }
+import ../test_helpers/rings { boxes_of, every_ring, large_ring }
+import ../test_helpers/textbook { pair_off }
 
 fn runs_in(picture: Str) -> List<Run> { find_runs(boxes_of(picture)) }
 

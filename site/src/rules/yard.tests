@@ -1,15 +1,5 @@
-import ./pictures { boxes_of, picture_of }
+import ../test_helpers/rings { boxes_of, picture_of, yard_of }
 import ./ring { boxes_in }
-
-// A yard with a ring for each picture.
-pub fn yard_of(pictures: [Str]) -> Yard {
-  var yard = Yard(pictures.map(picture => Int(picture.size)))
-  for number, picture in pictures {
-    for at, has_ball in boxes_of(picture) { yard.paint(Spot { ring: number, at }, has_ball) }
-  }
-
-  yard
-}
 
 fn Yard.pictures(self) -> List<Text> { @rings.map(ring => picture_of(boxes_in(ring.cells))) }
 

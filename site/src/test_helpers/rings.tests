@@ -1,5 +1,7 @@
 // Tests write a ring as a picture, with an o for a ball and a dot for an empty box.
 import random { Rng }
+import ../rules/ring { Cell, Ring, can_be_ring }
+import ../rules/yard { Spot, Yard }
 
 pub fn boxes_of(picture: Str) -> List<Bool> { picture.bytes.map(byte => byte == 'o') }
 
@@ -10,6 +12,23 @@ pub fn picture_of(boxes: [Bool]) -> Text {
   }
 
   picture
+}
+
+pub fn ring_of(picture: Str) -> Ring {
+  boxes = boxes_of(picture)
+  cells = List.filled_by(boxes.size, place => Cell { place, has_ball: boxes[place] })
+  if not can_be_ring(cells) { panic("that ring is too full") }
+  Ring(cells)
+}
+
+// A yard with a ring for each picture.
+pub fn yard_of(pictures: [Str]) -> Yard {
+  var yard = Yard(pictures.map(picture => Int(picture.size)))
+  for number, picture in pictures {
+    for at, has_ball in boxes_of(picture) { yard.paint(Spot { ring: number, at }, has_ball) }
+  }
+
+  yard
 }
 
 // Every way to fill a ring of this size so that it's under half full.

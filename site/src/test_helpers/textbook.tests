@@ -2,7 +2,7 @@
 // shortest blocks, whether it's of balls or of empty boxes, and as many from the start of the block
 // after it. Those are one run's balls, and the boxes where it lands in the next lap. Close up the
 // line, and repeat.
-import ./pictures { boxes_of }
+import ./rings { boxes_of }
 
 pub data Pairing { balls: List<Int>, landings: List<Int> }
 
