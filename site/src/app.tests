@@ -1,11 +1,13 @@
 import shading { Vec2 }
-import test_tabs { BrowserTab, css, open_blank_tab, open_tab, wait }
+import test_tabs { BrowserTab, css, open_tab, wait }
 import ./draw/bands { lap_width }
-import ./looking {
-  brightness, color_at, drag_over, draw_frame, length_shown, open_page, open_scene,
-}
 import ./motion { Trip }
 import ./passings
+import ./test_helpers/browser_tabs { blank_tab, open_page, open_scene }
+import ./test_helpers/pixels {
+  brightness, color_at, draw_frame, has_band, length_shown, spoke_colors,
+}
+import ./test_helpers/pointing { drag_over }
 import ./world { World }
 
 with test_tabs
@@ -223,15 +225,12 @@ test "Clear puts out every flash, and the bands still show" {
   set_time_limit(5m)
   (tab, world) = (open_scene(:eight), World(:eight))
   flashes = passings.between(world.history, -1.0, 0.0)
-  spoke = List.filled_by(8, k => world.middle_of(0) * (0.4 + F32(k) * 0.05))
-  draw_frame(tab)
-  bands = spoke.map(point => color_at(tab, world.layout, point))
-  expect bands.any(color => brightness(color) > 150) and not flashes.is_empty()
+  bands = spoke_colors(tab, world)
+  expect has_band(bands) and not flashes.is_empty()
 
   tab.click("Clear the track")
   wait(50ms)
-  draw_frame(tab)
-  expect spoke.map(point => color_at(tab, world.layout, point)) == bands
+  expect spoke_colors(tab, world) == bands
 
   // The track's bed, between two boxes, is the same wherever nothing shines on it.
   bare_bed = color_at(tab, world.layout, world.layout.point(18, 0, world.throws))
@@ -253,22 +252,17 @@ test "the busiest scene runs at top speed, and keeps every ball" {
 test "the rings and their history are still there after the GPU has been lost" {
   set_time_limit(5m)
   (tab, world) = (open_scene(:overtaking), World(:overtaking))
-  spoke = List.filled_by(8, k => world.middle_of(0) * (0.5 + F32(k) * 0.05))
-  draw_frame(tab)
-  before = spoke.map(point => color_at(tab, world.layout, point))
-  expect before.any(color => brightness(color) > 150)
+  before = spoke_colors(tab, world)
+  expect has_band(before)
 
   tab.lose_gpu(missing_for: 1s)
   wait(2200ms)
-  draw_frame(tab)
-  expect spoke.map(point => color_at(tab, world.layout, point)) == before
+  expect spoke_colors(tab, world) == before
 }
 
 test "it starts paused for someone who has asked for less motion" {
   set_time_limit(5m)
-  tab = open_blank_tab()
-  tab.add_gpu()
-  tab.set_gpu_drawing(false)
+  tab = blank_tab()
   tab.set_reduced_motion(true)
   tab.visit("/")
   wait(1s)

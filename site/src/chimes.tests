@@ -1,5 +1,6 @@
 import test_tabs { css, wait }
-import ./looking { drag_over, open_page, open_scene }
+import ./test_helpers/browser_tabs { open_page, open_scene }
+import ./test_helpers/pointing { drag_over }
 
 // A run of six is an octave below a single ball.
 expect hertz_of(6) == hertz_of(1) / 2.0

@@ -1,5 +1,5 @@
 import test_tabs { css, wait }
-import ./looking { open_scene }
+import ./test_helpers/browser_tabs { open_scene }
 
 with test_tabs
 

@@ -1,8 +1,10 @@
 // What becomes of typing in Text that hasn't been loaded.
 import random
 import test_tabs { BrowserTab, css, open_tab }
+import ./test_helpers/browser_tabs { open_one_ring }
+import ./test_helpers/panels { click_and_wait }
+import ./test_helpers/text_dialog { enter }
 import ./test_helpers/texts { Track, lines, link_to, one_ring }
-import ./typing { enter, open_one_ring, press_and_wait }
 
 with test_tabs
 
@@ -34,7 +36,7 @@ test "Escape and a press outside keep what was typed, until Close drops it" {
   tab.click("Text")
   expect tab.value("Track") == lines(one_ring) and not says_unloaded(tab)
   tab.press("escape")
-  press_and_wait(tab, "One lap")
+  click_and_wait(tab, ["One lap"], 400ms)
   tab.click("Text")
   expect tab.value("Track").contains("lap: 1") and not says_unloaded(tab)
 }

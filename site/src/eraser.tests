@@ -5,8 +5,10 @@ import test_tabs { BrowserTab, css, wait }
 import ./brush
 import ./draw/carriers
 import ./draw/trains
-import ./looking { balls_shown, drag_over, open_scene, pixel_of, point_at_box }
+import ./test_helpers/browser_tabs { open_scene }
+import ./test_helpers/pixels { balls_shown }
 import ./test_helpers/places { boxes, places_of_balls }
+import ./test_helpers/pointing { drag_over, move_mouse, pixel_of, point_at_box, touch }
 import ./world { World }
 
 with test_tabs
@@ -14,9 +16,8 @@ with test_tabs
 type Hand = mouse | finger
 
 fn put_down(tab: BrowserTab, world: World, point: Vec2, hand: Hand) {
-  (x, y) = pixel_of(tab, world.layout, point)
-  if hand == :finger { return tab.finger_down(css("main"), x, y) }
-  tab.point_at(css("canvas"), x, y)
+  if hand == :finger { return touch(tab, world, point) }
+  move_mouse(tab, world, point)
   tab.pointer_down()
 }
 
@@ -208,8 +209,7 @@ test "five pixels is still a slip, and once it's a drag it stays one" {
 
 fn slip_into(tab: BrowserTab, world: World, place: Int) {
   put_down(tab, world, world.layout.point(place - 1, 0.97, []), :mouse)
-  (x, y) = pixel_of(tab, world.layout, world.layout.point(place, 0.03, []))
-  tab.point_at(css("canvas"), x, y)
+  move_mouse(tab, world, world.layout.point(place, 0.03, []))
   pause_and_lift(tab, :mouse)
 }
 

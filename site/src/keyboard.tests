@@ -1,23 +1,20 @@
 // What the pointer can do on the canvas can be done with the keys alone.
-import test_tabs { BrowserTab, becomes_true, css, wait }
-import ./looking { color_at, draw_frame, length_shown, open_scene }
+import test_tabs { becomes_true, css, wait }
+import ./test_helpers/browser_tabs { open_scene }
+import ./test_helpers/panels { type_keys }
+import ./test_helpers/pixels { color_at, draw_frame, length_shown }
 import ./world { World }
 
 with test_tabs
-
-pub fn press_each(tab: BrowserTab, keys: Str) {
-  for key in keys.words() { tab.press(key) }
-  wait(50ms)
-}
 
 test "the keys paint a run, and erase a ball" {
   set_time_limit(5m)
   (tab, world) = (open_scene(:overtaking), World(:overtaking))
 
   // The brush appears at box 0, and goes back to 58.
-  press_each(tab, "x l j j k l k l k l k l k")
+  type_keys(tab, "x l j j k l k l k l k l k")
   expect tab.texts(css(".run")) == ["5"]
-  press_each(tab, "e k")
+  type_keys(tab, "e k")
   draw_frame(tab)
   expect tab.texts(css(".run")) == ["4"]
   expect [57, 58, 1, 2].map(
@@ -28,9 +25,9 @@ test "the keys paint a run, and erase a ball" {
 test "the keys reach each ring in the ledger's order, and pick out its row" {
   set_time_limit(5m)
   tab = open_scene(:junction)
-  press_each(tab, "x")
+  type_keys(tab, "x")
   for size in [80, 40, 120, 40, 120] {
-    press_each(tab, "i k")
+    type_keys(tab, "i k")
     expect tab.texts(css(".ledger .lit small")) == ["1 ball in {size} boxes"]
   }
 
@@ -46,9 +43,9 @@ test "the keys zoom and move the view, but leave the slider its arrows" {
   expect tab.value(css("input")) == "4" and tab.bounding_box("Switch 1") == knob
 
   tab.focus("Switch 1")
-  press_each(tab, "shift+tab left")
+  type_keys(tab, "shift+tab left")
   expect (tab.bounding_box("Switch 1").x - knob.x - 100.0).abs() < 1.0
-  press_each(tab, "+")
+  type_keys(tab, "+")
   expect tab.bounding_box("Switch 1").width > knob.width * 1.1
 }
 

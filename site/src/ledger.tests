@@ -1,7 +1,10 @@
 import shading
 import test_tabs { BrowserTab, TestColor, css, wait }
-import ./looking { color_at, drag_over, draw_frame, length_shown, open_scene }
 import ./scenes { Scene }
+import ./test_helpers/browser_tabs { open_scene }
+import ./test_helpers/panels { chip_color }
+import ./test_helpers/pixels { color_at, draw_frame, length_shown }
+import ./test_helpers/pointing { drag_over }
 import ./world { World }
 
 with test_tabs
@@ -40,14 +43,6 @@ test "pointing at a row lights its ring's rails, and no other's" {
   })
 
   expect rail_lights[0] > 200 and rail_lights[1] < 160
-}
-
-// The color behind a number in the ledger. Its style reads "background-color: rgb(1, 2, 3);".
-pub fn chip_color(tab: BrowserTab, length: Int) -> TestColor {
-  style = tab.attribute(css(".run", text: "{length}"), "style") else ""
-  numbers = style.replace("background-color: rgb(", "").replace(");", "").split_text(", ")
-  [r, g, b] = numbers.list().filter_map(number => number.to_int()) else panic("can't read {style}")
-  TestColor { r, g, b }
 }
 
 test "each row lists its own ring's lengths, and each number has the color of its run's beads" {

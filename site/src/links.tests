@@ -1,11 +1,11 @@
 import random
-import test_tabs { BrowserTab, css, open_blank_tab, open_tab, wait }
-import ./looking { summary }
+import test_tabs { BrowserTab, css, open_tab, wait }
 import ./notation { Problem, parse, write }
-import ./reloading { reload }
+import ./test_helpers/browser_tabs { open_one_ring, open_page, reload }
+import ./test_helpers/panels { click_and_wait, summary }
 import ./test_helpers/random_tracks { random_snapshot }
+import ./test_helpers/text_dialog { enter, text_shown }
 import ./test_helpers/texts { lines, one_ring, two_wheels }
-import ./typing { enter, open_one_ring, press_and_wait, text_shown }
 
 test "a link loads back as the same world, and not at all once it's cut short" (seed: u32) {
   set_time_limit(2m)
@@ -44,16 +44,6 @@ test "Copy text copies the field as it stands, and Copy link refuses what Load w
   expect text_shown(tab) == one_ring and tab.address() == "/"
 }
 
-fn open_elsewhere(link: Str, kept: Str? = none) -> BrowserTab {
-  tab = open_blank_tab(browser: "friend")
-  tab.add_gpu()
-  tab.set_gpu_drawing(false)
-  tab.store(:local, "world", kept)
-  tab.visit(link)
-  wait(400ms)
-  tab
-}
-
 // As the page kept it before it had wheels of a person's own.
 const quilt = `{"scene":"quilt","thrown":[3],"balls":[4,5,470],"laps":5,"is_paused":true}`
 
@@ -66,7 +56,7 @@ fn is_that_quilt(tab: BrowserTab) -> Bool {
 test "a link loads over what was kept, as a step, and a reload brings back the work since"
     with test_tabs {
   set_time_limit(5m)
-  tab = open_elsewhere(address, kept: quilt)
+  tab = open_page(address: address, latest: quilt)
   linked = "own | 3 2 1 6 balls in 25 boxes | 6 on the track, 194 in the tray"
   expect summary(tab) == "{linked} | Lap 0" and tab.is_visible("Play")
   tab.click("Undo")
@@ -80,7 +70,7 @@ test "a link loads over what was kept, as a step, and a reload brings back the w
 
 test "on a first visit a link pauses the world, and is kept at once" with test_tabs {
   set_time_limit(5m)
-  tab = open_elsewhere(address)
+  tab = open_page(address: address)
   expect tab.is_visible("Play") and tab.is_enabled("Undo") and tab.address() == "/"
   reload(tab)
   expect text_shown(tab) == two_wheels
@@ -88,7 +78,7 @@ test "on a first visit a link pauses the world, and is kept at once" with test_t
 
 test "a link that has lost its end gets a notice, and the page opens as usual" with test_tabs {
   set_time_limit(5m)
-  tab = open_elsewhere(address[..address.size - 5], kept: quilt)
+  tab = open_page(address: address[..address.size - 5], latest: quilt)
   expect is_that_quilt(tab) and tab.is_disabled("Undo")
   expect tab.has_text(css(".toast"), "This link can't be loaded")
   reload(tab)
@@ -97,7 +87,7 @@ test "a link that has lost its end gets a notice, and the page opens as usual" w
 
 test "so does a garbled one, which leaves a first visit playing" with test_tabs {
   set_time_limit(5m)
-  tab = open_elsewhere("/#layout%3A%FF%2")
+  tab = open_page(address: "/#layout%3A%FF%2")
   expect tab.value("Layout") == "junction" and tab.is_visible("Pause")
   expect tab.has_text(css(".toast"), "This link can't be loaded")
 }
@@ -124,9 +114,9 @@ const doubled = "/.//"
 
 test "with a doubled slash, a reload brings back my work, and a second link loads" with test_tabs {
   set_time_limit(5m)
-  tab = open_elsewhere("{doubled}#1101100000000")
+  tab = open_page(address: "{doubled}#1101100000000")
   expect tab.texts(css(".run")) == ["3", "1"]
-  for label in ["Clear the track", "One lap"] { press_and_wait(tab, label) }
+  for label in ["Clear the track", "One lap"] { click_and_wait(tab, [label], 400ms) }
   reload(tab)
   expect summary(tab) == "own | 0 balls in 13 boxes | 0 on the track, 200 in the tray | Lap 1"
   tab.visit("{tab.address()}#1110000000")

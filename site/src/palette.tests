@@ -4,8 +4,10 @@ import ./draw/bands { lap_width }
 import ./draw/carriers
 import ./draw/trains
 import ./ink
-import ./ledger { chip_color }
-import ./looking { brightness, color_at, drag_over, draw_frame, length_shown, open_scene }
+import ./test_helpers/browser_tabs { open_scene }
+import ./test_helpers/panels { chip_color }
+import ./test_helpers/pixels { brightness, color_at, draw_frame, length_shown }
+import ./test_helpers/pointing { drag_over }
 import ./world { World }
 
 fn distance(a: TestColor, b: TestColor) -> F32 {

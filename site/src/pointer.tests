@@ -1,5 +1,7 @@
 import test_tabs { BrowserTab, css, wait }
-import ./looking { color_at, drag_over, draw_frame, length_shown, open_page, open_scene, pixel_of }
+import ./test_helpers/browser_tabs { open_page, open_scene }
+import ./test_helpers/pixels { color_at, draw_frame, length_shown }
+import ./test_helpers/pointing { drag_over, move_mouse, point_at_box }
 import ./world { World }
 
 with test_tabs
@@ -26,8 +28,7 @@ test "a drag paints a run from the tray, and the eraser puts balls back" {
   // A thread holds the longer run together across the gap.
   expect length_shown(color_at(tab, world.layout, world.middle_of(12))) == 3
 
-  (x, y) = pixel_of(tab, world.layout, world.middle_of(30))
-  tab.point_at(css("canvas"), x, y)
+  point_at_box(tab, world, 30)
   draw_frame(tab)
   (brush_rim, bare_bed) = (world.layout.point(31, 0.14, []), world.layout.point(35, 0.14, []))
   expect color_at(tab, world.layout, brush_rim).r > 200
@@ -62,8 +63,7 @@ test "the world stands still while the brush is down" {
   set_time_limit(5m)
   (tab, world) = (open_page(), World(:junction))
   tab.set_frame_rate(15)
-  (x, y) = pixel_of(tab, world.layout, world.middle_of(20))
-  tab.point_at(css("canvas"), x, y)
+  point_at_box(tab, world, 20)
   tab.pointer_down()
   wait(2s)
   expect tab.texts(css(".laps")) == ["Lap 1"]
@@ -73,8 +73,7 @@ test "the world stands still while the brush is down" {
 }
 
 fn right_click_on(tab: BrowserTab, world: World, place: Int) {
-  (x, y) = pixel_of(tab, world.layout, world.middle_of(place))
-  tab.point_at(css("canvas"), x, y)
+  point_at_box(tab, world, place)
   tab.right_click(css("canvas"))
   wait(50ms)
 }
@@ -132,8 +131,7 @@ test "an eraser that leaves the track and comes back spares the balls in between
   tab.click("Erase")
   (first, last) = (world.middle_of(0), world.middle_of(25))
   for k, point in [first, first * 0.5, first * 0, last * 0.5, last] {
-    (x, y) = pixel_of(tab, world.layout, point)
-    tab.point_at(css("canvas"), x, y)
+    move_mouse(tab, world, point)
     if k == 0 { tab.pointer_down() }
   }
 

@@ -1,15 +1,13 @@
 // What the browser keeps from one visit to the next.
-import test_tabs { BrowserTab, css, open_blank_tab, wait }
-import ./looking { balls_shown, drag_over, open_page, open_scene, summary }
+import test_tabs { BrowserTab, css, wait }
+import ./test_helpers/browser_tabs { blank_tab, open_page, open_scene, reload }
+import ./test_helpers/panels { summary }
+import ./test_helpers/pixels { balls_shown }
 import ./test_helpers/places { boxes }
+import ./test_helpers/pointing { drag_over }
 import ./world { World }
 
 with test_tabs
-
-pub fn reload(tab: BrowserTab) {
-  tab.reload()
-  wait(50ms)
-}
 
 // Opens the page again as a new tab would, with this text as the last world to change.
 fn reopen_with(tab: BrowserTab, kept: Str) {
@@ -149,9 +147,7 @@ test "a new tab has the last world to change, and neither of two tabs disturbs t
 
 test "if the browser won't keep anything, all else still works" {
   set_time_limit(5m)
-  tab = open_blank_tab()
-  tab.add_gpu()
-  tab.set_gpu_drawing(false)
+  tab = blank_tab()
   tab.set_storage_full(true)
   tab.visit("/")
   wait(50ms)

@@ -1,17 +1,18 @@
 // The keys' brush, while a mouse lies still and the page shifts under it.
 import random
 import test_tabs { BrowserTab, css, wait }
-import ./keyboard { press_each }
-import ./looking { open_page, open_scene, point_at_box }
+import ./test_helpers/browser_tabs { open_page, open_scene }
+import ./test_helpers/panels { type_keys }
+import ./test_helpers/pointing { point_at_box }
+import ./test_helpers/text_dialog { text_shown }
 import ./test_helpers/texts { zeros }
-import ./typing { text_shown }
 import ./world { World }
 
 with test_tabs
 
 // Each key gets some frames, in which the browser finds what's under the mouse now.
 fn type_slowly(tab: BrowserTab, keys: Str) {
-  for key in keys.words() { press_each(tab, key) }
+  for key in keys.words() { type_keys(tab, key) }
 }
 
 // The rings' lines in Text.

@@ -1,6 +1,7 @@
 import random
 import test_tabs { css, wait }
-import ./looking { drag_over, open_page, open_scene }
+import ./test_helpers/browser_tabs { open_page, open_scene }
+import ./test_helpers/pointing { drag_over }
 import ./world { World }
 
 with test_tabs

@@ -1,43 +1,32 @@
 // Straighten, on the page.
 import test_tabs { BrowserTab, css, wait }
-import ./looking { brightness, color_at, draw_frame, open_scene, summary }
-import ./reloading { reload }
+import ./test_helpers/browser_tabs { open_one_ring, open_scene, reload }
+import ./test_helpers/panels { click_and_wait, fits_phone, summary }
+import ./test_helpers/pixels { has_band, spoke_colors }
 import ./test_helpers/places { boxes }
+import ./test_helpers/text_dialog { load_text, text_shown }
 import ./test_helpers/texts { ones, zeros }
-import ./typing { fits_phone, load_text, open_one_ring, text_shown }
 import ./world { World }
 
 with test_tabs
 
-fn straighten(tab: BrowserTab) {
-  tab.click("Straighten")
-  wait(400ms)
-}
-
 // With a slash between the ledger's rows.
 fn runs_shown(tab: BrowserTab) -> Text { tab.texts(css(".lengths")).join(" / ") }
-
-// Whether there are bands inside the first wheel.
-fn shows_bands(tab: BrowserTab, world: World) -> Bool {
-  draw_frame(tab)
-  spoke = List.filled_by(16, k => world.middle_of(0) * (0.4 + F32(k) * 0.025))
-  spoke.any(point => brightness(color_at(tab, world.layout, point)) > 150)
-}
 
 test "Junction's five rings become seven in one step, and the bands keep their past" {
   set_time_limit(5m)
   (tab, world) = (open_scene(:junction), World(:junction))
   opening = summary(tab)
   seven = "8 5 4 3 2 1 / 4 3 2 1 / 5 1 1 / 5 2 1 1 / 6 3 / 7 6 4 3 2 1 1 / 8 6 5 3 2 2 1"
-  straighten(tab)
-  expect runs_shown(tab) == seven and shows_bands(tab, world)
+  click_and_wait(tab, ["Straighten"], 400ms)
+  expect runs_shown(tab) == seven and has_band(spoke_colors(tab, world))
   expect tab.texts(css(".tally, .laps")) == ["109 on the track, 91 in the tray", "Lap 0"]
   expect tab.is_visible("Play") and tab.is_disabled("Straighten")
 
   // The button had the focus when it was disabled.
   tab.press("z")
   expect summary(tab) == opening and text_shown(tab).contains("thrown: 1 8 /")
-  expect tab.is_enabled("Straighten") and not shows_bands(tab, world)
+  expect tab.is_enabled("Straighten") and not has_band(spoke_colors(tab, world))
   tab.click("Redo")
   reload(tab)
   expect runs_shown(tab) == seven and tab.is_disabled("Straighten")
@@ -64,7 +53,7 @@ test "all of Quilt's switches are straightened at once, and one Undo throws them
   numbers = boxes(1, 17).map(number => "{number}").join(" ")
   joined = "layout: Quilt / thrown: {numbers} / lap: 0 / 111{zeros(477)}"
   load_text(tab, joined)
-  straighten(tab)
+  click_and_wait(tab, ["Straighten"], 400ms)
   expect tab.texts(css(".ledger li"))
     == ["3 3 balls in 40 boxes"] + List<Text>.filled(11, "0 balls in 40 boxes")
   tab.click("Undo")
@@ -127,7 +116,7 @@ test "the other wheels are left as they were, and the signaller stays on and thr
   tab.click("Signaller")
   before = tab.texts(css(".ledger li"))
   expect before[4].ends_with("in 160 boxes")
-  straighten(tab)
+  click_and_wait(tab, ["Straighten"], 400ms)
   after = tab.texts(css(".ledger li"))
   expect after[..4] + after[8..] == before[..4] + before[5..]
   expect tab.texts(css(".lengths"))[4..8] == ["7 6 2", "2", "5", "4 3 1 1"]
@@ -145,7 +134,7 @@ test "a wheel that would be half full refuses it all, which isn't a step" {
   crowded = "layout: 12 20 20 / thrown: 1 2 / lap: 0 / {ones(6)}{zeros(46)}"
   load_text(tab, crowded)
   for label in ["Clear the track", "Undo"] { tab.click(label) }
-  straighten(tab)
+  click_and_wait(tab, ["Straighten"], 400ms)
   expect tab.has_text(css(".toast"), "6 balls in a ring of 12 boxes")
   tab.click("Dismiss")
   expect text_shown(tab) == crowded and tab.is_enabled("Redo")
@@ -153,7 +142,7 @@ test "a wheel that would be half full refuses it all, which isn't a step" {
   // Two laps take the run on to the next wheel.
   for _ in 0..2 { tab.click("One lap") }
   wait(800ms)
-  straighten(tab)
+  click_and_wait(tab, ["Straighten"], 400ms)
   expect tab.texts(css(".ledger li"))
     == ["0 balls in 12 boxes", "6 6 balls in 20 boxes", "0 balls in 20 boxes"]
 }

@@ -1,6 +1,8 @@
 import test_tabs { BrowserTab, css, wait }
-import ./looking { brightness, color_at, draw_frame, open_scene, pixel_of }
 import ./scenes { Scene }
+import ./test_helpers/browser_tabs { open_scene }
+import ./test_helpers/pixels { brightness, color_at, draw_frame }
+import ./test_helpers/pointing { pixel_of }
 
 with test_tabs
 

@@ -1,10 +1,10 @@
 // Several tabs of one browser, some of which have opened a link.
 import random { Rng }
 import test_tabs { BrowserTab, open_tab, wait }
-import ./looking { open_at, open_page, summary }
-import ./reloading { reload }
+import ./test_helpers/browser_tabs { open_page, reload }
+import ./test_helpers/panels { click_and_wait, summary }
+import ./test_helpers/text_dialog { enter, load_text }
 import ./test_helpers/texts { Track, link_to, with_slashes }
-import ./typing { enter, load_text, press_and_wait }
 
 with test_tabs
 
@@ -23,11 +23,11 @@ test "a link that's only played and reloaded leaves my track to its own tab, and
   is_first_closed = each(false, true)
   first = open_my_track()
   if is_first_closed { first.close() }
-  second = open_at(link)
-  press_and_wait(second, "One lap")
+  second = open_page(address: link)
+  click_and_wait(second, ["One lap"], 400ms)
   reload(second)
   expect summary(second) == "{linked} | Lap 1" and second.is_disabled("Undo")
-  press_and_wait(second, "One lap")
+  click_and_wait(second, ["One lap"], 400ms)
   expect summary(open_page()) == mine
   if is_first_closed { return }
   reload(first)
@@ -37,7 +37,7 @@ test "a link that's only played and reloaded leaves my track to its own tab, and
 test "a step in a link's tab makes it the last to change, but my own tab keeps my track" {
   set_time_limit(10m)
   first = open_my_track()
-  press_and_wait(open_at(link), "Clear the track")
+  click_and_wait(open_page(address: link), ["Clear the track"], 400ms)
   expect summary(open_page())
     == "own | 0 balls in 25 boxes | 0 on the track, 200 in the tray | Lap 0"
   reload(first)
@@ -48,7 +48,7 @@ test "a link that plays with the signaller on, or is undone and redone, still do
   set_time_limit(10m)
   first = open_my_track()
   first.close()
-  second = open_at(link)
+  second = open_page(address: link)
   second.set_frame_rate(20)
   for label in ["Undo", "Redo", "Signaller", "Play"] { second.click(label) }
   wait(3s)

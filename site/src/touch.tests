@@ -1,7 +1,9 @@
 // Fingers on the canvas: one paints on a track, and two pinch.
 import shading { Vec2 }
 import test_tabs { BrowserTab, css, wait }
-import ./looking { color_at, draw_frame, length_shown, open_scene, pixel_of }
+import ./test_helpers/browser_tabs { open_scene }
+import ./test_helpers/pixels { color_at, draw_frame, length_shown }
+import ./test_helpers/pointing { lift, move_mouse, slide, touch }
 import ./world { World }
 
 with test_tabs
@@ -13,23 +15,6 @@ fn open_empty_track() -> (BrowserTab, World) {
   tab.click("Clear the track")
   wait(50ms)
   (tab, World(:eight))
-}
-
-fn touch(tab: BrowserTab, world: World, point: Vec2, finger: Int = 1) {
-  (x, y) = pixel_of(tab, world.layout, point)
-  tab.finger_down(css("main"), x, y, finger: finger)
-  wait(50ms)
-}
-
-fn slide(tab: BrowserTab, world: World, point: Vec2, finger: Int = 1) {
-  (x, y) = pixel_of(tab, world.layout, point)
-  tab.finger_move(css("main"), x, y, finger: finger)
-  wait(50ms)
-}
-
-fn lift(tab: BrowserTab, finger: Int = 1) {
-  tab.finger_up(finger: finger)
-  wait(50ms)
 }
 
 fn knob_width(tab: BrowserTab) -> F64 { tab.bounding_box("Switch 1").width }
@@ -48,8 +33,7 @@ test "a finger paints and erases, and needn't be as exact as a mouse" {
 
   tab.click("Erase")
   beside_track = world.middle_of(14) - world.middle_of(14).normalize_or_zero() * 1.3
-  (x, y) = pixel_of(tab, world.layout, beside_track)
-  tab.point_at(css("canvas"), x, y)
+  move_mouse(tab, world, beside_track)
   tab.click(css("canvas"))
   wait(50ms)
   expect tab.texts(css(".run")) == ["5"]

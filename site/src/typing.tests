@@ -1,48 +1,17 @@
 import test_tabs { BrowserTab, css, wait }
-import ./looking { balls_shown, drag_over, open_scene, point_at_box, summary }
 import ./notation
-import ./reloading { reload }
-import ./test_helpers/texts { lines, one_ring, ones, two_wheels, with_slashes, zeros }
+import ./test_helpers/browser_tabs { open_one_ring, open_scene, reload }
+import ./test_helpers/panels { click_and_wait, fits_phone, summary }
+import ./test_helpers/pixels { balls_shown }
+import ./test_helpers/pointing { drag_over, point_at_box }
+import ./test_helpers/text_dialog { enter, load_text, text_shown }
+import ./test_helpers/texts { lines, one_ring, ones, two_wheels, zeros }
 import ./world { World }
 
 with test_tabs
 
 const opening =
   "overtaking | 7 4 2 1 14 balls in 60 boxes | 14 on the track, 186 in the tray | Lap 0"
-
-// One ring as it opens, with no steps to undo.
-pub fn open_one_ring() -> BrowserTab {
-  tab = open_scene(:overtaking)
-  reload(tab)
-  tab
-}
-
-// Replaces what's in the field.
-pub fn enter(tab: BrowserTab, text: Str) {
-  tab.type("Track", "")
-  tab.paste("Track", lines(text))
-}
-
-pub fn load_text(tab: BrowserTab, text: Str) {
-  tab.click("Text")
-  enter(tab, text)
-  tab.click("Load")
-  wait(50ms)
-  expect not tab.is_visible("Track")
-}
-
-// With a slash for each new line.
-pub fn text_shown(tab: BrowserTab) -> Text {
-  tab.click("Text")
-  shown = tab.value("Track")
-  tab.click("Close")
-  with_slashes(shown)
-}
-
-pub fn press_and_wait(tab: BrowserTab, label: Str) {
-  tab.click(label)
-  wait(400ms)
-}
 
 test "Text shows the world, loading it unchanged is no step, and its keys aren't shortcuts" {
   set_time_limit(5m)
@@ -58,7 +27,7 @@ test "Text shows the world, loading it unchanged is no step, and its keys aren't
   tab.press("tab")
   expect not tab.is_focused("Track")
   tab.press("x")
-  press_and_wait(tab, "Close")
+  click_and_wait(tab, ["Close"], 400ms)
   expect summary(tab) == opening and tab.is_visible("Play") and text_shown(tab) == one_ring
 
   tab.press("?")
@@ -70,9 +39,9 @@ test "a pattern from a book becomes a wheel, which can be run and painted" {
   (tab, world) = (open_one_ring(), World(:own([13])))
   load_text(tab, "11.11 .... ....")
   expect summary(tab) == "own | 3 1 4 balls in 13 boxes | 4 on the track, 196 in the tray | Lap 0"
-  press_and_wait(tab, "One lap")
+  click_and_wait(tab, ["One lap"], 400ms)
   expect text_shown(tab) == "layout: 13 / thrown: none / lap: 1 / 0010011100000"
-  for _ in 0..2 { press_and_wait(tab, "One lap") }
+  for _ in 0..2 { click_and_wait(tab, ["One lap"], 400ms) }
   expect text_shown(tab) == "layout: 13 / thrown: none / lap: 3 / 1000100000011"
   drag_over(tab, world, 7, 8)
   expect text_shown(tab).ends_with("1000100110011")
@@ -86,7 +55,7 @@ test "two wheels can be joined, and come back after a reload" {
   expect tab.texts(css(".ledger li")) == ["3 3 balls in 12 boxes", "2 1 3 balls in 13 boxes"]
   tab.click("Switch 1")
   expect text_shown(tab) == two_wheels
-  press_and_wait(tab, "One lap")
+  click_and_wait(tab, ["One lap"], 400ms)
   later = "layout: 12 13 / thrown: 1 / lap: 1 / 0001110000000011000010000"
   expect text_shown(tab) == later
   reload(tab)
@@ -98,13 +67,13 @@ test "a joined ring may have a crowded wheel, and a load is one step" {
   tab = open_one_ring()
   load_text(tab, "Thrown: 1 / LAYOUT: 12 20 / lap: 40 / {ones(6)}{zeros(26)}")
   for lap in [40, 41] {
-    press_and_wait(tab, "Switch 1")
+    click_and_wait(tab, ["Switch 1"], 400ms)
     expect tab.texts(css(".ledger small, .laps")) == ["6 balls in 32 boxes", "Lap {lap}"]
     tab.click("Dismiss")
-    press_and_wait(tab, "One lap")
+    click_and_wait(tab, ["One lap"], 400ms)
   }
 
-  press_and_wait(tab, "Switch 1")
+  click_and_wait(tab, ["Switch 1"], 400ms)
   split = "layout: 12 20 / thrown: none / lap: 42 / 000000000000 / 00000000001111110000"
   expect text_shown(tab) == split
   for _ in 0..2 { tab.click("Undo") }
@@ -176,7 +145,7 @@ test "Text finishes the lap and a waiting edit, and pauses, with trains or carri
 
   tab.click("One lap")
   expect text_shown(tab).contains("lap: 2")
-  for label in ["Carriers", "Play", "Pause"] { press_and_wait(tab, label) }
+  for label in ["Carriers", "Play", "Pause"] { click_and_wait(tab, [label], 400ms) }
   expect text_shown(tab).contains("lap: 3")
   wait(1s)
   expect tab.texts(css(".laps")) == ["Lap 3"] and tab.is_visible("Play")
@@ -206,7 +175,7 @@ test "the count stops at a million million, so what's written there loads and is
   set_time_limit(5m)
   tab = open_one_ring()
   load_text(tab, "lap: 1000000000000 / 10000")
-  press_and_wait(tab, "One lap")
+  click_and_wait(tab, ["One lap"], 400ms)
   last = "layout: 5 / thrown: none / lap: 1000000000000 / 01000"
   expect text_shown(tab) == last and tab.texts(css(".laps")) == ["Lap 1,000,000,000,000"]
   load_text(tab, last)
@@ -218,7 +187,7 @@ test "on a phone the tray's count shows, and Text can be opened, edited and load
   set_time_limit(5m)
   tab = open_scene(:eight)
   tab.resize(390, 844)
-  press_and_wait(tab, "Clear the track")
+  click_and_wait(tab, ["Clear the track"], 400ms)
   expect tab.is_visible("0 on the track, 200 in the tray") and fits_phone(tab, css(".tally"))
 
   tab.click("Text")
@@ -229,11 +198,6 @@ test "on a phone the tray's count shows, and Text can be opened, edited and load
   tab.type("Track", "11000")
   tab.click("Load")
   expect tab.is_visible("2 on the track, 198 in the tray")
-}
-
-pub fn fits_phone(tab: BrowserTab, target: Str) -> Bool {
-  box = tab.bounding_box(target)
-  box.x >= 0.0 and box.y >= 0.0 and box.x + box.width <= 390.0 and box.y + box.height <= 844.0
 }
 
 // Presses the field just beside a line's number, and types there.

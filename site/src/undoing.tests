@@ -1,34 +1,29 @@
 // Undo and Redo, on the page.
-import test_tabs { BrowserTab, css, wait }
-import ./looking {
-  balls_shown, brightness, color_at, drag_over, drag_through, draw_frame, open_page, open_scene,
-  pixel_of, point_at_box, summary,
-}
+import test_tabs { css, wait }
+import ./test_helpers/browser_tabs { open_page, open_scene }
+import ./test_helpers/panels { click_and_wait, summary }
+import ./test_helpers/pixels { balls_shown, brightness, has_band, spoke_colors }
 import ./test_helpers/places { boxes }
+import ./test_helpers/pointing { drag_over, drag_through, lift, point_at_box, slide, touch }
 import ./world { World }
 
 with test_tabs
-
-fn click_each(tab: BrowserTab, labels: [Str]) {
-  for label in labels { tab.click(label) }
-  wait(50ms)
-}
 
 test "Undo goes back over the laps to before the latest step, and Redo comes back" {
   set_time_limit(5m)
   (tab, world) = (open_scene(:overtaking), World(:overtaking))
   tab.click("Clear the track")
   drag_over(tab, world, 10, 16)
-  click_each(tab, ["One lap", "One lap", "One lap"])
+  click_and_wait(tab, ["One lap", "One lap", "One lap"], 50ms)
   wait(1100ms)
 
-  click_each(tab, ["Undo"])
+  click_and_wait(tab, ["Undo"], 50ms)
   expect summary(tab)
     == "overtaking | 0 balls in 60 boxes | 0 on the track, 200 in the tray | Lap 0"
-  click_each(tab, ["Redo"])
+  click_and_wait(tab, ["Redo"], 50ms)
   expect tab.texts(css(".laps")) == ["Lap 3"] and balls_shown(tab, world) == boxes(31, 37)
 
-  click_each(tab, ["Undo", "Undo"])
+  click_and_wait(tab, ["Undo", "Undo"], 50ms)
   expect summary(tab)
     == "overtaking | 7 4 2 1 14 balls in 60 boxes | 14 on the track, 186 in the tray | Lap 0"
   expect balls_shown(tab, world) == boxes(4, 9) + boxes(14, 18) + [32, 33, 40]
@@ -42,15 +37,15 @@ test "choosing a layout is a step, and a refusal isn't" {
   (tab, world) = (open_scene(:eight), World(:eight))
   tab.click("Clear the track")
   drag_through(tab, world, [105, 119, 76])
-  click_each(tab, ["Switch 1"])
+  click_and_wait(tab, ["Switch 1"], 50ms)
   expect tab.has_text(css(".toast"), "Refused")
   tab.type("Layout", "Quilt")
 
-  click_each(tab, ["Undo"])
+  click_and_wait(tab, ["Undo"], 50ms)
   expect summary(tab)
     == "eight | 28 28 balls in 128 boxes | 28 on the track, 172 in the tray | Lap 0"
   expect balls_shown(tab, world) == boxes(72, 76) + boxes(105, 127)
-  click_each(tab, ["Undo"])
+  click_and_wait(tab, ["Undo"], 50ms)
   expect summary(tab) == "eight | 0 balls in 128 boxes | 0 on the track, 200 in the tray | Lap 0"
 }
 
@@ -67,7 +62,7 @@ test "with nothing to do, both are disabled and their keys leave the world playi
   expect tab.texts(css(".tally, .laps")) == ["109 on the track, 91 in the tray", "Lap 1"]
 
   // The keys still work after a button has been disabled with the focus on it.
-  click_each(tab, ["Redo"])
+  click_and_wait(tab, ["Redo"], 50ms)
   expect tab.texts(css(".tally")) == ["0 on the track, 200 in the tray"] and tab.is_disabled("Redo")
   tab.press("z")
   expect tab.texts(css(".tally")) == ["109 on the track, 91 in the tray"]
@@ -106,38 +101,27 @@ test "the signaller's throws aren't steps, and Undo puts them back too" {
   set_time_limit(5m)
   tab = open_scene(:eight)
   opening = summary(tab)
-  click_each(tab, ["Clear the track", "Signaller", "One lap"])
+  click_and_wait(tab, ["Clear the track", "Signaller", "One lap"], 50ms)
   wait(400ms)
   expect tab.attribute("Switch 1", "aria-pressed") == "false"
-  click_each(tab, ["Undo"])
+  click_and_wait(tab, ["Undo"], 50ms)
   expect summary(tab) == opening and tab.attribute("Switch 1", "aria-pressed") == "true"
-  click_each(tab, ["Redo"])
+  click_and_wait(tab, ["Redo"], 50ms)
   expect tab.attribute("Switch 1", "aria-pressed") == "false"
 }
 
 test "a finger's drag is one step, and Undo ends one that's under way" {
   set_time_limit(5m)
   (tab, world) = (open_scene(:overtaking), World(:overtaking))
-  click_each(tab, ["Clear the track"])
-  for place in [10, 14, 18] {
-    (x, y) = pixel_of(tab, world.layout, world.middle_of(place))
-    if place == 10 {
-      tab.finger_down(css("main"), x, y)
-    } else {
-      tab.finger_move(css("main"), x, y)
-    }
-
-    wait(50ms)
-    if place == 14 {
-      expect tab.texts(css(".run")) == ["5"]
-      tab.press("z")
-    }
-  }
-
-  tab.finger_up()
-  wait(50ms)
+  click_and_wait(tab, ["Clear the track"], 50ms)
+  touch(tab, world, world.middle_of(10))
+  slide(tab, world, world.middle_of(14))
+  expect tab.texts(css(".run")) == ["5"]
+  tab.press("z")
+  slide(tab, world, world.middle_of(18))
+  lift(tab)
   expect tab.count(css(".run")) == 0
-  click_each(tab, ["Redo"])
+  click_and_wait(tab, ["Redo"], 50ms)
   expect tab.texts(css(".run")) == ["5"]
 }
 
@@ -158,7 +142,7 @@ test "a smaller layout comes back whole, without the brush that was on the large
 test "the bands show no lap that was undone" {
   set_time_limit(5m)
   (tab, world) = (open_scene(:overtaking), World(:overtaking))
-  click_each(tab, ["Clear the track"])
+  click_and_wait(tab, ["Clear the track"], 50ms)
   drag_over(tab, world, 0, 11)
 
   // These laps go right round the paper, so they lie where those before lap 0 belong.
@@ -168,10 +152,7 @@ test "the bands show no lap that was undone" {
   wait(5500ms)
   tab.set_frame_rate(60)
   wait(200ms)
-  spoke = List.filled_by(16, k => world.middle_of(0) * (0.5 + F32(k) * 0.025))
-  draw_frame(tab)
-  expect spoke.any(point => brightness(color_at(tab, world.layout, point)) > 150)
+  expect has_band(spoke_colors(tab, world))
   tab.click("Undo")
-  draw_frame(tab)
-  expect spoke.all(point => brightness(color_at(tab, world.layout, point)) < 70)
+  expect spoke_colors(tab, world).all(color => brightness(color) < 70)
 }

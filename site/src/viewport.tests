@@ -1,8 +1,9 @@
 import test_tabs { BrowserTab, css, wait }
 import ./layout { knob_radius }
-import ./looking { color_at, draw_frame, length_shown, open_scene }
+import ./test_helpers/browser_tabs { open_scene }
+import ./test_helpers/pixels { color_at, draw_frame, length_shown }
+import ./test_helpers/text_dialog { load_text, text_shown }
 import ./test_helpers/texts { zeros }
-import ./typing { load_text, text_shown }
 import ./world { World }
 
 with test_tabs

@@ -2,11 +2,13 @@
 import random { Rng }
 import test_tabs { BrowserTab, wait }
 import ./edits { Edit }
-import ./looking { balls_shown, drag_over, open_page, point_at_box, summary }
-import ./reloading { reload }
 import ./scenes { Scene }
+import ./test_helpers/browser_tabs { open_page, reload }
+import ./test_helpers/panels { summary }
+import ./test_helpers/pixels { balls_shown }
 import ./test_helpers/places { places_of_balls }
-import ./typing { enter, load_text }
+import ./test_helpers/pointing { drag_over, point_at_box }
+import ./test_helpers/text_dialog { enter, load_text }
 import ./world { Snapshot, World }
 
 data Sight { scene: Scene, world: World }
