@@ -1,10 +1,12 @@
 import shading
 import test_tabs { BrowserTab, TestColor, css, wait }
 import ./scenes { Scene }
-import ./test_helpers/browser_tabs { open_scene }
+import ./test_helpers/browser_tabs { open_one_ring, open_scene }
 import ./test_helpers/panels { chip_color }
 import ./test_helpers/pixels { color_at, draw_frame, length_shown }
 import ./test_helpers/pointing { drag_over }
+import ./test_helpers/text_dialog { load_text }
+import ./test_helpers/texts { ones, zeros }
 import ./world { World }
 
 with test_tabs
@@ -66,6 +68,16 @@ test "each row lists its own ring's lengths, and each number has the color of it
   expect chip_color(tab, 13) == TestColor { r: 8, g: 122, b: 20 }
   expect chip_color(tab, 12) == TestColor { r: 134, g: 220, b: 255 }
   expect tab.texts(css(".run.long")) == ["13"]
+}
+
+test "a 25 has the same color and white rim as a 13" {
+  set_time_limit(5m)
+  tab = open_one_ring()
+  load_text(tab, "{ones(25)}{zeros(30)}{ones(13)}{zeros(32)}")
+  expect tab.texts(css(".run")) == ["25", "13"] and tab.texts(css(".run.long")) == ["25", "13"]
+  for length in [25, 13] {
+    expect chip_color(tab, length) == TestColor { r: 8, g: 122, b: 20 }
+  }
 }
 
 // For each row, the wheels that its small map picks out. The points read "1.0,2.0 3.0,4.0".

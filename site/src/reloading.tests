@@ -1,10 +1,12 @@
 // What the browser keeps from one visit to the next.
 import test_tabs { BrowserTab, css, wait }
-import ./test_helpers/browser_tabs { blank_tab, open_page, open_scene, reload }
-import ./test_helpers/panels { summary }
+import ./test_helpers/browser_tabs { blank_tab, open_my_track, open_page, open_scene, reload }
+import ./test_helpers/panels { click_and_wait, summary }
 import ./test_helpers/pixels { balls_shown }
 import ./test_helpers/places { boxes }
 import ./test_helpers/pointing { drag_over }
+import ./test_helpers/text_dialog { text_shown }
+import ./test_helpers/texts { my_track }
 import ./world { World }
 
 with test_tabs
@@ -35,6 +37,29 @@ test "a reload brings back the layout, the switches, the balls and the lap, stil
   expect summary(tab)
     == "eight | 5 5 balls in 72 boxes | 0 balls in 56 boxes | 5 on the track, 195 in the tray | Lap 2"
   expect tab.is_visible("Play") and balls_shown(tab, world) == boxes(20, 24)
+}
+
+test "a reload puts paused carriers at their lap's start, and keeps no tool, toggle, speed or view" {
+  set_time_limit(5m)
+  tab = open_my_track()
+  (toggles, first_speed) = (["Chimes", "Signaller", "Carriers"], tab.value("Speed"))
+  tab.click("Erase")
+  click_and_wait(tab, toggles, 50ms)
+  tab.type("Speed", "-8")
+  tab.scroll_by(css("canvas"), 0.0, -200.0)
+  click_and_wait(tab, ["Play"], 1s)
+  tab.click("Pause")
+  expect toggles.all(label => is_pressed(tab, label)) and tab.is_visible("Show all")
+
+  reload(tab)
+  expect tab.is_visible("Play")
+  expect text_shown(tab) == "layout: 13 / thrown: none / lap: 0 / {my_track}"
+  expect is_pressed(tab, "Paint") and not toggles.any(label => is_pressed(tab, label))
+  expect tab.value("Speed") == first_speed and not tab.is_visible("Show all")
+}
+
+fn is_pressed(tab: BrowserTab, label: Str) -> Bool {
+  tab.attribute(label, "aria-pressed") == "true"
 }
 
 test "what can't be read, or breaks a rule, opens as a first visit does" {

@@ -1,22 +1,16 @@
 // Several tabs of one browser, some of which have opened a link.
 import random { Rng }
-import test_tabs { BrowserTab, open_tab, wait }
-import ./test_helpers/browser_tabs { open_page, reload }
+import test_tabs { BrowserTab, css, open_tab, wait }
+import ./test_helpers/browser_tabs { open_my_track, open_page, reload }
 import ./test_helpers/panels { click_and_wait, summary }
-import ./test_helpers/text_dialog { enter, load_text }
-import ./test_helpers/texts { Track, link_to, with_slashes }
+import ./test_helpers/text_dialog { enter, text_shown }
+import ./test_helpers/texts { Track, link_to, ones, with_slashes, zeros }
 
 with test_tabs
 
 const link = "/#layout:12+13/thrown:1/lap:0/1110000000001100000100000"
 const linked = "own | 3 2 1 6 balls in 25 boxes | 6 on the track, 194 in the tray"
 const mine = "own | 3 1 4 balls in 13 boxes | 4 on the track, 196 in the tray | Lap 0"
-
-fn open_my_track() -> BrowserTab {
-  tab = open_page()
-  load_text(tab, "1101100000000")
-  tab
-}
 
 test "a link that's only played and reloaded leaves my track to its own tab, and to a new one" {
   set_time_limit(10m)
@@ -56,6 +50,24 @@ test "a link that plays with the signaller on, or is undone and redone, still do
   reload(second)
   wait(1s)
   expect second.is_visible("Pause") and summary(open_page()) == mine
+}
+
+test "a refusal doesn't make a link's tab count, and Straighten does once it's allowed" {
+  set_time_limit(10m)
+  first = open_my_track()
+  second = open_page(address: "/#layout:12+20/thrown:1/lap:0/{ones(6)}{zeros(26)}")
+  for label in ["Switch 1", "Straighten"] {
+    click_and_wait(second, [label], 50ms)
+    expect second.has_text(css(".toast"), "6 balls in a ring of 12 boxes")
+    second.click("Dismiss")
+  }
+
+  expect summary(open_page()) == mine
+  for label in ["One lap", "One lap", "Straighten"] { click_and_wait(second, [label], 400ms) }
+  expect text_shown(open_page())
+    == "layout: 12 20 / thrown: none / lap: 2 / 000000000000 / 00000000001111110000"
+  reload(first)
+  expect summary(first) == mine
 }
 
 // A plain model of a tab. It `counts` unless it has opened a link, and taken no step since.

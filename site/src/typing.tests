@@ -1,7 +1,7 @@
 import test_tabs { BrowserTab, css, wait }
 import ./notation
-import ./test_helpers/browser_tabs { open_one_ring, open_scene, reload }
-import ./test_helpers/panels { click_and_wait, fits_phone, summary }
+import ./test_helpers/browser_tabs { open_my_track, open_one_ring, open_scene, reload }
+import ./test_helpers/panels { click_and_wait, fits_phone, summary, type_keys }
 import ./test_helpers/pixels { balls_shown }
 import ./test_helpers/pointing { drag_over, point_at_box }
 import ./test_helpers/text_dialog { enter, load_text, text_shown }
@@ -151,6 +151,15 @@ test "Text finishes the lap and a waiting edit, and pauses, with trains or carri
   expect tab.texts(css(".laps")) == ["Lap 3"] and tab.is_visible("Play")
 }
 
+test "Text finishes only the lap that's under way, and drops further presses of One lap" {
+  set_time_limit(5m)
+  tab = open_my_track()
+  type_keys(tab, "n n n")
+  expect text_shown(tab) == "layout: 13 / thrown: none / lap: 1 / 0010011100000"
+  wait(2s)
+  expect tab.texts(css(".laps")) == ["Lap 1"]
+}
+
 test "Text ends a drag, and a smaller track loads without the brush that was on the larger" {
   set_time_limit(5m)
   (tab, world) = (open_one_ring(), World(:overtaking))
@@ -181,6 +190,24 @@ test "the count stops at a million million, so what's written there loads and is
   load_text(tab, last)
   reload(tab)
   expect text_shown(tab) == last
+}
+
+test "past the last lap that's counted, Undo works, and the world's own text is still no step" {
+  set_time_limit(5m)
+  tab = open_one_ring()
+  load_text(tab, "lap: 999999999999 / 11000")
+  for _ in 0..3 { click_and_wait(tab, ["One lap"], 400ms) }
+  last = "layout: 5 / thrown: none / lap: 1000000000000 / 01100"
+  expect text_shown(tab) == last
+  click_and_wait(tab, ["Clear the track", "Undo"], 50ms)
+  expect text_shown(tab) == last
+  load_text(tab, last)
+  expect tab.is_enabled("Redo")
+
+  // The same goes once the trains have run on from there.
+  click_and_wait(tab, ["One lap"], 400ms)
+  load_text(tab, "layout: 5 / thrown: none / lap: 1000000000000 / 00011")
+  expect tab.is_enabled("Redo")
 }
 
 test "on a phone the tray's count shows, and Text can be opened, edited and loaded" {

@@ -1,10 +1,12 @@
 // Undo and Redo, on the page.
 import test_tabs { css, wait }
-import ./test_helpers/browser_tabs { open_page, open_scene }
+import ./test_helpers/browser_tabs { open_one_ring, open_page, open_scene }
 import ./test_helpers/panels { click_and_wait, summary }
 import ./test_helpers/pixels { balls_shown, brightness, has_band, spoke_colors }
 import ./test_helpers/places { boxes }
 import ./test_helpers/pointing { drag_over, drag_through, lift, point_at_box, slide, touch }
+import ./test_helpers/text_dialog { text_shown }
+import ./test_helpers/texts { zeros }
 import ./world { World }
 
 with test_tabs
@@ -123,6 +125,26 @@ test "a finger's drag is one step, and Undo ends one that's under way" {
   expect tab.count(css(".run")) == 0
   click_and_wait(tab, ["Redo"], 50ms)
   expect tab.texts(css(".run")) == ["5"]
+}
+
+test "a step in the middle of a drag divides it in two" {
+  set_time_limit(5m)
+  (tab, world) = (open_one_ring(), World(:overtaking))
+  tab.click("Clear the track")
+  point_at_box(tab, world, 10)
+  tab.pointer_down()
+  point_at_box(tab, world, 14)
+  tab.press("x")
+  point_at_box(tab, world, 17)
+  tab.pointer_up()
+  expect text_shown(tab).ends_with(" / {zeros(15)}111{zeros(42)}")
+
+  for lengths in ["", "5", "", "7 4 2 1"] {
+    tab.click("Undo")
+    expect tab.texts(css(".run")).join(" ") == lengths
+  }
+
+  expect tab.is_disabled("Undo")
 }
 
 test "a smaller layout comes back whole, without the brush that was on the larger one" {

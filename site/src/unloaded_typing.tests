@@ -1,14 +1,12 @@
 // What becomes of typing in Text that hasn't been loaded.
 import random
 import test_tabs { BrowserTab, css, open_tab }
-import ./test_helpers/browser_tabs { open_one_ring }
+import ./test_helpers/browser_tabs { open_one_ring, reload }
 import ./test_helpers/panels { click_and_wait }
 import ./test_helpers/text_dialog { enter }
-import ./test_helpers/texts { Track, lines, link_to, one_ring }
+import ./test_helpers/texts { Track, lines, link_to, my_track, one_ring }
 
 with test_tabs
-
-const pattern = "1101100000000"
 
 fn says_unloaded(tab: BrowserTab) -> Bool {
   tab.has_text(css(".typing"), "isn't loaded. Close drops it.")
@@ -24,12 +22,12 @@ test "Escape and a press outside keep what was typed, until Close drops it" {
   set_time_limit(5m)
   tab = open_one_ring()
   tab.click("Text")
-  enter(tab, pattern)
+  enter(tab, my_track)
   for is_escape in [true, false] {
     if is_escape { tab.press("escape") } else { press_outside(tab) }
     expect not tab.is_visible("Track") and tab.texts(css(".run")) == ["7", "4", "2", "1"]
     tab.click("Text")
-    expect tab.value("Track") == pattern and says_unloaded(tab)
+    expect tab.value("Track") == my_track and says_unloaded(tab)
   }
 
   tab.click("Close")
@@ -39,6 +37,22 @@ test "Escape and a press outside keep what was typed, until Close drops it" {
   click_and_wait(tab, ["One lap"], 400ms)
   tab.click("Text")
   expect tab.value("Track").contains("lap: 1") and not says_unloaded(tab)
+}
+
+test "my typing outlasts a change of layout and an Undo, but not a reload" {
+  set_time_limit(5m)
+  tab = open_one_ring()
+  tab.click("Text")
+  enter(tab, my_track)
+  tab.press("escape")
+  tab.type("Layout", "Figure of eight")
+  click_and_wait(tab, ["Undo", "Text"], 50ms)
+  expect tab.value("Track") == my_track and says_unloaded(tab)
+
+  tab.press("escape")
+  reload(tab)
+  tab.click("Text")
+  expect tab.value("Track") == lines(one_ring) and not says_unloaded(tab)
 }
 
 // `track` is what it would load, or none if it would be refused.

@@ -1,6 +1,8 @@
 // Opening the page on a GPU, and reloading it.
 import test_tabs { BrowserTab, open_blank_tab, wait }
 import ../scenes { Scene }
+import ./text_dialog { load_text }
+import ./texts { my_track }
 
 // For a test that sets up the browser before it visits the page. Drawing is slow without a real
 // GPU, so it's only on while a test looks.
@@ -37,6 +39,13 @@ pub fn open_scene(scene: Scene) -> BrowserTab {
 pub fn open_one_ring() -> BrowserTab {
   tab = open_scene(:overtaking)
   reload(tab)
+  tab
+}
+
+// It's paused at lap 0.
+pub fn open_my_track() -> BrowserTab {
+  tab = open_page()
+  load_text(tab, my_track)
   tab
 }
 

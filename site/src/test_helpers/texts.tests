@@ -8,6 +8,9 @@ pub fn zeros(count: Int) -> Text { "0".repeat(count) }
 
 pub fn ones(count: Int) -> Text { "1".repeat(count) }
 
+// It has runs of 3 and 1, in 13 boxes.
+pub const my_track = "1101100000000"
+
 // One ring as it opens.
 pub const one_ring = "layout: One ring / thrown: none / lap: 0 / 000011111100001111100000000000001100000010000000000000000000"
 pub const two_wheels = "layout: 12 13 / thrown: 1 / lap: 0 / 1110000000001100000100000"
