@@ -10,6 +10,7 @@ import ./commands
 import ./draw/picture { Look, Picture }
 import ./focus { Focus }
 import ./help { Help }
+import ./highlight
 import ./ledger { Ledger }
 import ./pointer
 import ./session
@@ -77,7 +78,7 @@ fn draw(canvas: HTMLCanvasElement, edit picture: Picture) {
   session.fit_to(viewport.stage().1)
   viewport.fit(session.world.layout)
   view = viewport.camera.view(vec2(F32(canvas.client_width), F32(canvas.client_height)))
-  look = Look { view, focus: session.focus, shows_carriers: session.shows_carriers }
+  look = Look { view, focus: highlight.focus, shows_carriers: session.shows_carriers }
   picture.draw(canvas, session.world, look)
 }
 
@@ -92,7 +93,7 @@ view Page() {
       role="img"
       aria-label="Runs of colored beads racing round looping tracks"
       tabindex="0"
-      class.on-track={session.focus.box is not none}
+      class.on-track={highlight.focus.box is not none}
       on.mount={@screen = element}
       on.keydown={viewport.press(event)}
       on.pointerdown={pointer.press(event)}

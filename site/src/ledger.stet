@@ -1,6 +1,7 @@
 // The list of rings, with the run lengths that were found on each after the latest lap.
 import ./commands { Command }
 import ./focus { Focus }
+import ./highlight
 import ./layout { Layout }
 import ./palette
 import ./pointer
@@ -48,7 +49,7 @@ view Row(entry: Entry) {
   <li
     on.pointerenter={pointer.cross(event, Focus { rings: [entry.first_place] })}
     on.pointerleave={pointer.cross(event, Focus {})}
-    class.lit={session.focus.rings.any(place => entry.places.has(place))}
+    class.lit={highlight.focus.rings.any(place => entry.places.has(place))}
   >
     <Outline layout={session.layout} places={entry.places}/>
     <div>

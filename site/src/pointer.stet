@@ -6,6 +6,7 @@ import ./brush { Brush }
 import ./draw/carriers
 import ./draw/trains
 import ./focus { Focus }
+import ./highlight
 import ./session
 import ./viewport
 
@@ -119,7 +120,7 @@ pub fn move(event: PointerEvent) {
   } else if panned is some(motion) {
     viewport.follow(motion)
   } else {
-    hover(brush.box_near(session.world, point_of(event), reach_of(event)))
+    highlight.put_brush(brush.box_near(session.world, point_of(event), reach_of(event)))
   }
 }
 
@@ -132,7 +133,7 @@ fn extend(take drag: Drag, event: PointerEvent) {
     paint(drag, place)
   }
 
-  hover(drag.brush.place)
+  highlight.put_brush(drag.brush.place)
   @drag = drag
 }
 
@@ -159,24 +160,18 @@ pub fn turn_wheel(event: PointerEvent) {
   viewport.follow(gestures.wheel(event, always_zooms: true))
 }
 
-pub fn hover(place: Int?) {
-  session.point_out(
-    if place is some(found) { Focus { rings: [found], box: found } } else { Focus {} }
-  )
-}
-
 // The pointer has come onto something, or left it. A browser says so too when the page shifts under
 // a mouse that's at rest, so a brush that's out stays until the mouse is seen to move.
 pub fn cross(event: PointerEvent, focus: Focus) {
-  @deferred = if is_mouse(event) and session.focus.box is not none { focus } else { none }
-  if @deferred is none { session.point_out(focus) }
+  @deferred = if is_mouse(event) and highlight.focus.box is not none { focus } else { none }
+  if @deferred is none { highlight.show(focus) }
 }
 
 // This hears each move anywhere in the window, after the canvas has.
 pub fn follow_mouse(event: PointerEvent) {
   if not is_mouse(event) or is_at_rest(event) { return }
   @mouse = (event.client_x, event.client_y)
-  if @deferred.take() is some(focus) { session.point_out(focus) }
+  if @deferred.take() is some(focus) { highlight.show(focus) }
 }
 
 // No move follows this, so it counts as one, unless the mouse has never moved at all.

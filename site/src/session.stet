@@ -1,11 +1,11 @@
 // The world that's on the page, and how the person has asked for it to run.
 import json
 import shading { Vec2 }
-import widgets/toasts
 import ./edits { Edit }
-import ./focus { Focus }
+import ./highlight
 import ./kept { Kept, TabKept }
 import ./notation
+import ./notice
 import ./scenes { Scene }
 import ./signaller { Signaller }
 import ./steps { Steps }
@@ -60,11 +60,6 @@ var covered = if @opening is some((_, found)) { found.covered } else { none }
 
 // The world stands still under a brush.
 var is_held = false
-
-// The reason for the latest refusal, for as long as that's shown.
-var notice: Text? = none
-
-pub var focus = Focus {}
 
 // The world changes at every frame, so views read these, which seldom do.
 pub live scene = @world.scene
@@ -124,8 +119,6 @@ task keep_world {
 
 pub fn set_tempo(notch: Int) { @tempo = notch }
 
-pub fn point_out(focus: Focus) { @focus = focus }
-
 pub fn hold(is_held: Bool) { @is_held = is_held }
 
 pub fn request(change: Edit, drag: Int? = none) { @requests.push(Request { change, drag }) }
@@ -133,7 +126,8 @@ pub fn request(change: Edit, drag: Int? = none) { @requests.push(Request { chang
 pub fn open(chosen: Scene) {
   claim has_noted(@steps, old @steps, old @world, @world)
 
-  (@requests, @focus) = ([], Focus {})
+  @requests = []
+  highlight.clear()
   before = @world.snapshot()
   @world.open(chosen)
   note_step(before)
@@ -271,7 +265,7 @@ spec fn has_noted(steps: Steps, earlier: Steps, was: World, now: World) -> Bool 
 }
 
 fn go_to(snapshot: Snapshot) {
-  if snapshot.scene != @world.scene { @focus = Focus {} }
+  if snapshot.scene != @world.scene { highlight.clear() }
   @world.restore(snapshot)
   @playback = :stopping(snapshot.laps)
 }
@@ -363,7 +357,7 @@ fn make_edit(asked: Request) {
   }
 
   before = @world.snapshot()
-  _ = @world.make(asked.change) catch refusal { @notice = edits.explain(refusal) }
+  _ = @world.make(asked.change) catch refusal { notice.show(edits.explain(refusal)) }
   note_step(before, drag: asked.drag)
 }
 
@@ -371,14 +365,4 @@ fn make_edits_now() {
   if @requests.is_empty() { return }
   @world.hurry(1)
   make_edits()
-}
-
-// A drag may be refused at many boxes, for one reason, and gets one notice. Another reason replaces
-// it, since a toast that has a button goes when its task is stopped.
-task show_notice {
-  run while @notice is some(text)
-  restart on @notice
-
-  _ = await toasts.show_with_button(text, "OK", kind: :warning, duration: 5s)
-  @notice = none
 }
