@@ -66,20 +66,15 @@ pub live scene = @world.scene
 pub live layout = @world.layout
 pub live yard = @world.yard
 pub live has_signaller = @world.signaller is not none
-
-// A text can begin at the last lap that may be loaded. The trains run on from there, but the count
-// stays, so that whatever the page writes or keeps can be read back.
-pub live laps = min(@world.laps, most_laps)
+pub live laps = @world.counted_laps()
 
 pub live is_playing = @playback == :playing
 pub live can_straighten = not switches.thrown_in(@yard, @layout).is_empty()
 pub live can_undo = @steps.can_undo()
 pub live can_redo = @steps.can_redo()
 
-pub live snapshot = Snapshot { scene: @scene, yard: @yard, laps: @laps }
-
 live to_keep = TabKept {
-  kept: Kept.of(@snapshot, not @is_playing),
+  kept: Kept.of(Snapshot { scene: @scene, yard: @yard, laps: @laps }, not @is_playing),
   is_looking: @is_looking,
   covered: @covered,
 }
@@ -181,7 +176,7 @@ fn change_to(wanted: Snapshot) {
   // The same world may list its rings in another order, and that's no change.
   before = @world.snapshot()
   is_same = before.scene == wanted.scene
-    and min(before.laps, most_laps) == wanted.laps
+    and before.laps == wanted.laps
     and before.yard.in_order() == wanted.yard.in_order()
   go_to(if is_same { before } else { wanted })
   note_step(before)
@@ -195,7 +190,7 @@ fn note_step(take before: Snapshot, drag: Int? = none) {
 
 spec fn shows(world: World, snapshot: Snapshot) -> Bool {
   world.scene == snapshot.scene
-    and min(world.laps, most_laps) == snapshot.laps
+    and count_of(world) == snapshot.laps
     and world.yard.in_order() == snapshot.yard.in_order()
 }
 
@@ -248,16 +243,23 @@ pub fn redo() -> Bool {
 }
 
 spec fn is_at(world: World, snapshot: Snapshot) -> Bool {
-  world.scene == snapshot.scene and world.yard == snapshot.yard and world.laps == snapshot.laps
+  world.scene == snapshot.scene and world.yard == snapshot.yard and count_of(world) == snapshot.laps
 }
 
+// The count stops at the last lap that may be loaded.
+spec fn count_of(world: World) -> Int { min(world.laps, most_laps) }
+
 spec fn is_paused_at(world: World, playback: Playback, snapshot: Snapshot) -> Bool {
-  is_at(world, snapshot) and world.phase == 0 and playback == :stopping(snapshot.laps)
+  world.scene == snapshot.scene
+    and world.yard == snapshot.yard
+    and world.laps == snapshot.laps
+    and world.phase == 0
+    and playback == :stopping(snapshot.laps)
 }
 
 // If the world has changed, Undo would take it back to how it was. If not, there's no new step.
 spec fn has_noted(steps: Steps, earlier: Steps, was: World, now: World) -> Bool {
-  if now.scene == was.scene and now.yard == was.yard and now.laps == was.laps {
+  if now.scene == was.scene and now.yard == was.yard and count_of(now) == count_of(was) {
     identical(steps, earlier)
   } else {
     steps.done.last() is some(before) and is_at(was, before) and steps.undone.is_empty()

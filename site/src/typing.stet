@@ -24,7 +24,7 @@ var message: Message? = none
 pub fn open() {
   pointer.let_go()
   session.come_to_rest()
-  now = notation.write(session.snapshot)
+  now = notation.write(session.world.snapshot())
   if @text == @world_text { @text = now }
   (@is_open, @world_text, @opened_with_typing, @message) = (true, now, @text != now, none)
 }

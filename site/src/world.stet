@@ -60,8 +60,14 @@ fn opening(scene: Scene, take past: History) -> World {
   world
 }
 
+// The count that a person is shown. A text can begin at the last lap that may be loaded. The trains
+// run on from there, but this stays, so that whatever the page writes or keeps can be read back.
+pub fn World.counted_laps(self) -> Int { min(@laps, most_laps) }
+
 // In mid-lap, it's of the lap's start.
-pub fn World.snapshot(self) -> Snapshot { Snapshot { scene: @scene, yard: @yard, laps: @laps } }
+pub fn World.snapshot(self) -> Snapshot {
+  Snapshot { scene: @scene, yard: @yard, laps: @counted_laps() }
+}
 
 pub fn World.restore(edit self, snapshot: Snapshot) {
   claim @scene == snapshot.scene and @yard == snapshot.yard and @laps == snapshot.laps
