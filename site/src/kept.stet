@@ -1,5 +1,6 @@
 // The form in which the browser keeps a world. It may have been changed by hand, so it has no rings
 // and no tray. Those are built again by the yard's own edits, which refuse what breaks a rule.
+import format { Flat }
 import json { Json }
 import ./rules/ring { balls_in }
 import ./rules/yard { Yard, supply }
@@ -12,9 +13,13 @@ import ./world { Snapshot, most_laps }
 pub data Kept { scene: Scene, thrown: List<Int>, balls: List<Int>, laps: Int, is_paused: Bool }
 pub Kept is Json { is_saved = true }
 
-// What a tab keeps for its own reloads. It `is_looking` from when it opens a link until the next
-// step. Meanwhile, `covered` is the track that it had before the link, unless it was a new tab.
-pub data TabKept { kept: Kept, is_looking: Bool = false, covered: Kept? = none }
+// A tab `is_looking` at a link from when it opens one until the next step. Meanwhile, `covered` is
+// the track that it had before the link, unless it was a new tab.
+pub data Looking { is_looking: Bool = false, covered: Kept? = none }
+pub Looking is Json
+
+// What a tab keeps for its own reloads.
+pub data TabKept { kept: Kept, looking: Flat<Looking> }
 pub TabKept is Json { is_saved = true }
 
 pub fn Kept.of(snapshot: Snapshot, is_paused: Bool) -> Kept {

@@ -94,6 +94,18 @@ test "a tab's own copy is held to the same rules, and gives way to the last worl
   }
 }
 
+test "a tab's copy that an earlier page wrote still opens, with the track that its link covers" {
+  set_time_limit(5m)
+  tab = open_page()
+  (link, covered) = (one_ring_with(3), one_ring_with(5))
+  tab.store(:session, "tab", `{"kept":` + link + `,"is_looking":true,"covered":` + covered + "}")
+  tab.store(:local, "world", one_ring_with(7))
+  reload(tab)
+  expect tab.texts(css(".run")) == ["3"]
+  tab.click("Undo")
+  expect tab.texts(css(".run")) == ["5"] and open_page().texts(css(".run")) == ["7"]
+}
+
 test "a person's own wheels are kept, and are in the list only while they're in use" {
   set_time_limit(5m)
   tab = open_page()

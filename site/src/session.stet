@@ -1,15 +1,14 @@
 // The world that's on the page, and how the person has asked for it to run.
-import json
 import shading { Vec2 }
 import ./edits { Edit }
 import ./highlight
-import ./kept { Kept, TabKept }
 import ./notation
 import ./notice
 import ./scenes { Scene }
 import ./signaller { Signaller }
 import ./steps { Steps }
 import ./switches
+import ./tab_storage
 import ./world { Snapshot, World, most_laps }
 
 // `stopping` holds the count of laps at which the world comes to rest. Carriers can be `frozen` in
@@ -28,18 +27,14 @@ const hurrying_speed: F32 = 16
 // When the carriers are shown, the fastest passes this many boxes in the usual time of a lap.
 const carrier_pace: F32 = 7
 
-// Each tab has its own world under one key, and the last to change is under the other.
-const tab_key = "tab"
-const latest_key = "world"
+pub var world = if tab_storage.opening is some(kept) {
+  World.at(kept.snapshot)
+} else {
+  World(:junction)
+}
 
-// What the browser had kept is read only as the page opens, so another tab can't disturb this one.
-var opening = read_own() else read_latest()
-var was_new_tab = read_own() is none
-
-pub var world = if @opening is some((snapshot, _)) { World.at(snapshot) } else { World(:junction) }
-
-var playback: Playback = if @opening is some((snapshot, found)) and found.kept.is_paused {
-  :stopping(snapshot.laps)
+var playback: Playback = if tab_storage.opening is some(kept) and kept.is_paused {
+  :stopping(kept.snapshot.laps)
 } else {
   :playing
 }
@@ -52,11 +47,7 @@ pub var tempo = 3
 // Edits wait here until the lap that's under way has ended.
 var requests: List<Request> = []
 
-var steps = first_steps()
-
-// Whether the tab is only looking at a link, and what that covers, as TabKept describes.
-var is_looking = @opening is some((_, found)) and found.is_looking
-var covered = if @opening is some((_, found)) { found.covered } else { none }
+var steps = tab_storage.first_steps()
 
 // The world stands still under a brush.
 var is_held = false
@@ -72,45 +63,6 @@ pub live is_playing = @playback == :playing
 pub live can_straighten = not switches.thrown_in(@yard, @layout).is_empty()
 pub live can_undo = @steps.can_undo()
 pub live can_redo = @steps.can_redo()
-
-live to_keep = TabKept {
-  kept: Kept.of(Snapshot { scene: @scene, yard: @yard, laps: @laps }, not @is_playing),
-  is_looking: @is_looking,
-  covered: @covered,
-}
-
-fn read_own() -> (Snapshot, TabKept)? {
-  found = try json.try_decode<TabKept>(try Storage.get(:session, tab_key))
-  (try found.kept.snapshot(), found)
-}
-
-fn read_latest() -> (Snapshot, TabKept)? {
-  kept = try json.try_decode<Kept>(try Storage.get(:local, latest_key))
-  (try kept.snapshot(), TabKept { kept })
-}
-
-// A reload drops the steps. But if a link covers a track that a new tab wouldn't open with, Undo is
-// the only way back to it.
-fn first_steps() -> Steps {
-  var first = Steps()
-  (shown, found) = @opening else return first
-  before = found.covered?.snapshot() else return first
-  if read_latest()?.0 != before { first.record(before, shown) }
-  first
-}
-
-// A tab keeps its own world from the start, but only a change makes that the latest. A browser may
-// refuse either, and the world goes on all the same.
-task keep_world {
-  loop {
-    last = @to_keep
-    _ = Storage.set(:session, tab_key, json.encode(last))
-    await until @to_keep != last
-    if not @is_looking {
-      _ = Storage.set(:local, latest_key, json.encode(@to_keep.kept))
-    }
-  }
-}
 
 pub fn set_tempo(notch: Int) { @tempo = notch }
 
@@ -148,7 +100,9 @@ pub fn load(text: Str) {
   }
 
   claim if fails {
-    @playback == old @playback and @requests == old @requests and @is_looking == old @is_looking
+    @playback == old @playback
+      and @requests == old @requests
+      and tab_storage.looking == old tab_storage.looking
   }
 
   claim if notation.parse(text) returns wanted { shows_afresh(@world, @playback, wanted) }
@@ -156,15 +110,6 @@ pub fn load(text: Str) {
   loaded = notation.parse(text)
   come_to_rest()
   change_to(loaded)
-}
-
-// A new tab that's opened at a link has had no track of its own.
-pub fn open_link(text: Str, came_with_page: Bool) {
-  claim @is_looking == (succeeds or old @is_looking)
-
-  own = if @is_looking or (@was_new_tab and came_with_page) { @covered } else { @to_keep.kept }
-  load(text)
-  (@is_looking, @covered) = (true, own)
 }
 
 fn change_to(wanted: Snapshot) {
@@ -184,7 +129,7 @@ fn change_to(wanted: Snapshot) {
 
 // It's no step if the world is still as it was.
 fn note_step(take before: Snapshot, drag: Int? = none) {
-  if @world.snapshot() != before { (@is_looking, @covered) = (false, none) }
+  if @world.snapshot() != before { tab_storage.stop_looking() }
   @steps.record(before, @world.snapshot(), drag: drag)
 }
 
@@ -205,7 +150,7 @@ spec fn shows_afresh(world: World, playback: Playback, snapshot: Snapshot) -> Bo
 // Returns whether there was a step to undo. An edit that's still waiting is made first, so that
 // it's the one to go.
 pub fn undo() -> Bool {
-  claim if old @requests.is_empty() { @is_looking == old @is_looking }
+  claim if old @requests.is_empty() { tab_storage.looking == old tab_storage.looking }
   claim if old @requests.is_empty() {
     if old @steps.done.last() is some(before) {
       result and is_paused_at(@world, @playback, before)
@@ -227,7 +172,7 @@ pub fn undo() -> Bool {
 }
 
 pub fn redo() -> Bool {
-  claim if old @requests.is_empty() { @is_looking == old @is_looking }
+  claim if old @requests.is_empty() { tab_storage.looking == old tab_storage.looking }
   claim if old @requests.is_empty() {
     if old @steps.undone.last() is some(undone) {
       result and is_paused_at(@world, @playback, undone.left)
@@ -308,7 +253,7 @@ pub fn tick(seconds: F32) {
 
   // Laps and the signaller's throws aren't steps, and drop nothing that could be redone.
   claim if old @requests.is_empty() {
-    identical(@steps, old @steps) and @is_looking == old @is_looking
+    identical(@steps, old @steps) and tab_storage.looking == old tab_storage.looking
   }
 
   // Only an edit moves carriers that have been paused.
@@ -344,7 +289,7 @@ fn make_edits() {
   claim if old @requests.is_empty() {
     identical(@world.yard, old @world.yard)
       and identical(@steps, old @steps)
-      and @is_looking == old @is_looking
+      and tab_storage.looking == old tab_storage.looking
   }
 
   for asked in @requests.take() { make_edit(asked) }

@@ -7,6 +7,7 @@ import ./links
 import ./notation
 import ./pointer
 import ./session
+import ./tab_storage
 
 type Message = done(Text) | refused(Text)
 
@@ -73,7 +74,7 @@ task follow_link {
 
   (linked, came_with_page) = (links.text_in(router.fragment()), router.arrival == :loaded)
   router.replace(bare_address())
-  session.open_link(linked, came_with_page) catch problem {
+  tab_storage.open_link(linked, came_with_page) catch problem {
     toasts.show("This link can't be loaded. {problem.reason}", kind: :warning, duration: 10s)
     return
   }
