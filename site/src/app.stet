@@ -8,11 +8,11 @@ import widgets/tooltips { Tooltips }
 import ./chimes
 import ./commands
 import ./draw/picture { Look, Picture }
-import ./focus { Focus }
 import ./help { Help }
 import ./highlight
 import ./ledger { Ledger }
 import ./pointer
+import ./resting_mouse
 import ./session
 import ./speaker { Speaker, WebAudio }
 import ./switch_buttons { SwitchButtons }
@@ -86,8 +86,8 @@ view Page() {
   <main
     class="dark"
     on.keydown={commands.press(event)}
-    on.pointermove={pointer.follow_mouse(event)}
-    on.pointerleave={pointer.leave_window(event)}
+    on.pointermove={resting_mouse.note_move(event)}
+    on.pointerleave={resting_mouse.leave_window(event)}
   >
     <canvas
       role="img"
@@ -100,7 +100,7 @@ view Page() {
       on.pointermove={pointer.move(event)}
       on.pointerup={pointer.lift(event)}
       on.pointercancel={pointer.cancel(event)}
-      on.pointerleave={pointer.cross(event, Focus {})}
+      on.pointerleave={resting_mouse.leave(event)}
       on.wheel={pointer.turn_wheel(event)}
       on.contextmenu={event.prevent_default()}
     ></canvas>

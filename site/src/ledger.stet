@@ -1,10 +1,9 @@
 // The list of rings, with the run lengths that were found on each after the latest lap.
 import ./commands { Command }
-import ./focus { Focus }
 import ./highlight
 import ./layout { Layout }
 import ./palette
-import ./pointer
+import ./resting_mouse
 import ./rules/ring { Ring, balls_in }
 import ./session
 
@@ -47,8 +46,8 @@ pub view Ledger() {
 
 view Row(entry: Entry) {
   <li
-    on.pointerenter={pointer.cross(event, Focus { rings: [entry.first_place] })}
-    on.pointerleave={pointer.cross(event, Focus {})}
+    on.pointerenter={resting_mouse.enter(event, [entry.first_place])}
+    on.pointerleave={resting_mouse.leave(event)}
     class.lit={highlight.focus.rings.any(place => entry.places.has(place))}
   >
     <Outline layout={session.layout} places={entry.places}/>

@@ -5,8 +5,8 @@ import extra/gestures { Pointers }
 import ./brush { Brush }
 import ./draw/carriers
 import ./draw/trains
-import ./focus { Focus }
 import ./highlight
+import ./resting_mouse { is_mouse }
 import ./session
 import ./viewport
 
@@ -32,10 +32,6 @@ pub var tool = Tool.paint
 var drag: Drag? = none
 var drags_begun = 0
 var panning = Pointers.new()
-
-// Where in the window the mouse last moved to, and what to point out when it next moves.
-var mouse: (F64, F64)? = none
-var deferred: Focus? = none
 
 // A place means nothing in another layout, so choosing one ends the drag. A finger on a knob that
 // has gone might never be heard to lift, so the fingers are forgotten too.
@@ -110,8 +106,8 @@ fn yield_to_pinch(event: PointerEvent) {
 }
 
 pub fn move(event: PointerEvent) {
-  if is_at_rest(event) { return }
-  @deferred = none
+  if resting_mouse.is_at_rest(event) { return }
+  resting_mouse.drop_deferred()
   panned = @panning.move(event)
   if @drag is some(drag) {
     // There's no motion while a finger has only wobbled.
@@ -158,31 +154,6 @@ pub fn cancel(event: PointerEvent) {
 pub fn turn_wheel(event: PointerEvent) {
   event.prevent_default()
   viewport.follow(gestures.wheel(event, always_zooms: true))
-}
-
-// The pointer has come onto something, or left it. A browser says so too when the page shifts under
-// a mouse that's at rest, so a brush that's out stays until the mouse is seen to move.
-pub fn cross(event: PointerEvent, focus: Focus) {
-  @deferred = if is_mouse(event) and highlight.focus.box is not none { focus } else { none }
-  if @deferred is none { highlight.show(focus) }
-}
-
-// This hears each move anywhere in the window, after the canvas has.
-pub fn follow_mouse(event: PointerEvent) {
-  if not is_mouse(event) or is_at_rest(event) { return }
-  @mouse = (event.client_x, event.client_y)
-  if @deferred.take() is some(focus) { highlight.show(focus) }
-}
-
-// No move follows this, so it counts as one, unless the mouse has never moved at all.
-pub fn leave_window(event: PointerEvent) {
-  if @mouse is not none { follow_mouse(event) }
-}
-
-fn is_mouse(event: PointerEvent) -> Bool { not event.touch and not event.pen }
-
-fn is_at_rest(event: PointerEvent) -> Bool {
-  is_mouse(event) and @mouse == (event.client_x, event.client_y)
 }
 
 fn point_of(event: PointerEvent) -> Vec2 {

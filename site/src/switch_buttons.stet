@@ -1,8 +1,8 @@
 // An invisible button lies over each switch's knob, for the pointer, the keyboard and screen
 // readers.
-import ./focus { Focus }
 import ./layout { Switch, knob_radius }
 import ./pointer
+import ./resting_mouse
 import ./session
 import ./switches
 import ./viewport
@@ -43,7 +43,7 @@ view SwitchButton(number: Int, switch: Switch) {
     style.width="{@width}px"
     on.click={session.request(:throw(number))}
     on.pointerdown={pointer.press_knob(event)}
-    on.pointerenter={pointer.cross(event, Focus { rings: [switch.a.place(), switch.b.place()] })}
-    on.pointerleave={pointer.cross(event, Focus {})}
+    on.pointerenter={resting_mouse.enter(event, [switch.a.place(), switch.b.place()])}
+    on.pointerleave={resting_mouse.leave(event)}
   ></button>
 }
