@@ -15,18 +15,16 @@ pub type Tool = paint | erase
 // A hand that's following a bead is seldom still.
 const slip_pixels = 5.0
 
-// A drag that's painting or erasing. A finger may be the first of a pinch, so it `is_waiting` to
-// paint its first box until it's lifted or moves to another. Its `number` makes its edits one step.
-// A mouse that erases a bead in mid-lap is `pinned_at` that pixel, until it does more than slip.
-data Drag {
-  number: Int,
-  pointer_id: Int,
-  has_ball: Bool,
-  first_box: Int,
-  brush: Brush,
-  is_waiting: Bool,
-  pinned_at: (F64, F64)?,
-}
+// A drag that's painting or erasing. Its `number` makes its edits one step.
+data Drag { number: Int, pointer_id: Int, has_ball: Bool, brush: Brush, stage: Stage }
+
+type Stage =
+  // A finger may be the first of a pinch, so it doesn't paint the place that it pressed until it's
+  // lifted or moves to another box.
+  | waiting(pressed: Int)
+  // A mouse that has erased a bead in mid-lap is held at that pixel, until it does more than slip.
+  | pinned(x: F64, y: F64)
+  | under_way
 
 pub var tool = Tool.paint
 var drag: Drag? = none
@@ -66,21 +64,27 @@ pub fn press(event: PointerEvent) {
 
   has_ball = (@tool == :paint) != (event.shift or event.button == 2)
   landing = if has_ball { none } else { landing_of_bead(point_of(event), place) }
-  first_box = landing else place
+  pressed = landing else place
+  stage: Stage = if event.touch {
+    :waiting(pressed)
+  } else if landing is not none and is_mouse(event) {
+    :pinned(event.x, event.y)
+  } else {
+    :under_way
+  }
+
   @drags_begun += 1
   begun = Drag {
     number: @drags_begun,
     pointer_id: event.id,
     has_ball,
-    first_box,
     brush: Brush { place },
-    is_waiting: event.touch,
-    pinned_at: if landing is not none and is_mouse(event) { (event.x, event.y) } else { none },
+    stage,
   }
 
   @drag = begun
   session.hold(true)
-  if event.touch { @panning.press(event) } else { paint(begun, first_box) }
+  if event.touch { @panning.press(event) } else { paint(begun, pressed) }
 }
 
 // An edit waits for the end of the lap, so a bead's ball has to be erased from where it lands.
@@ -102,7 +106,7 @@ pub fn press_knob(event: PointerEvent) {
 }
 
 fn yield_to_pinch(event: PointerEvent) {
-  if @drag?.is_waiting == true and event.touch { let_go() }
+  if @drag?.stage is some(:waiting(_)) and event.touch { let_go() }
 }
 
 pub fn move(event: PointerEvent) {
@@ -111,7 +115,7 @@ pub fn move(event: PointerEvent) {
   panned = @panning.move(event)
   if @drag is some(drag) {
     // There's no motion while a finger has only wobbled.
-    is_wobble = drag.is_waiting and panned is none
+    is_wobble = drag.stage is :waiting(_) and panned is none
     if drag.pointer_id == event.id and not is_wobble { extend(drag, event) }
   } else if panned is some(motion) {
     viewport.follow(motion)
@@ -121,11 +125,14 @@ pub fn move(event: PointerEvent) {
 }
 
 fn extend(take drag: Drag, event: PointerEvent) {
-  if drag.pinned_at is some((x, y)) and (event.x - x).hypot(event.y - y) <= slip_pixels { return }
-  drag.pinned_at = none
+  if drag.stage is :pinned(x, y) {
+    if (event.x - x).hypot(event.y - y) <= slip_pixels { return }
+    drag.stage = :under_way
+  }
+
   for place in drag.brush.move_to(session.world, point_of(event), reach_of(event)) {
-    paint_first_box(drag)
-    drag.is_waiting = false
+    paint_if_waiting(drag)
+    drag.stage = :under_way
     paint(drag, place)
   }
 
@@ -133,8 +140,8 @@ fn extend(take drag: Drag, event: PointerEvent) {
   @drag = drag
 }
 
-fn paint_first_box(drag: Drag) {
-  if drag.is_waiting { paint(drag, drag.first_box) }
+fn paint_if_waiting(drag: Drag) {
+  if drag.stage is :waiting(pressed) { paint(drag, pressed) }
 }
 
 fn paint(drag: Drag, place: Int) {
@@ -142,7 +149,7 @@ fn paint(drag: Drag, place: Int) {
 }
 
 pub fn lift(event: PointerEvent) {
-  if @drag is some(drag) and drag.pointer_id == event.id { paint_first_box(drag) }
+  if @drag is some(drag) and drag.pointer_id == event.id { paint_if_waiting(drag) }
   cancel(event)
 }
 
