@@ -1,13 +1,10 @@
 // The field in which a world is shown as text, and another can be typed, copied or sent as a link.
 import browser
-import router
 import widgets/dialog { Dialog }
-import widgets/toasts
 import ./links
 import ./notation
 import ./pointer
 import ./session
-import ./tab_storage
 
 type Message = done(Text) | refused(Text)
 
@@ -30,6 +27,9 @@ pub fn open() {
   (@is_open, @world_text, @opened_with_typing, @message) = (true, now, @text != now, none)
 }
 
+// Any typing stays in the field.
+pub fn close() { @is_open = false }
+
 fn drop_and_close() { (@is_open, @text) = (false, @world_text) }
 
 fn load() {
@@ -47,7 +47,7 @@ fn copy_link() {
     return
   }
 
-  copy_out("link", "{window.origin}{bare_address()}#{links.fragment_for(snapshot)}")
+  copy_out("link", links.address_for(snapshot))
 }
 
 action copy_out(noun: Text, contents: Text) {
@@ -60,31 +60,8 @@ action copy_out(noun: Text, contents: Text) {
   }
 }
 
-// A browser opens the page at addresses that an Href can't hold, so those are respelled. If that
-// fails, the page is always at the top of its site.
-fn bare_address() -> Href {
-  var bare = router.url.cut('#').0.replace("\\", "%5C")
-  while bare.starts_with("//") { bare.replace_range(0, 1, "") }
-  Href.on_this_site(bare) else "/"
-}
-
-// A link is taken out of the address once it's been read, or a reload would load it again.
-task follow_link {
-  run while router.fragment() != ""
-
-  (linked, came_with_page) = (links.text_in(router.fragment()), router.arrival == :loaded)
-  router.replace(bare_address())
-  tab_storage.open_link(linked, came_with_page) catch problem {
-    toasts.show("This link can't be loaded. {problem.reason}", kind: :warning, duration: 10s)
-    return
-  }
-
-  pointer.let_go()
-  @is_open = false
-}
-
 pub view TextDialog() {
-  <Dialog class="typing" aria-label="The track as text" on.close={@is_open = false}>
+  <Dialog class="typing" aria-label="The track as text" on.close={close()}>
     <h2>"The track as text"</h2>
     <p class="muted">
       "Each ring has a line, with 1 for a ball and 0 for an empty box. Write those lines alone to make wheels of your own."
