@@ -1,20 +1,17 @@
-// The field in which a world is shown as text, and another can be typed, copied or sent as a link.
+// The Text dialog, where a world is shown as text, and another can be typed, copied or sent as a
+// link.
 import browser
 import widgets/dialog { Dialog }
 import ./links
 import ./notation
 import ./pointer
 import ./session
+import ./text_field { TextField }
 
 type Message = done(Text) | refused(Text)
 
 pub var is_open = false
-var text = ""
-
-// The world's own text, as of when the field was last opened. Any other is the person's typing, and
-// stays in the field until it's loaded or dropped.
-var world_text = ""
-var opened_with_typing = false
+var field = TextField()
 
 // What came of the latest button, until the text is changed.
 var message: Message? = none
@@ -22,18 +19,20 @@ var message: Message? = none
 pub fn open() {
   pointer.let_go()
   session.come_to_rest()
-  now = notation.write(session.world.snapshot())
-  if @text == @world_text { @text = now }
-  (@is_open, @world_text, @opened_with_typing, @message) = (true, now, @text != now, none)
+  @field.open(notation.write(session.world.snapshot()))
+  (@is_open, @message) = (true, none)
 }
 
 // Any typing stays in the field.
 pub fn close() { @is_open = false }
 
-fn drop_and_close() { (@is_open, @text) = (false, @world_text) }
+fn drop_and_close() {
+  @field.drop_typing()
+  close()
+}
 
 fn load() {
-  session.load(@text) catch problem {
+  session.load(@field.text) catch problem {
     @message = :refused(problem.explain())
     return
   }
@@ -42,7 +41,7 @@ fn load() {
 }
 
 fn copy_link() {
-  snapshot = notation.parse(@text) catch problem {
+  snapshot = notation.parse(@field.text) catch problem {
     @message = :refused(problem.explain())
     return
   }
@@ -66,7 +65,7 @@ pub view TextDialog() {
     <p class="muted">
       "Each ring has a line, with 1 for a ball and 0 for an empty box. Write those lines alone to make wheels of your own."
     </p>
-    if @opened_with_typing and @text != @world_text {
+    if @field.has_earlier_typing() {
       <p class="unloaded" role="status">
         "This is what you typed before, and it isn't loaded. Close drops it."
       </p>
@@ -77,7 +76,7 @@ pub view TextDialog() {
       if @message is some(:done(what)) { {what} }
     </p>
     <footer>
-      <button on.click={copy_out("text", @text)}>"Copy text"</button>
+      <button on.click={copy_out("text", @field.text)}>"Copy text"</button>
       <button on.click={copy_link()}>"Copy link"</button>
       <button on.click={drop_and_close()}>"Close"</button>
       <button class="primary" on.click={load()}>"Load"</button>
@@ -90,7 +89,7 @@ pub view TextDialog() {
 view NumberedField() {
   <div class="numbered">
     <div class="lines" aria-hidden="true">
-      for index, line in @text.split('\n').list() key index {
+      for index, line in @field.text.split('\n').list() key index {
         <div><b>{index + 1}</b><span>{line}</span></div>
       }
     </div>
@@ -101,7 +100,7 @@ view NumberedField() {
       autocomplete="off"
       autocorrect="off"
       spellcheck="false"
-      value={edit @text}
+      value={edit @field.text}
       on.input={@message = none}
     ></textarea>
   </div>

@@ -229,11 +229,11 @@ test "on a phone the tray's count shows, and Text can be opened, edited and load
 
 // Presses the field just beside a line's number, and types there.
 fn type_beside(tab: BrowserTab, number: Int, key: Str) {
-  field = tab.bounding_box(css(".numbered"))
+  frame = tab.bounding_box(css(".numbered"))
   label = tab.bounding_box(css(".lines b", text: "{number}"))
-  middle = label.y + label.height / 2.0 - field.y
-  expect 0.0 < middle < field.height
-  tab.point_at(css(".numbered"), label.x + label.width + 2.0 - field.x, middle)
+  middle = label.y + label.height / 2.0 - frame.y
+  expect 0.0 < middle < frame.height
+  tab.point_at(css(".numbered"), label.x + label.width + 2.0 - frame.x, middle)
   tab.pointer_down()
   tab.pointer_up()
   tab.press(key)
