@@ -2,7 +2,7 @@
 import random
 import ./layout { Layout }
 import ./rules/ring { Ring, balls_in }
-import ./rules/yard { Refusal, Spot, Yard, is_painted, is_parted, stays_on_one_wheel, supply }
+import ./rules/yard { Refusal, Spot, Yard, is_painted, is_straightened, stays_on_one_wheel, supply }
 import ./switches
 
 const longest_scattered = 8
@@ -24,7 +24,7 @@ pub fn apply(edit yard: Yard, layout: Layout, change: Edit) {
 
   match change {
     :throw(number) => switches.throw(edit yard, layout.switches[number])
-    :straighten => yard.part(layout.first_places())
+    :straighten => yard.straighten(layout.boundaries())
     :paint(place, has_ball) => yard.paint(yard.spot_of(place), has_ball)
     :clear => clear(edit yard)
     :scatter(seed) => scatter(edit yard, seed)
@@ -35,7 +35,7 @@ pub fn apply(edit yard: Yard, layout: Layout, change: Edit) {
 pub spec fn is_made(now: Yard, before: Yard, layout: Layout, change: Edit) -> Bool {
   match change {
     :throw(number) => switches.is_spliced_at(now, before, layout.switches[number])
-    :straighten => is_parted(now.rings, before.rings, layout.first_places())
+    :straighten => is_straightened(now.rings, before.rings, layout.boundaries())
     :paint(place, has_ball) => is_painted(now.rings, before.rings, before.spot_of(place), has_ball)
     :clear => now.tray == supply and has_same_track(now, before)
     :scatter(_) => has_same_track(now, before)
@@ -46,7 +46,7 @@ pub spec fn is_made(now: Yard, before: Yard, layout: Layout, change: Edit) -> Bo
 pub spec fn may_refuse(yard: Yard, layout: Layout, change: Edit) -> Bool {
   match change {
     :throw(number) => switches.must_refuse(yard, layout.switches[number])
-    :straighten => yard.must_refuse_parting(layout.first_places())
+    :straighten => yard.must_refuse_straightening(layout.boundaries())
     :paint(place, has_ball) => yard.must_refuse_paint(yard.spot_of(place), has_ball)
     :clear => false
     :scatter(_) => box_count(yard) > 3 * supply
@@ -61,7 +61,7 @@ pub spec fn spares_the_rest(now: Yard, before: Yard, layout: Layout, change: Edi
 spec fn is_aimed_at(ring: Ring, layout: Layout, change: Edit) -> Bool {
   match change {
     :throw(number) => layout.switches.get(number) is some(switch) and switches.lies_on(ring, switch)
-    :straighten => not stays_on_one_wheel(ring, layout.first_places())
+    :straighten => not stays_on_one_wheel(ring, layout.boundaries())
     :paint(place, _) => any cell in ring.cells { cell.place == place }
     :clear | :scatter(_) => true
   }

@@ -171,7 +171,10 @@ fn Side.transposed(self) -> Side { Side { ..self, wheel: @wheel.transposed() } }
 
 pub fn Layout.box_count(self) -> Int { @wheels.sum(wheel => wheel.size) }
 
-pub fn Layout.first_places(self) -> List<Int> { @wheels.map(wheel => wheel.first_place) }
+// The places where one wheel's boxes end and the next one's begin.
+pub fn Layout.boundaries(self) -> List<Int> {
+  @wheels.map(wheel => wheel.first_place).filter(place => place > 0)
+}
 
 pub fn Layout.wheel_of(self, place: Int) -> Wheel {
   @wheels.first_where(wheel => wheel.has(place)) else panic("there's no box at place {place}")

@@ -2,6 +2,8 @@
 import ./cuts { ends_empty, opened_at, placed_runs }
 import ./ring { Cell, Ring, balls_in, can_be_ring, is_one_lap_on }
 
+part straighten
+
 pub const supply = 200
 
 pub type Yard { pub readonly rings: List<Ring> = [], pub readonly tray: Int = supply }
@@ -154,6 +156,8 @@ pub spec fn Yard.must_refuse_splice(self, a: Spot, b: Spot) -> Bool {
     and (is_half_full(stretch(cells, a.at, b.at)) or is_half_full(stretch(cells, b.at, a.at)))
 }
 
+spec fn is_half_full(cells: [Cell]) -> Bool { 2 * cells.count(cell => cell.has_ball) >= cells.size }
+
 fn Yard.split(edit self, number: Size, a: Size, b: Size) {
   proved require number < @rings.size and a != b
   proved require a < @rings[number].cells.size and b < @rings[number].cells.size
@@ -228,118 +232,6 @@ spec fn is_joined(now: [Ring], before: [Ring], a: Spot, b: Spot) -> Bool {
     }
 }
 
-// Gives each wheel a ring of its own. `firsts` has the wheels' first places. It's done at once,
-// since one splice at a time could pass through a ring that's too full, though no wheel is.
-pub fn Yard.part(edit self, firsts: [Int]) {
-  claim fails == old @must_refuse_parting(firsts)
-  claim if fails { identical(self, old self) } else { is_parted(@rings, old @rings, firsts) }
-  claim has_same_cells(@rings, old @rings) and @tray == old @tray
-
-  // A wheel that's already a ring of its own keeps its boxes in their order, and so its runs.
-  claim every ring in old @rings { not stays_on_one_wheel(ring, firsts) or @rings.has(ring) }
-
-  // If they all are, nothing changes, so it isn't a step.
-  claim if old @rings.all(ring => stays_on_one_wheel(ring, firsts)) { identical(self, old self) }
-
-  loose = @rings.filter(ring => not stays_on_one_wheel(ring, firsts)).flat_map(ring => ring.cells)
-  prove loose == joined_cells(@rings, firsts)
-  proof are_apart_or_joined(@rings, firsts)
-  @rings = @rings.filter(ring => stays_on_one_wheel(ring, firsts)) + wheels_from(loose, firsts)
-}
-
-// A ring for each wheel that has any of these cells.
-fn wheels_from(loose: [Cell], firsts: [Int]) -> List<Ring> {
-  claim fails == has_crowded_wheel(loose, firsts)
-  claim if succeeds and loose.is_empty() { result.is_empty() }
-  claim if succeeds {
-    every ring in result {
-      stays_on_one_wheel(ring, firsts) and is_wheel_from(ring, loose, firsts)
-    }
-  }
-
-  claim if succeeds { result.sum(ring => balls_in(ring.cells)) == balls_in(loose) }
-  claim if succeeds {
-    every cell: Cell {
-      result.sum(ring => copies_in(cell, ring.cells)) == copies_in(cell, loose)
-    }
-  }
-
-  var rings = List<Ring>()
-  for wheel in 0..firsts.size + 1 {
-    invariant if loose.is_empty() { rings.is_empty() }
-    invariant every ring in rings { stays_on_one_wheel(ring, firsts) }
-    invariant every ring in rings { is_wheel_from(ring, loose, firsts) }
-    invariant every done in 0..wheel { not is_crowded(on_wheel(done, loose, firsts)) }
-    invariant rings.sum(ring => balls_in(ring.cells))
-      == loose.count(cell => cell.has_ball and wheel_of(cell, firsts) < wheel)
-    invariant every cell: Cell {
-      rings.sum(ring => copies_in(cell, ring.cells))
-        == if wheel_of(cell, firsts) < wheel { copies_in(cell, loose) } else { 0 }
-    }
-
-    cells = loose.filter(cell => wheel_of(cell, firsts) == wheel).sorted_by(cell => cell.place)
-    prove every cell: Cell {
-      copies_in(cell, cells)
-        == if wheel_of(cell, firsts) == wheel { copies_in(cell, loose) } else { 0 }
-    }
-
-    prove balls_in(cells) == loose.count(cell => cell.has_ball and wheel_of(cell, firsts) == wheel)
-    prove loose.count(cell => cell.has_ball and wheel_of(cell, firsts) < wheel + 1)
-      == loose.count(cell => cell.has_ball and wheel_of(cell, firsts) < wheel) + balls_in(cells)
-    prove is_crowded(on_wheel(wheel, loose, firsts)) == is_crowded(cells)
-    if cells.is_empty() { continue }
-    if not can_be_ring(cells) { fail Refusal.too_full(cells) }
-    rings.push(Ring(cells))
-  }
-
-  rings
-}
-
-// Some wheel that's in a joined ring is half full or more.
-pub spec fn Yard.must_refuse_parting(self, firsts: [Int]) -> Bool {
-  has_crowded_wheel(joined_cells(@rings, firsts), firsts)
-}
-
-spec fn has_crowded_wheel(cells: [Cell], firsts: [Int]) -> Bool {
-  any wheel in 0..=firsts.size { is_crowded(on_wheel(wheel, cells, firsts)) }
-}
-
-spec fn is_crowded(cells: [Cell]) -> Bool {
-  2 * cells.count(cell => cell.has_ball) >= cells.size > 0
-}
-
-// No ball has moved, and no ring leaves its wheel. A new ring is made from those that did.
-pub spec fn is_parted(now: [Ring], before: [Ring], firsts: [Int]) -> Bool {
-  has_same_cells(now, before) and every ring in now {
-    stays_on_one_wheel(ring, firsts)
-      and (before.has(ring) or is_wheel_from(ring, joined_cells(before, firsts), firsts))
-  }
-}
-
-// It has all of these cells that are on its wheel, in order, and no others.
-spec fn is_wheel_from(ring: Ring, cells: [Cell], firsts: [Int]) -> Bool {
-  is_permutation(ring.cells, on_wheel(wheel_of(ring.cells[0], firsts), cells, firsts))
-    and every at in 1..ring.cells.size { ring.cells[at - 1].place <= ring.cells[at].place }
-}
-
-spec fn joined_cells(rings: [Ring], firsts: [Int]) -> [Cell] {
-  rings.filter(ring => not stays_on_one_wheel(ring, firsts)).flat_map(ring => ring.cells)
-}
-
-spec fn on_wheel(wheel: Int, cells: [Cell], firsts: [Int]) -> [Cell] {
-  cells.filter(cell => wheel_of(cell, firsts) == wheel)
-}
-
-// Wheels count from 1.
-fn wheel_of(cell: Cell, firsts: [Int]) -> Int { firsts.count(first => first <= cell.place) }
-
-// That's so of a wheel that has no thrown switch, and of no other ring.
-pub fn stays_on_one_wheel(ring: Ring, firsts: [Int]) -> Bool {
-  ring.cells.all(cell => wheel_of(cell, firsts) == wheel_of(ring.cells[0], firsts))
-}
-
-spec fn is_half_full(cells: [Cell]) -> Bool { 2 * balls_in(cells) >= cells.size }
-
 // No box is added or removed, and each ball is in the box where it was.
 spec fn has_same_cells(now: [Ring], before: [Ring]) -> Bool {
   every cell: Cell {
@@ -393,18 +285,4 @@ proof fn join_keeps_runs(now: [Ring], before: [Ring], a: Spot, b: Spot) {
   cuts.runs_are_shared_out(whole, 0, before[a.ring], a.at, before[b.ring], b.at)
   replaced = before.with_item_at(a.ring, whole)
   prove now == replaced[..b.ring] + replaced[b.ring + 1..]
-}
-
-// Each box and each ball is either in a ring that stays on one wheel, or in a joined one.
-proof fn are_apart_or_joined(rings: [Ring], firsts: [Int]) {
-  spec apart = rings.filter(ring => stays_on_one_wheel(ring, firsts))
-  spec joined = joined_cells(rings, firsts)
-  claim apart.sum(ring => balls_in(ring.cells)) + joined.count(cell => cell.has_ball)
-    == rings.sum(ring => balls_in(ring.cells))
-  claim every cell: Cell {
-    apart.sum(ring => copies_in(cell, ring.cells)) + copies_in(cell, joined)
-      == rings.sum(ring => copies_in(cell, ring.cells))
-  }
-
-  if rings.size > 0 { are_apart_or_joined(rings[..rings.size - 1], firsts) }
 }
