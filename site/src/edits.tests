@@ -50,7 +50,8 @@ test "each number throws its own switch, and no other" {
   }
 }
 
-// The ticket's words, box by box: each keeps its ball, and leads to the next on its own wheel.
+// What Straighten should give, box by box: each keeps its ball, and leads to the next on its own
+// wheel.
 fn straight_connections(yard: Yard, layout: Layout) -> List<(Cell, Int)> {
   connections_in(yard).map(((cell, _)) => {
     wheel = layout.wheel_of(cell.place)

@@ -6,7 +6,7 @@ pub const depth = 80
 
 // An edit changes the lap that's about to begin, so a number can be used again. A serial never is.
 // `doused` has the places where such edits have put out the earlier laps' flashes.
-pub data Lap { number: Int, serial: Int, courses: List<Course>, doused: Set<Int> = Set() }
+pub data Lap { number: Int, serial: Int, courses: List<Course>, doused: Set<Int> }
 
 // The oldest is first, and the last is the one that's under way. A lap whose serial is below
 // `first_serial` belongs to a past that has been left behind.
@@ -23,17 +23,23 @@ pub fn History.forget(edit self) {
   @first_serial = @serial + 1
 }
 
-// Works out the lap that the yard is about to make. It replaces any that has this number or a later
-// one.
+// Works out the lap that the yard is about to make.
 pub fn History.plan(edit self, number: Int, yard: Yard) {
   claim @ends_with(number, yard)
 
-  doused = if @laps.last() is some(lap) and lap.number == number {
-    doused_by_edit(lap, yard)
-  } else {
-    Set<Int>()
-  }
+  @put(number, yard, Set())
+}
 
+// An edit has changed the yard, so this works out the same lap again, and puts out the flashes that
+// no longer belong.
+pub fn History.replan_and_douse(edit self, yard: Yard) {
+  claim @ends_with(old @current().number, yard)
+
+  @put(@current().number, yard, doused_by_edit(@current(), yard))
+}
+
+// The lap replaces any that has its number or a later one.
+fn History.put(edit self, number: Int, yard: Yard, take doused: Set<Int>) {
   @serial += 1
   @laps.retain(lap => number - depth < lap.number < number)
   @laps.push(Frozen.of(Lap { number, serial: @serial, courses: yard.rings.map(Course.of), doused }))

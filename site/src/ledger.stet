@@ -8,12 +8,12 @@ import ./rules/ring { Ring, balls_in }
 import ./session
 
 // A ring is known by its lowest place, so the list keeps its order when others are spliced.
-data Entry { key first_place: Int, places: List<Int>, balls: Int, lengths: List<Int> }
+data Entry { key lowest_place: Int, places: List<Int>, balls: Int, lengths: List<Int> }
 
 fn entry_of(ring: Ring) -> Entry {
   places = ring.cells.map(cell => cell.place)
   Entry {
-    first_place: ring.lowest_place(),
+    lowest_place: ring.lowest_place(),
     places,
     balls: balls_in(ring.cells),
     lengths: ring.lengths,
@@ -21,7 +21,7 @@ fn entry_of(ring: Ring) -> Entry {
 }
 
 pub view Ledger() {
-  live entries = session.yard.rings.map(entry_of).sorted_by(entry => entry.first_place)
+  live entries = session.yard.rings.map(entry_of).sorted_by(entry => entry.lowest_place)
 
   <aside class="ledger panel" aria-label="Runs found on each ring">
     <h2>"Runs found"</h2>
@@ -46,7 +46,7 @@ pub view Ledger() {
 
 view Row(entry: Entry) {
   <li
-    on.pointerenter={resting_mouse.enter(event, [entry.first_place])}
+    on.pointerenter={resting_mouse.enter(event, [entry.lowest_place])}
     on.pointerleave={resting_mouse.leave(event)}
     class.lit={highlight.focus.rings.any(place => entry.places.has(place))}
   >

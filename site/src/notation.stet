@@ -50,6 +50,7 @@ pub fn parse(text: Str) -> Snapshot {
     result.yard.rings.map(ring => boxes_in(ring.cells)) == rings_written(text.lines())
   }
 
+  // The limit is spelled out, so that a slip in `most_laps` can't change the claim too.
   claim if succeeds { 0 <= result.laps <= 1_000_000_000_000 }
 
   (entries, rows) = split_up(text)
@@ -268,6 +269,7 @@ fn fill(track: [List<Cell>], rows: [Row]) -> Yard {
   Yard.of(rings)
 }
 
+// The 200 is spelled out, so that a slip in `supply` can't change this too.
 spec fn can_fill(track: [List<Cell>], rows: [Row]) -> Bool {
   rows.size == track.size
     and (every number, row in rows {

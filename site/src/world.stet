@@ -164,7 +164,7 @@ fn World.let_signaller_work(edit self) {
 
   if edit @signaller is some(signaller) and signaller.work(edit @yard, @layout) {
     @lengths_when_edited = proof_only(lengths_by_ring(@yard))
-    @history.plan(@laps, @yard)
+    @history.replan_and_douse(@yard)
   }
 }
 
@@ -191,7 +191,7 @@ pub fn World.make(edit self, change: Edit) {
   }
 
   @lengths_when_edited = proof_only(lengths_by_ring(@yard))
-  @history.plan(@laps, @yard)
+  @history.replan_and_douse(@yard)
 }
 
 // Moves the things that go by the clock, and not by the count of laps.

@@ -38,10 +38,10 @@ pub fn every_ring(size: Int) -> List<List<Bool>> {
     .filter(boxes => 2 * boxes.count(has_ball => has_ball) < size)
 }
 
-// A ring as large as the page's, which have from 36 boxes to 552. Half of them are as crowded as
+// A ring of 36 to 600 boxes, which is the most that the page allows. Half of them are as crowded as
 // a ring can be, and their balls lie in anything from a fine dust to a few long blocks.
 pub fn large_ring(edit dice: Rng) -> List<Bool> {
-  size = dice.between(36, if dice.chance(0.5) { 80 } else { 552 })
+  size = dice.between(36, if dice.chance(0.5) { 80 } else { 600 })
   most = (size - 1) / 2
   balls = if dice.chance(0.5) { most } else { dice.between(1, most) }
   longest = 1 << dice.below(6)
