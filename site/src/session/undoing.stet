@@ -54,6 +54,9 @@ pub fn redo() -> Bool {
 
 // Pauses the world there, and starts the bands afresh.
 fn go_to(snapshot: Snapshot) {
+  claim is_paused_at(@world, @playback, snapshot) and @world.history.laps.size == 1
+  claim identical(@steps, old @steps) and tab_storage.looking == old tab_storage.looking
+
   if snapshot.scene != @world.scene { highlight.clear() }
   @world.restore(snapshot)
   @playback = :stopping(snapshot.laps)
